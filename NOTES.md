@@ -1,0 +1,30 @@
+# Notes
+
+## Open questions about the spec
+SPEC.md is a brief, so the file format, the schema language and the command line are ours, and
+README.md defines them. These are the places where the brief can be read in more than one way.
+
+- **May one object be claimed as two types?** We say yes, if it passes as each of them. An empty
+  list can be both a `[File]` and a `[Folder]`, but a list of files can't be a `[Folder]`. Every
+  object has a tag, so a table or a string never passes as anything else.
+- **What is "the limit"?** It's an option, and 1 GiB if it isn't given. A file whose expanded size
+  is exactly the limit is accepted.
+- **Does the standard order merge equal objects?** We say no. It moves objects and drops unreachable
+  bytes, but what was shared stays shared, and what was separate stays separate.
+
+## Rules that must always hold
+1. In an accepted file, every object that I can reach lies inside the file, and is of the type that
+   the schema promises me.
+2. An accepted file has no cycle, and no two of its objects overlap.
+3. The depth and the expanded size that I'm told are exact, and a file that would expand past the
+   limit is never accepted, however large its numbers get.
+4. A harmless file is accepted, however much it shares.
+5. No file can crash or hang the checker. An object is examined once for each type claimed for it,
+   however many paths lead to it.
+6. A rejection gives me the field path at which the problem was found.
+7. Only an accepted file is written. It holds the same data as the input, and its bytes don't depend
+   on where the input kept its objects.
+
+## Other rules
+- A file with several problems is rejected for the first one that's met, going depth first through
+  fields and items in order.
