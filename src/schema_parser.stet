@@ -1,0 +1,165 @@
+// Reads a schema's text, such as:
+//
+//     table Folder = 1 {
+//       name: string
+//       files: [File]    # a comment
+//       next: Folder?
+//     }
+//     table File = 2 { size: u64, contents: [u8] }
+//     root Folder
+import scan
+import ./schema { Field, Link, Scalar, Schema, Shape, ShapeId, Slot, Table }
+
+const name_bytes = ascii_set_where(c => c is 'a'..='z' | 'A'..='Z' | '0'..='9' | '_')
+const string_shape: ShapeId = 0
+
+// A table may be used before it's declared, so it gets its id where it's first mentioned.
+type Mention { shape: ShapeId, offset: Size }
+
+type Parser {
+  input: scan.Scanner,
+  shapes: List<Shape?> = [some(:string)],  // A table's is none until its declaration has been read.
+  tables: Map<Text, Mention> = Map(),
+  lists: Map<Slot, ShapeId> = Map(),
+  table_numbers: Set<u16> = Set(),
+}
+
+pub fn parse(text: Str) -> Schema fails scan.ParseError {
+  var parser = Parser { input: scan.new(text, scan.Comments { line: "#" }) }
+  var root: ShapeId? = none
+  while parser.input.skip_to_token() is not none {
+    start = parser.input.offset()
+    match parser.input.eat_word(name_bytes) {
+      "table" => parser.read_table()
+      "root" if root is none => root = parser.read_root()
+      "root" => fail parser.input.error_at(start, "there is already a root")
+      else => fail parser.input.error_at(start, "expected `table` or `root`")
+    }
+  }
+
+  for name, mention in parser.tables {
+    if parser.shapes[mention.shape] is none {
+      fail parser.input.error_at(mention.offset, "there is no type called {name}")
+    }
+  }
+
+  Schema {
+    shapes: parser.shapes.map(shape => shape else panic("every table has been declared")),
+    root: root else fail parser.input.error("expected a line such as `root Folder`"),
+  }
+}
+
+fn Parser.read_root(edit self) -> ShapeId {
+  (name, start) = @read_name()
+  if is_built_in(name) { fail @input.error_at(start, "the root has to be a table") }
+  @table_shape(name, start)
+}
+
+fn Parser.read_table(edit self) {
+  (name, start) = @read_name()
+  if is_built_in(name) { fail @input.error_at(start, "{name} is a built-in type") }
+  shape = @table_shape(name, start)
+  if @shapes[shape] is not none { fail @input.error_at(start, "{name} is declared twice") }
+
+  @input.expect_token("=")
+  number = @read_table_number()
+  @input.expect_token("\{")
+  var fields = List<Field>(), field_names = Set<Text>(), body_size = 0
+  while not @input.eat_token("}") {
+    (field_name, field_start) = @read_name()
+    if not field_names.add(field_name) {
+      fail @input.error_at(field_start, "{name} already has a field called {field_name}")
+    }
+
+    @input.expect_token(":")
+    slot = @read_slot()
+    fields.push(Field { name: field_name, position: body_size, slot })
+    body_size += slot.width()
+    _ = @input.eat_token(",")
+  }
+
+  @shapes[shape] = :table(Table { name, number, fields, body_size })
+}
+
+// Two tables with one number could pass for each other.
+fn Parser.read_table_number(edit self) -> u16 {
+  (word, start) = @read_word()
+  number =
+    parse_u16(word) else fail @input.error_at(start, "expected a table number from 0 to 65535")
+
+  if not @table_numbers.add(number) {
+    fail @input.error_at(start, "another table has the number {number}")
+  }
+
+  number
+}
+
+// Reads a type from the inside out, so that deep nesting needs no recursion.
+fn Parser.read_slot(edit self) -> Slot {
+  var open_lists = 0
+  while @input.eat_token("[") { open_lists += 1 }
+
+  var slot = @read_named_slot()
+  for _ in 0..open_lists {
+    @input.expect_token("]")
+    shape = @list_shape(slot)
+    slot = @read_link_to(shape)
+  }
+
+  slot
+}
+
+fn Parser.read_named_slot(edit self) -> Slot {
+  (name, start) = @read_name()
+  if Scalar.from_name(name) is some(scalar) {
+    if @input.eat_token("?") {
+      fail @input.error_at(start, "only a string, a list or a table can be optional")
+    }
+
+    return :scalar(scalar)
+  }
+
+  shape = if name == "string" { string_shape } else { @table_shape(name, start) }
+  @read_link_to(shape)
+}
+
+fn Parser.read_link_to(edit self, shape: ShapeId) -> Slot {
+  :link(Link { shape, is_optional: @input.eat_token("?") })
+}
+
+// Returns the name, and where it starts.
+fn Parser.read_name(edit self) -> (Text, Size) {
+  (word, start) = @read_word()
+  if word.is_empty() or word[0].is_digit() { fail @input.error_at(start, "expected a name") }
+  (word, start)
+}
+
+fn Parser.read_word(edit self) -> (Text, Size) {
+  _ = @input.skip_to_token()
+  start = @input.offset()
+  (@input.eat_word(name_bytes), start)
+}
+
+fn Parser.table_shape(edit self, name: Str, offset: Size) -> ShapeId {
+  if @tables.get(name) is some(mention) { return mention.shape }
+  shape = @add_shape(none)
+  @tables[name] = Mention { shape, offset }
+  shape
+}
+
+fn Parser.list_shape(edit self, item: Slot) -> ShapeId {
+  if @lists.get(item) is some(shape) { return shape }
+  shape = @add_shape(:list(item))
+  @lists[item] = shape
+  shape
+}
+
+fn Parser.add_shape(edit self, take shape: Shape?) -> ShapeId {
+  id = u32.of(@shapes.size) else fail @input.error("the schema has too many types")
+  @shapes.push(shape)
+  id
+}
+
+fn is_built_in(name: Str) -> Bool { name == "string" or Scalar.from_name(name) is not none }
+
+fn parse_u16(digits: Str) -> u16? { u16.of(try digits.parse_digits(10)) }

@@ -1,0 +1,68 @@
+fn table_named(schema: Schema, name: Str) -> Table {
+  for shape in schema.shapes {
+    if shape is :table(table) and table.name == name { return table }
+  }
+
+  panic("there is no such table")
+}
+
+fn link_in(slot: Slot) -> Link {
+  :link(link) = slot else panic("the slot holds a scalar")
+  link
+}
+
+fn error_in(text: Str) -> Text {
+  _ = parse(text) catch e { return "{e.line}:{e.column}: {e.message}" }
+  "no error"
+}
+
+test "fields are packed in order, and a table can be used before it's declared" {
+  schema = parse("""
+    root Folder  # a comment
+    table Folder = 7 \{ hidden: bool, first: File?, size: u64
+      name: string }
+    table File = 65535 \{}
+    """)
+  folder = table_named(schema, "Folder")
+  expect schema.shapes[schema.root] == :table(folder)
+  expect folder.number == 7 and folder.body_size == 17
+  expect folder.fields.map(field => field.position) == [0, 1, 5, 13]
+  expect folder.fields[2].slot == :scalar(:u64)
+
+  first = link_in(folder.fields[1].slot)
+  name = link_in(folder.fields[3].slot)
+  expect first.is_optional and schema.shapes[first.shape] == :table(table_named(schema, "File"))
+  expect not name.is_optional and schema.shapes[name.shape] == :string
+}
+
+test "lists that are written alike are one type" {
+  schema = parse(`table A = 1 { a: [[A]], b: [[A]]?, c: [[A?]], d: [[A]?], e: [A] } root A`)
+  shapes = table_named(schema, "A").fields.map(field => link_in(field.slot).shape)
+  expect shapes[0] == shapes[1]
+  expect Set.of(shapes).size == 4
+  expect schema.shapes[shapes[0]] == :list(:link(Link { shape: shapes[4], is_optional: false }))
+}
+
+test "lists nest to any depth" {
+  nested = "[".repeat(100_000) + "u8" + "]".repeat(100_000)
+  expect parse("table A = 1 \{ a: {nested} } root A").shapes.size == 100_002
+}
+
+test "a mistake is reported with its line and column" {
+  expect error_in("") == "1:1: expected a line such as `root Folder`"
+  expect error_in("struct A") == "1:1: expected `table` or `root`"
+  expect error_in("root A") == "1:6: there is no type called A"
+  expect error_in("root string") == "1:6: the root has to be a table"
+  expect error_in("root A\nroot A") == "2:1: there is already a root"
+  expect error_in(`table u8 = 1 {}`) == "1:7: u8 is a built-in type"
+  expect error_in(`table 1A = 1 {}`) == "1:7: expected a name"
+  expect error_in(`table A = 65536 {}`) == "1:11: expected a table number from 0 to 65535"
+  expect error_in(`table A = 1 {} table A = 2 {}`) == "1:22: A is declared twice"
+  expect error_in(`table A = 1 {} table B = 1 {}`) == "1:26: another table has the number 1"
+  expect error_in(`table A = 1 { x: u8, x: u8 }`) == "1:22: A already has a field called x"
+  expect error_in(`table A = 1 { x: u9 } root A`) == "1:18: there is no type called u9"
+  expect error_in(`table A = 1 { x: [u8 }`) == "1:22: expected `]`"
+  expect error_in(`table A = 1 { x: u8`) == "1:20: expected a name"
+  expect error_in(`table A = 1 { x: u8? }`)
+    == "1:18: only a string, a list or a table can be optional"
+}
