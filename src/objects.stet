@@ -1,0 +1,128 @@
+// The file format, and the checks on one object by itself. Numbers are little-endian.
+//
+//   file     "OBUF", the u32 offset of the root table, and then objects in any order
+//   object   a u16 kind, a u16 detail, the u32 size of its body, and the body
+//
+// An offset is counted in bytes from the start of the file.
+import ./schema { Link, Schema, Shape, ShapeId, Slot }
+
+pub const magic = "OBUF"
+pub const file_header_size = 8
+pub const object_header_size = 8
+
+// Any object of a file this size can be moved anywhere in it, and its offset still fits in a u32.
+pub const max_file_size = 1 << 32
+
+pub const string_kind: u16 = 'S'
+pub const list_kind: u16 = 'L'
+pub const table_kind: u16 = 'T'
+
+// The detail of a list whose items are offsets. One of scalars has their code.
+pub const offsets_code: u16 = 0
+
+// What an object says that it is.
+pub data Tag { kind: u16, detail: u16 }
+
+// An offset, and the type that's claimed for the object there.
+pub data Ref { at: u32, shape: ShapeId }
+
+pub type BadHeader = too_short | wrong_magic | too_long
+
+pub type Defect =
+  | missing
+  | inside_file_header
+  | starts_outside
+  | wrong_tag(found: Tag)
+  | ends_outside(end: Int)
+  | wrong_table_size(found: Size, expected: Size)
+  | partial_item(body_size: Size, item_size: Size)
+  | not_utf8
+  | not_bool(slot: Size, found: u8)
+
+pub fn root(schema: Schema, file: [u8]) -> Ref fails BadHeader {
+  at = file.le32(4) else fail :too_short
+  if not file.starts_with(magic) { fail :wrong_magic }
+  if file.size > max_file_size { fail :too_long }
+  Ref { at, shape: schema.root }
+}
+
+pub fn tag_for(shape: Shape) -> Tag {
+  match shape {
+    :string => Tag { kind: string_kind, detail: 0 }
+    :list(:scalar(scalar)) => Tag { kind: list_kind, detail: scalar.code }
+    :list(:link(_)) => Tag { kind: list_kind, detail: offsets_code }
+    :table(table) => Tag { kind: table_kind, detail: table.number }
+  }
+}
+
+// Checks all of an object but what its offsets lead to, and returns its size with its header.
+pub fn examine(schema: Schema, file: [u8], ref: Ref) -> Size fails Defect {
+  at = Int(ref.at)
+  if at == 0 { fail :missing }
+  if at < file_header_size { fail :inside_file_header }
+  if at + object_header_size > file.size { fail :starts_outside }
+
+  shape = schema.shapes[ref.shape]
+  tag = Tag { kind: file.load_le16(at), detail: file.load_le16(at + 2) }
+  if tag != tag_for(shape) { fail :wrong_tag(tag) }
+
+  size = size_at(file, ref.at)
+  if at + size > file.size { fail :ends_outside(at + size) }
+  check_body(shape, file[at + object_header_size..at + size])
+  size
+}
+
+fn check_body(shape: Shape, body: [u8]) fails Defect {
+  match shape {
+    :string => if body.utf8() is none { fail :not_utf8 }
+    :list(item) => {
+      if body.size % item.width() != 0 { fail :partial_item(body.size, item.width()) }
+      if item is :scalar(:bool) and body.find_where(byte => byte > 1) is some(slot) {
+        fail :not_bool(slot, body[slot])
+      }
+    }
+    :table(table) => {
+      if body.size != table.body_size { fail :wrong_table_size(body.size, table.body_size) }
+      for slot, field in table.fields {
+        if field.slot is :scalar(:bool) and body[field.position] > 1 {
+          fail :not_bool(slot, body[field.position])
+        }
+      }
+    }
+  }
+}
+
+// The functions below are for objects that have passed `examine`.
+
+// Includes the object's header.
+pub fn size_at(file: [u8], at: u32) -> Size {
+  object_header_size + Int(file.load_le32(Int(at) + 4))
+}
+
+// How many slots have to be searched for offsets: a table's fields, or a list's items if they're
+// offsets.
+pub fn slot_count(schema: Schema, file: [u8], ref: Ref) -> Size {
+  match schema.shapes[ref.shape] {
+    :string | :list(:scalar(_)) => 0
+    :list(:link(_)) => (size_at(file, ref.at) - object_header_size) / 4
+    :table(table) => table.fields.size
+  }
+}
+
+// An offset that an object holds, and where it is, in bytes from the start of that object.
+pub data Child { position: Size, ref: Ref }
+
+// Returns none if the slot holds a scalar, or an optional offset that's 0.
+pub fn child(schema: Schema, file: [u8], ref: Ref, slot: Size) -> Child? {
+  (in_body, contents) = match schema.shapes[ref.shape] {
+    :string => return none
+    :list(item) => (slot * item.width(), item)
+    :table(table) => (table.fields[slot].position, table.fields[slot].slot)
+  }
+
+  :link(link) = contents else return none
+  position = object_header_size + in_body
+  at = file.load_le32(Int(ref.at) + position)
+  if at == 0 and link.is_optional { return none }
+  Child { position, ref: Ref { at, shape: link.shape } }
+}
