@@ -40,3 +40,12 @@ pub fn words(numbers: [u32]) -> List<u8> {
   for number in numbers { bytes.put_le32(number) }
   bytes
 }
+
+pub const pair_schema = `table Pair = 1 { left: Pair?, right: Pair? } root Pair`
+
+// Each Pair has the next one as both of its children, so the expanded size doubles at each level.
+pub fn doubling_pairs(levels: Int) -> List<u8> {
+  var built = Builder {}, below = u32(0)
+  for _ in 0..levels { below = built.table(1, [below, below]) }
+  built.with_root(below)
+}

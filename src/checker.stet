@@ -1,0 +1,138 @@
+// Checks every object that can be reached from a file's root, and measures the file.
+//
+// The walk goes depth first, and remembers each object's size and depth, so that a shared object
+// is added up again but not examined again. It keeps its own stack, since the file sets the depth.
+import ./objects { BadHeader, Defect, Ref }
+import ./schema { Schema, ShapeId }
+
+pub type Amount = Int where it >= 0
+
+pub data Limits { max_size: Amount, max_depth: Amount }
+
+// Only `check` can make one of these.
+pub type Accepted {
+  pub readonly schema: read Schema,
+  pub readonly file: [u8],
+
+  // The number of objects on the longest path from the root.
+  pub readonly depth: Amount,
+
+  // The size that the file would have if each offset led to a copy of its own.
+  pub readonly expanded_size: Amount,
+
+  // Each object, after all that it leads to, and once for each type that's claimed for it.
+  pub readonly examined: List<Ref>,
+}
+
+// One field or item on the way from the root.
+pub data Step { shape: ShapeId, slot: Size }
+
+pub type Problem =
+  | defect(Defect)
+  | cycle(ancestor_steps: Size)  // This many of the path's steps lead to the same object.
+  | too_large(limit: Amount)
+  | too_deep(limit: Amount)
+
+pub type Rejection =
+  | bad_header(BadHeader)
+  | bad_object(path: List<Step>, target: Ref, problem: Problem)
+
+data Measure { size: Amount, depth: Amount }
+
+type Status = open(level: Size) | finished(Measure)
+
+// An object on the path from the root to where the walk is.
+type Visit {
+  ref: Ref,
+  slot_count: Size,
+  slot: Size,       // The slots before this one are done.
+  so_far: Measure,  // of the object and those slots
+  room: Amount,     // how much of the size limit was left when the walk came to it
+}
+
+type Walk { stack: List<Visit> = [], statuses: Map<Ref, Status> = Map(), examined: List<Ref> = [] }
+
+pub fn check(schema: Schema, file: [u8], limits: Limits) -> Accepted fails Rejection {
+  root = objects.root(schema, file) catch e { fail :bad_header(e) }
+  var walk = Walk {}
+  walk.enter(schema, file, limits, root, limits.max_size - objects.file_header_size)
+  loop {
+    visit = walk.stack[walk.stack.size - 1]
+    if visit.slot < visit.slot_count {
+      walk.follow_slot(schema, file, limits)
+      continue
+    }
+
+    measure = walk.leave()
+    if walk.stack.is_empty() {
+      return Accepted {
+        schema,
+        file,
+        depth: measure.depth,
+        expanded_size: objects.file_header_size + measure.size,
+        examined: walk.examined,
+      }
+    }
+  }
+}
+
+// If the slot leads to a new object, this enters that, and stays at the slot. The walk comes back
+// to it once the object is finished.
+fn Walk.follow_slot(edit self, schema: Schema, file: [u8], limits: Limits) fails Rejection {
+  top = @stack.size - 1
+  visit = @stack[top]
+  child = objects.child(schema, file, visit.ref, visit.slot) else {
+    @stack[top].slot += 1
+    return
+  }
+
+  // Sizes are compared with what's left of the limit before they're added, so no sum can overflow.
+  room = visit.room - visit.so_far.size
+  status = @statuses.get(child.ref) else return @enter(schema, file, limits, child.ref, room)
+  match status {
+    :open(level) => fail @rejection(child.ref, :cycle(level))
+    :finished(measure) => {
+      @check_limits(limits, child.ref, measure, room)
+      so_far = Measure {
+        size: visit.so_far.size + measure.size,
+        depth: max(visit.so_far.depth, measure.depth + 1),
+      }
+
+      @stack[top] = Visit { ..visit, slot: visit.slot + 1, so_far }
+    }
+  }
+}
+
+fn Walk.enter(edit self, schema: Schema, file: [u8], limits: Limits, ref: Ref, room: Int)
+    fails Rejection {
+  size = objects.examine(schema, file, ref) catch defect { fail @rejection(ref, :defect(defect)) }
+  so_far = Measure { size, depth: 1 }
+  @check_limits(limits, ref, so_far, room)
+
+  @statuses[ref] = :open(@stack.size)
+  slot_count = objects.slot_count(schema, file, ref)
+  @stack.push(Visit { ref, slot_count, slot: 0, so_far, room })
+}
+
+fn Walk.leave(edit self) -> Measure {
+  visit = @stack.pop() else never
+  @statuses[visit.ref] = :finished(visit.so_far)
+  @examined.push(visit.ref)
+  visit.so_far
+}
+
+// Fails if an object that measures this much can't be placed where the walk is.
+fn Walk.check_limits(self, limits: Limits, ref: Ref, measure: Measure, room: Int) fails Rejection {
+  if measure.size > room { fail @rejection(ref, :too_large(limits.max_size)) }
+  if measure.depth > limits.max_depth - @stack.size {
+    fail @rejection(ref, :too_deep(limits.max_depth))
+  }
+}
+
+fn Walk.rejection(self, target: Ref, problem: Problem) -> Rejection {
+  :bad_object(
+    @stack.map(visit => Step { shape: visit.ref.shape, slot: visit.slot }),
+    target,
+    problem,
+  )
+}

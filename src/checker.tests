@@ -1,0 +1,121 @@
+import ./builder { Builder, doubling_pairs, pair_schema, schema_of }
+
+const no_limits = Limits { max_size: Int.max_value(), max_depth: Int.max_value() }
+
+// Returns the depth and the expanded size, or fails with the slots on the path and the problem.
+fn measure(schema_text: Str, file: [u8], limits: Limits = no_limits) -> (Int, Int) {
+  schema = schema_of(schema_text)
+  accepted = check(schema, file, limits) catch rejection {
+    :bad_object(path, _, problem) = rejection else panic("the header is right")
+    fail Refused { slots: path.map(step => step.slot), problem }
+  }
+
+  (accepted.depth, accepted.expanded_size)
+}
+
+type Refused { slots: List<Int>, problem: Problem }
+
+test "a file that shares and wastes nothing expands to its own size" {
+  var built = Builder {}
+  names = built.list([built.string("a"), built.string("bcd")])
+  file = built.with_root(built.table(1, [names, 77]))
+  expect measure(`table A = 1 { names: [string], n: u32 } root A`, file) == (3, file.size)
+}
+
+test "a shared object counts once for each path, and is examined once" {
+  schema = schema_of(pair_schema)
+  file = doubling_pairs(50)
+  accepted = check(schema, file, no_limits)
+  expect accepted.depth == 50 and accepted.expanded_size == 8 + 16 * ((1 << 50) - 1)
+  expect accepted.examined.size == 50
+}
+
+test "the size limit is exact" {
+  file = doubling_pairs(3)
+  expect measure(pair_schema, file, Limits { ..no_limits, max_size: 120 }) == (3, 120)
+  expect measure(pair_schema, file, Limits { ..no_limits, max_size: 119 }) fails Refused {
+    slots: [1],
+    problem: :too_large(119),
+  }
+
+  expect measure(pair_schema, file, Limits { ..no_limits, max_size: 0 }) fails Refused {
+    slots: [],
+    problem: :too_large(0),
+  }
+}
+
+test "a size that would overflow is too large for even the highest limit" {
+  expect measure(pair_schema, doubling_pairs(59)) == (59, Int.max_value() - 7)
+  expect measure(pair_schema, doubling_pairs(each(60, 61, 64, 65, 128, 1000))) fails Refused {
+    problem: :too_large(_),
+    ..,
+  }
+}
+
+test "depth follows the longest path, even if a shorter one got there first" {
+  var built = Builder {}
+  shared_pair = built.table(1, [built.table(1, [0, 0]), 0])
+  file = built.with_root(built.table(1, [shared_pair, built.table(1, [0, shared_pair])]))
+  expect measure(pair_schema, file, Limits { ..no_limits, max_depth: 4 }) == (4, 8 + 6 * 16)
+  expect measure(pair_schema, file, Limits { ..no_limits, max_depth: 3 }) fails Refused {
+    slots: [1, 1],
+    problem: :too_deep(3),
+  }
+}
+
+test "a long chain doesn't use up the stack" {
+  var built = Builder {}, below = u32(0)
+  for _ in 0..200_000 { below = built.table(1, [0, below]) }
+  expect measure(pair_schema, built.with_root(below)) == (200_000, 8 + 16 * 200_000)
+}
+
+test "a cycle is refused" {
+  var single = Builder {}
+  expect measure(pair_schema, single.with_root(single.table(1, [0, single.next()]))) fails Refused {
+    slots: [1],
+    problem: :cycle(0),
+  }
+
+  var built = Builder {}
+  first = built.table(1, [0, built.next() + 16])
+  _ = built.table(1, [first, 0])
+  expect measure(pair_schema, built.with_root(built.table(1, [first, 0]))) fails Refused {
+    slots: [0, 1, 0],
+    problem: :cycle(1),
+  }
+}
+
+const two_lists = `table A = 1 { a: [B], b: [C] } table B = 2 {} table C = 3 {} root A`
+
+test "an object that passed as one type is examined again as another" {
+  var built = Builder {}
+  list = built.list([built.table(2, [])])
+  expect measure(two_lists, built.with_root(built.table(1, [list, list]))) fails Refused {
+    slots: [1, 0],
+    problem: :defect(:wrong_tag(_)),
+  }
+}
+
+test "an object may be shared as two types that it really has" {
+  var built = Builder {}
+  empty = built.list([])
+  schema = schema_of(two_lists)
+  file = built.with_root(built.table(1, [empty, empty]))
+  accepted = check(schema, file, no_limits)
+  expect accepted.expanded_size == 8 + 16 + 8 + 8
+  expect accepted.examined.map(ref => ref.at) == [empty, empty, 16]
+}
+
+test "a list that holds itself is refused, though its type changes at each level" {
+  var built = Builder {}
+  list = built.list([built.next()])
+  expect measure(`table A = 1 { a: [[[string]]] } root A`, built.with_root(built.table(1, [
+    list,
+  ]))) fails Refused { slots: [0, 0, 0, 0], problem: :defect(:wrong_tag(_)) }
+}
+
+test "what can't be reached isn't checked or counted" {
+  var built = Builder {}
+  _ = built.table(1, [built.next(), 0xffff_ffff])
+  expect measure(pair_schema, built.with_root(built.table(1, [0, 0]))) == (1, 24)
+}
