@@ -2,6 +2,7 @@
 //
 // The walk goes depth first, and remembers each object's size and depth, so that a shared object
 // is added up again but not examined again. It keeps its own stack, since the file sets the depth.
+import ./footprint { Footprint }
 import ./objects { BadHeader, Defect, Ref }
 import ./schema { Schema, ShapeId }
 
@@ -20,6 +21,9 @@ pub type Accepted {
   // The size that the file would have if each offset led to a copy of its own.
   pub readonly expanded_size: Amount,
 
+  // A shared object counts once.
+  pub readonly object_count: Size,
+
   // Each object, after all that it leads to, and once for each type that's claimed for it.
   pub readonly examined: List<Ref>,
 }
@@ -30,6 +34,7 @@ pub data Step { shape: ShapeId, slot: Size }
 pub type Problem =
   | defect(Defect)
   | cycle(ancestor_steps: Size)  // This many of the path's steps lead to the same object.
+  | overlap(other_at: Size)
   | too_large(limit: Amount)
   | too_deep(limit: Amount)
 
@@ -50,7 +55,12 @@ type Visit {
   room: Amount,     // how much of the size limit was left when the walk came to it
 }
 
-type Walk { stack: List<Visit> = [], statuses: Map<Ref, Status> = Map(), examined: List<Ref> = [] }
+type Walk {
+  stack: List<Visit> = [],
+  statuses: Map<Ref, Status> = Map(),
+  examined: List<Ref> = [],
+  footprint: Footprint = Footprint.new(),
+}
 
 pub fn check(schema: Schema, file: [u8], limits: Limits) -> Accepted fails Rejection {
   root = objects.root(schema, file) catch e { fail :bad_header(e) }
@@ -70,6 +80,7 @@ pub fn check(schema: Schema, file: [u8], limits: Limits) -> Accepted fails Rejec
         file,
         depth: measure.depth,
         expanded_size: objects.file_header_size + measure.size,
+        object_count: walk.footprint.object_count(),
         examined: walk.examined,
       }
     }
@@ -106,6 +117,13 @@ fn Walk.follow_slot(edit self, schema: Schema, file: [u8], limits: Limits) fails
 fn Walk.enter(edit self, schema: Schema, file: [u8], limits: Limits, ref: Ref, room: Int)
     fails Rejection {
   size = objects.examine(schema, file, ref) catch defect { fail @rejection(ref, :defect(defect)) }
+
+  // This can't wait until the end of the walk. Objects that overlap could each be nearly as large
+  // as the file, and examining them all would take quadratic time.
+  if @footprint.add(ref.at, ref.at + size) is some(other_at) {
+    fail @rejection(ref, :overlap(other_at))
+  }
+
   so_far = Measure { size, depth: 1 }
   @check_limits(limits, ref, so_far, room)
 

@@ -103,7 +103,7 @@ test "an object may be shared as two types that it really has" {
   file = built.with_root(built.table(1, [empty, empty]))
   accepted = check(schema, file, no_limits)
   expect accepted.expanded_size == 8 + 16 + 8 + 8
-  expect accepted.examined.map(ref => ref.at) == [empty, empty, 16]
+  expect accepted.examined.map(ref => ref.at) == [empty, empty, 16] and accepted.object_count == 2
 }
 
 test "a list that holds itself is refused, though its type changes at each level" {
@@ -118,4 +118,31 @@ test "what can't be reached isn't checked or counted" {
   var built = Builder {}
   _ = built.table(1, [built.next(), 0xffff_ffff])
   expect measure(pair_schema, built.with_root(built.table(1, [0, 0]))) == (1, 24)
+}
+
+const two_strings = `table A = 1 { a: string, b: string } root A`
+
+test "an object inside another is refused, whichever is reached first" {
+  var built = Builder {}
+  outer = built.string(concat(["S", [0, 0, 0, 1, 0, 0, 0], "x"]))
+  inner = outer + 8
+  expect measure(two_strings, built.with_root(built.table(1, [inner, inner]))) == (2, 42)
+  expect measure(two_strings, built.with_root(built.table(1, [outer, inner]))) fails Refused {
+    slots: [1],
+    problem: :overlap(8),
+  }
+
+  expect measure(two_strings, built.with_root(built.table(1, [inner, outer]))) fails Refused {
+    slots: [1],
+    problem: :overlap(16),
+  }
+}
+
+test "an object that runs one byte into its parent is refused" {
+  var built = Builder {}
+  text = built.string("abc")
+  var file = built.with_root(built.table(1, [text, text]))
+  expect measure(two_strings, file) == (2, 46)
+  file[text + 4] += 1
+  expect measure(two_strings, file) fails Refused { slots: [0], problem: :overlap(19) }
 }
