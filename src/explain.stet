@@ -1,0 +1,99 @@
+// Puts the checker's verdict into words. Nothing from the file is shown but numbers, so a hostile
+// file can't put text of its own in a log.
+import ./checker { Accepted, Problem, Rejection, Step }
+import ./objects { BadHeader, Defect, Ref, Tag }
+import ./schema { Scalar, Schema }
+
+pub fn acceptance(accepted: Accepted) -> Text {
+  "accepted: depth {accepted.depth}, expanded size {accepted.expanded_size.with_noun("byte")}, "
+    + accepted.object_count.with_noun("object")
+}
+
+pub fn rejection(schema: Schema, rejected: Rejection) -> Text {
+  match rejected {
+    :bad_header(problem) => "rejected: {root_name(schema)}: {header_text(problem)}"
+    :bad_object(path, target, problem) => {
+      var place = path_text(schema, path)
+      if problem is :defect(:not_bool(slot, _)) {
+        place.add(step_text(schema, Step { shape: target.shape, slot }))
+      }
+
+      "rejected: {place}: {problem_text(schema, path, target, problem)}"
+    }
+  }
+}
+
+fn root_name(schema: Schema) -> Text {
+  :table(table) = schema.shapes[schema.root] else panic("the parser only takes a table as the root")
+  table.name
+}
+
+// Returns a path such as Folder.files[2].name.
+fn path_text(schema: Schema, path: [Step]) -> Text {
+  var text = root_name(schema)
+  for step in path { text.add(step_text(schema, step)) }
+  text
+}
+
+fn step_text(schema: Schema, step: Step) -> Text {
+  match schema.shapes[step.shape] {
+    :table(table) => ".{table.fields[step.slot].name}"
+    :list(_) => "[{step.slot}]"
+    :string => panic("a string has no slots")
+  }
+}
+
+table header_text(problem: BadHeader) -> Str {
+  :too_short   => "the file is too short to have a header"
+  :wrong_magic => "the file doesn't begin with OBUF"
+  :too_long    => "the file is larger than the 4 GiB that the format allows"
+}
+
+fn problem_text(schema: Schema, path: [Step], target: Ref, problem: Problem) -> Text {
+  object = "the object at byte {target.at}"
+  match problem {
+    :defect(defect) => defect_text(schema, target, defect)
+    :cycle(steps) => "{object} contains itself, since it's also {path_text(schema, path[..steps])}"
+    :overlap(other_at) => "{object} overlaps the one at byte {other_at}"
+    :too_large(limit) =>
+      "{object} takes the expanded size past the limit of {limit.with_noun("byte")}"
+    :too_deep(limit) => "{object} takes the depth past the limit of {limit}"
+  }
+}
+
+fn defect_text(schema: Schema, target: Ref, defect: Defect) -> Text {
+  at = target.at
+  expected = tag_text(schema, objects.tag_for(schema.shapes[target.shape]))
+  match defect {
+    :missing => "expected {expected}, but the offset is 0"
+    :inside_file_header => "the offset {at} points into the file's header"
+    :starts_outside => "the offset {at} leaves no room for an object before the end of the file"
+    :wrong_tag(found) => "expected {expected} at byte {at}, but found {tag_text(schema, found)}"
+    :ends_outside(end) => "the object at byte {at} runs to byte {end}, past the end of the file"
+    :wrong_table_size(found, needed) =>
+      "the table at byte {at} has a body of {found.with_noun("byte")}, but its fields take {needed}"
+    :partial_item(body_size, item_size) => "the list at byte {at} has a body of {body_size.with_noun("byte")}, but each item takes {item_size}"
+    :not_utf8 => "the string at byte {at} isn't UTF-8"
+    :not_bool(_, found) => "expected 0 or 1 in the object at byte {at}, but found {found}"
+  }
+}
+
+fn tag_text(schema: Schema, tag: Tag) -> Text {
+  if tag == objects.tag_for(:string) { return "a string" }
+  if tag.kind == objects.list_kind {
+    if tag.detail == objects.offsets_code { return "a list of offsets" }
+    if Scalar.all.first_where(scalar => scalar.code == tag.detail) is some(scalar) {
+      return "a list of {scalar.name}"
+    }
+  }
+
+  if tag.kind == objects.table_kind {
+    for shape in schema.shapes {
+      if shape is :table(table) and table.number == tag.detail { return "table {table.name}" }
+    }
+
+    return "table number {tag.detail}"
+  }
+
+  "no known tag"
+}

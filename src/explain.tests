@@ -1,0 +1,92 @@
+import ./builder { Builder, schema_of, words }
+import ./checker { Limits }
+
+const folders = """
+  table Folder = 1 \{ name: string, files: [File]?, next: Folder? }
+  table File = 2 \{ is_hidden: bool, marks: [bool]? }
+  root Folder
+  """
+
+const roomy = Limits { max_size: 1000, max_depth: 10 }
+
+fn verdict(file: [u8], limits: Limits = roomy) -> Text {
+  schema = schema_of(folders)
+  acceptance(checker.check(schema, file, limits) catch e { return rejection(schema, e) })
+}
+
+// The name is at byte 8, the marks at 17, the File at 27, the list at 40 and the root at 56.
+fn sample() -> List<u8> {
+  var built = Builder {}
+  name = built.string("a")
+  marks = built.object('L', 1, [1, 0])
+  file = built.object('T', 2, concat([[0], words([marks])]))
+  built.with_root(built.table(1, [name, built.list([file, file]), 0]))
+}
+
+fn verdict_with(position: Size, byte: u8) -> Text {
+  var file = sample()
+  file[position] = byte
+  verdict(file)
+}
+
+test "an accepted file" {
+  expect verdict(sample()) == "accepted: depth 4, expanded size 99 bytes, 5 objects"
+}
+
+test "a bad header" {
+  expect verdict([]) == "rejected: Folder: the file is too short to have a header"
+  expect verdict_with(0, 'X') == "rejected: Folder: the file doesn't begin with OBUF"
+}
+
+test "a bad offset" {
+  expect verdict_with(4, 0) == "rejected: Folder: expected table Folder, but the offset is 0"
+  expect verdict_with(64, 4) == "rejected: Folder.name: the offset 4 points into the file's header"
+  expect verdict_with(52, 69)
+    == "rejected: Folder.files[1]: the offset 69 leaves no room for an object before the end of the file"
+  expect verdict_with(12, 61)
+    == "rejected: Folder.name: the object at byte 8 runs to byte 77, past the end of the file"
+}
+
+test "a disguised object" {
+  expect verdict_with(72, 27)
+    == "rejected: Folder.next: expected table Folder at byte 27, but found table File"
+  expect verdict_with(68, 17)
+    == "rejected: Folder.files: expected a list of offsets at byte 17, but found a list of bool"
+  expect verdict_with(29, 9)
+    == "rejected: Folder.files[0]: expected table File at byte 27, but found table number 9"
+  expect verdict_with(64, 9)
+    == "rejected: Folder.name: expected a string at byte 9, but found no known tag"
+}
+
+test "a bad body" {
+  expect verdict_with(16, 0xff) == "rejected: Folder.name: the string at byte 8 isn't UTF-8"
+  expect verdict_with(31, 4)
+    == "rejected: Folder.files[0]: the table at byte 27 has a body of 4 bytes, but its fields take 5"
+  expect verdict_with(44, 7)
+    == "rejected: Folder.files: the list at byte 40 has a body of 7 bytes, but each item takes 4"
+  expect verdict_with(35, 2)
+    == "rejected: Folder.files[0].is_hidden: expected 0 or 1 in the object at byte 27, but found 2"
+  expect verdict_with(26, 3)
+    == "rejected: Folder.files[0].marks[1]: expected 0 or 1 in the object at byte 17, but found 3"
+}
+
+test "a cycle and an overlap" {
+  expect verdict_with(72, 56)
+    == "rejected: Folder.next: the object at byte 56 contains itself, since it's also Folder"
+  expect verdict_with(12, 2)
+    == "rejected: Folder.files[0].marks: the object at byte 17 overlaps the one at byte 8"
+}
+
+test "the limits" {
+  expect verdict(sample(), Limits { ..roomy, max_size: 98 })
+    == "rejected: Folder.files[1]: the object at byte 27 takes the expanded size past the limit of 98 bytes"
+  expect verdict(sample(), Limits { ..roomy, max_depth: 3 })
+    == "rejected: Folder.files[0].marks: the object at byte 17 takes the depth past the limit of 3"
+}
+
+test "every file that's one byte away from the sample gets a verdict of one line" {
+  for position in 0..sample().size {
+    expect verdict(sample()[..position]).starts_with("rejected: Folder")
+    for byte in 0..256 { expect not verdict_with(position, u8(byte)).has('\n') }
+  }
+}
