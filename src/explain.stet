@@ -5,8 +5,8 @@ import ./objects { BadHeader, Defect, Ref, Tag }
 import ./schema { Scalar, Schema }
 
 pub fn acceptance(accepted: Accepted) -> Text {
-  "accepted: depth {accepted.depth}, expanded size {accepted.expanded_size.with_noun("byte")}, "
-    + accepted.object_count.with_noun("object")
+  "accepted: depth {accepted.depth}, expanded size {counted(accepted.expanded_size, "byte")}, "
+    + counted(accepted.object_count, "object")
 }
 
 pub fn rejection(schema: Schema, rejected: Rejection) -> Text {
@@ -56,7 +56,7 @@ fn problem_text(schema: Schema, path: [Step], target: Ref, problem: Problem) -> 
     :cycle(steps) => "{object} contains itself, since it's also {path_text(schema, path[..steps])}"
     :overlap(other_at) => "{object} overlaps the one at byte {other_at}"
     :too_large(limit) =>
-      "{object} takes the expanded size past the limit of {limit.with_noun("byte")}"
+      "{object} takes the expanded size past the limit of {counted(limit, "byte")}"
     :too_deep(limit) => "{object} takes the depth past the limit of {limit}"
   }
 }
@@ -71,8 +71,8 @@ fn defect_text(schema: Schema, target: Ref, defect: Defect) -> Text {
     :wrong_tag(found) => "expected {expected} at byte {at}, but found {tag_text(schema, found)}"
     :ends_outside(end) => "the object at byte {at} runs to byte {end}, past the end of the file"
     :wrong_table_size(found, needed) =>
-      "the table at byte {at} has a body of {found.with_noun("byte")}, but its fields take {needed}"
-    :partial_item(body_size, item_size) => "the list at byte {at} has a body of {body_size.with_noun("byte")}, but each item takes {item_size}"
+      "the table at byte {at} has a body of {counted(found, "byte")}, but its fields take {needed}"
+    :partial_item(body_size, item_size) => "the list at byte {at} has a body of {counted(body_size, "byte")}, but each item takes {item_size}"
     :not_utf8 => "the string at byte {at} isn't UTF-8"
     :not_bool(_, found) => "expected 0 or 1 in the object at byte {at}, but found {found}"
   }
@@ -96,4 +96,9 @@ fn tag_text(schema: Schema, tag: Tag) -> Text {
   }
 
   "no known tag"
+}
+
+// The number has no commas, since a service may read it.
+fn counted(count: Int, noun: Str) -> Text {
+  if count == 1 { "1 {noun}" } else { "{count} {noun}s" }
 }
