@@ -1,4 +1,4 @@
-// obuf SCHEMA FILE
+// obuf SCHEMA FILE [-o OUT]
 //
 // Checks an untrusted file against a schema, and prints the verdict.
 import cli
@@ -9,6 +9,7 @@ import ./explain
 import ./objects
 import ./schema { Schema }
 import ./schema_parser
+import ./writer
 
 const accepted_code: u8 = 0
 const rejected_code: u8 = 1
@@ -19,11 +20,12 @@ const no_verdict_code: u8 = 2
 data Options {
   schema: cli.File,            // the types that the file should have
   file: cli.FileOrDash,        // the untrusted file, or - for standard input
+  out: cli.File?,              // where to write FILE in the standard order, if it's accepted
   max_size: Amount = 1 << 30,  // the largest expanded size to accept, in bytes
   max_depth: Amount?,          // the most objects to accept on one path from the root
 }
 
-Options is cli.Cli { schema as "SCHEMA", file as "FILE" }
+Options is cli.Cli { schema as "SCHEMA", file as "FILE", out as "-o --out OUT" }
 
 // A failure that isn't the untrusted file's fault.
 type Trouble { message: Text }
@@ -35,7 +37,7 @@ fn read_schema(source: cli.File) -> Schema {
   }
 }
 
-fn read_file(source: cli.FileOrDash) -> List<u8> {
+fn read_untrusted(source: cli.FileOrDash) -> List<u8> {
   io.reader_or_stdin(source.path())
       .read_all(objects.max_file_size) catch io.Error { reason: :too_large, .. } {
     fail checker.Rejection.bad_header(:too_long)
@@ -44,12 +46,21 @@ fn read_file(source: cli.FileOrDash) -> List<u8> {
 
 // Returns the verdict on a file that's accepted.
 fn check_file(options: Options, schema: Schema) -> Text {
-  file = read_file(options.file)
+  file = read_untrusted(options.file)
   limits = Limits { max_size: options.max_size, max_depth: options.max_depth else Int.max_value() }
-  explain.acceptance(checker.check(schema, file, limits))
+  accepted = checker.check(schema, file, limits)
+  if options.out is some(out) { io.save(out.path(), writer.in_standard_order(accepted)) }
+  explain.acceptance(accepted)
+}
+
+fn is_output_an_input(options: Options) -> Bool {
+  out = options.out else return false
+  io.is_same_file(out.path(), options.schema.path())
+    or (options.file.path() is some(path) and io.is_same_file(out.path(), path))
 }
 
 fn run(options: Options) -> u8 {
+  if is_output_an_input(options) { fail Trouble { message: "--out is one of the inputs" } }
   schema = read_schema(options.schema)
   verdict = check_file(options, schema) catch checker.Rejection(rejection) {
     io.write_stdout("{explain.rejection(schema, rejection)}\n")

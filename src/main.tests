@@ -1,5 +1,8 @@
 // These tests run the real main on a simulated machine.
-import server/scenarios { CommandResult, run_command, start_command, write_file }
+import server/scenarios {
+  CommandResult, check_all_or_nothing, read_file, read_file_bytes, run_command, start_command,
+  write_file,
+}
 
 const folders: [u8] = embed "../samples/folders.schema"
 const shared_file: [u8] = embed "../samples/shared.obuf"
@@ -77,5 +80,38 @@ test "a verdict that can't be delivered isn't reported as a success" with scenar
     process = start_command("schema shared")
     process.close_output()
     expect process.wait_for_exit(1m) == 2
+  })
+}
+
+test "an accepted file is written in the standard order, and writing that changes nothing"
+    with scenarios {
+  with_tool(() => {
+    expect run_command("schema shared -o once") == CommandResult { stdout: shared_verdict }
+    expect run_command("schema once -o twice") == CommandResult { stdout: shared_verdict }
+    once = read_file_bytes("once") else panic("nothing was written")
+    expect once.size == shared_file.size - "junk".size and read_file_bytes("twice") == once
+  })
+}
+
+test "a rejected file isn't written" with scenarios {
+  with_tool(() => {
+    write_file("old", "kept")
+    expect run_command("schema bomb -o old").exit_code == 1 and read_file("old") == "kept"
+    expect run_command("schema cycle -o new").exit_code == 1 and read_file("new") is none
+  })
+}
+
+test "an output that can't be written gives no verdict" with scenarios {
+  with_tool(() => {
+    expect run_command("schema shared -o ./shared") == trouble("--out is one of the inputs")
+    expect run_command("schema shared -o schema") == trouble("--out is one of the inputs")
+    expect run_command("schema shared -o no/out") == trouble("\"no/out\": no such file or folder")
+  })
+}
+
+test "whatever fails, the output is the old file or the whole new one" with scenarios {
+  with_tool(() => {
+    write_file("out", "old")
+    check_all_or_nothing("schema shared -o out")
   })
 }

@@ -7,6 +7,7 @@
 import ./schema { Link, Schema, Shape, ShapeId, Slot }
 
 pub const magic = "OBUF"
+pub const root_position = 4
 pub const file_header_size = 8
 pub const object_header_size = 8
 
@@ -40,7 +41,7 @@ pub type Defect =
   | not_bool(slot: Size, found: u8)
 
 pub fn root(schema: Schema, file: [u8]) -> Ref fails BadHeader {
-  at = file.le32(4) else fail :too_short
+  at = file.le32(root_position) else fail :too_short
   if not file.starts_with(magic) { fail :wrong_magic }
   if file.size > max_file_size { fail :too_long }
   Ref { at, shape: schema.root }

@@ -23,6 +23,10 @@ expect_text() {
 expect_exit 0 "$PROGRAM" "$schema" "$samples/shared.obuf"
 expect_text out 'accepted: depth 4, expanded size 142 bytes, 6 objects'
 
+expect_exit 0 "$PROGRAM" "$schema" "$samples/shared.obuf" -o once
+expect_exit 0 "$PROGRAM" "$schema" once -o twice
+cmp once twice
+
 cat "$samples/bomb.obuf" | expect_exit 1 "$PROGRAM" "$schema" -
 expect_text out 'past the limit of 1073741824 bytes'
 

@@ -1,0 +1,37 @@
+import ./builder { Builder, doubling_pairs, pair_schema, schema_of, words }
+import ./checker { Limits }
+
+fn reordered(schema_text: Str, file: [u8]) -> List<u8> {
+  limits = Limits { max_size: Int.max_value(), max_depth: Int.max_value() }
+  in_standard_order(checker.check(schema_of(schema_text), file, limits))
+}
+
+test "children come first, in field order, and what can't be reached is dropped" {
+  var input = Builder {}
+  root = input.table(1, [50, 41, 0, 50])  // The last field is a number that looks like an offset.
+  _ = input.string("?")
+  expect input.string("b") == 41 and input.string("a") == 50
+  input.bytes.extend("trailing")
+
+  var expected = Builder {}
+  fields = [expected.string("a"), expected.string("b"), 0, 50]
+  schema = `table A = 1 { a: string, b: string, c: string?, n: u32 } root A`
+  expect reordered(schema, input.with_root(root)) == expected.with_root(expected.table(1, fields))
+}
+
+test "sharing is kept, so the output is no larger than the input" {
+  expect reordered(pair_schema, doubling_pairs(50)) == doubling_pairs(50)
+}
+
+test "equal objects that were separate stay separate" {
+  var built = Builder {}
+  file = built.with_root(built.table(1, [built.table(1, [0, 0]), built.table(1, [0, 0])]))
+  expect reordered(pair_schema, file) == file
+}
+
+test "an object that's claimed as two types is written once" {
+  var built = Builder {}
+  list = built.list([built.string("a")])
+  file = built.with_root(built.table(1, [list, list]))
+  expect reordered(`table A = 1 { a: [string], b: [string?] } root A`, file) == file
+}
