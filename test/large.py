@@ -1,0 +1,81 @@
+#!/usr/bin/env python3
+# Runs the built program, $PROGRAM, on large and hostile files. It runs in an empty folder.
+# A checker that examined a shared object twice, or looked for overlaps last, would time out.
+import os
+import struct
+import subprocess
+import time
+
+SCHEMA = "table Node = 1 { next: Node?, names: [string]? } root Node"
+HIGHEST_LIMIT = ["--max-size", str(2**63 - 1)]
+
+
+def header(kind, detail, body_size):
+    return struct.pack("<HHI", ord(kind), detail, body_size)
+
+
+def node(next_at, names_at):
+    return header("T", 1, 8) + struct.pack("<II", next_at, names_at)
+
+
+def file_of(objects, root_at):
+    return b"OBUF" + struct.pack("<I", root_at) + objects
+
+
+def file_of_names(strings, offsets):
+    names = header("L", 0, 4 * len(offsets)) + struct.pack(f"<{len(offsets)}I", *offsets)
+    names_at = 8 + len(strings)
+    return file_of(strings + names + node(0, names_at), names_at + len(names))
+
+
+# The accepted files here are already in the standard order.
+def expect(title, contents, verdict, options=()):
+    with open("input", "wb") as file:
+        file.write(contents)
+    start = time.monotonic()
+    command = [os.environ["PROGRAM"], "schema", "input", "-o", "output", *options]
+    run = subprocess.run(command, capture_output=True, text=True, timeout=120)
+    print(f"{title}: {len(contents)} bytes in {time.monotonic() - start:.2f} s")
+    assert run.stdout == verdict + "\n", (run.stdout[-200:], run.stderr)
+    assert run.returncode == (0 if verdict.startswith("accepted") else 1)
+    if run.returncode == 0:
+        with open("output", "rb") as file:
+            assert file.read() == contents
+
+
+def accepted(depth, size, objects):
+    return f"accepted: depth {depth}, expanded size {size} bytes, {objects} objects"
+
+
+with open("schema", "w") as file:
+    file.write(SCHEMA)
+
+count = 2_000_000
+chain = b"".join(node(16 * i - 8, 0) for i in range(1, count))
+last = 16 * count - 8
+expect("a long chain", file_of(node(0, 0) + chain, last), accepted(count, 8 + 16 * count, count))
+expect(
+    "a long cycle",
+    file_of(node(last, 0) + chain, last),
+    f"rejected: Node{'.next' * count}: the object at byte {last} contains itself, since it's also Node",
+)
+
+wide = file_of_names(header("S", 0, 0) * count, range(8, 8 + 8 * count, 8))
+expect("many objects", wide, accepted(3, len(wide), count + 2))
+
+size = 64 << 20
+expect(
+    "one large string, shared",
+    file_of_names(header("S", 0, size) + b"a" * size, [8] * count),
+    accepted(3, 8 + 16 + 8 + count * (4 + 8 + size), 3),
+    HIGHEST_LIMIT,
+)
+
+# Each of these strings is valid, and begins inside the one before it.
+size = 16 << 20
+expect(
+    "large strings that overlap",
+    file_of_names(header("S", 0, size) * count + b"a" * size, range(8, 8 + 8 * count, 8)),
+    "rejected: Node.names[1]: the object at byte 16 overlaps the one at byte 8",
+    HIGHEST_LIMIT,
+)
