@@ -4,6 +4,7 @@
 //   object   a u16 kind, a u16 detail, the u32 size of its body, and the body
 //
 // An offset is counted in bytes from the start of the file.
+import ./safety
 import ./schema { Link, Schema, Shape, ShapeId, Slot }
 
 pub const magic = "OBUF"
@@ -41,6 +42,9 @@ pub type Defect =
   | not_bool(slot: Size, found: u8)
 
 pub fn root(schema: Schema, file: [u8]) -> Ref fails BadHeader {
+  claim succeeds == safety.has_header(file)
+  claim if succeeds { result == safety.root_of(schema, file) }
+
   at = file.le32(root_position) else fail :too_short
   if not file.starts_with(magic) { fail :wrong_magic }
   if file.size > max_file_size { fail :too_long }
@@ -58,6 +62,10 @@ pub fn tag_for(shape: Shape) -> Tag {
 
 // Checks all of an object but what its offsets lead to, and returns its size with its header.
 pub fn examine(schema: Schema, file: [u8], ref: Ref) -> Size fails Defect {
+  require ref.shape < schema.shapes.size
+  claim succeeds == safety.is_well_formed(schema, file, ref)
+  claim if succeeds { result == safety.size_of(file, ref.at) }
+
   at = Int(ref.at)
   if at == 0 { fail :missing }
   if at < file_header_size { fail :inside_file_header }
@@ -97,12 +105,17 @@ fn check_body(shape: Shape, body: [u8]) fails Defect {
 
 // Includes the object's header.
 pub fn size_at(file: [u8], at: u32) -> Size {
+  require Int(at) + object_header_size <= file.size
+  claim result == safety.size_of(file, at)
+
   object_header_size + Int(file.load_le32(Int(at) + 4))
 }
 
 // How many slots have to be searched for offsets: a table's fields, or a list's items if they're
 // offsets.
 pub fn slot_count(schema: Schema, file: [u8], ref: Ref) -> Size {
+  claim result == safety.slots_in(schema, file, ref)
+
   match schema.shapes[ref.shape] {
     :string | :list(:scalar(_)) => 0
     :list(:link(_)) => (size_at(file, ref.at) - object_header_size) / 4
@@ -115,6 +128,10 @@ pub data Child { position: Size, ref: Ref }
 
 // Returns none if the slot holds a scalar, or an optional offset that's 0.
 pub fn child(schema: Schema, file: [u8], ref: Ref, slot: Size) -> Child? {
+  claim if slot < safety.slots_in(schema, file, ref) {
+    result?.ref == safety.child_of(schema, file, ref, slot)
+  }
+
   (in_body, contents) = match schema.shapes[ref.shape] {
     :string => return none
     :list(item) => (slot * item.width(), item)

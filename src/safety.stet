@@ -1,0 +1,86 @@
+// What it means for a file to be safe, as README.md says it. The checker is proved against these
+// definitions, so they call none of its code. They never run, and their arithmetic is exact.
+import ./objects { Ref }
+import ./schema { Schema, Slot }
+
+spec fn byte_at(file: [u8], at: Int) -> Int {
+  if 0 <= at < file.size { file[at] } else { 0 }
+}
+
+pub spec fn u16_at(file: [u8], at: Int) -> Int { byte_at(file, at) + 256 * byte_at(file, at + 1) }
+
+pub spec fn u32_at(file: [u8], at: Int) -> Int {
+  claim 0 <= result < 1 << 32
+
+  u16_at(file, at) + 65536 * u16_at(file, at + 2)
+}
+
+pub spec fn has_header(file: [u8]) -> Bool {
+  8 <= file.size <= 1 << 32 and file[..4] == ['O', 'B', 'U', 'F']
+}
+
+pub spec fn root_of(schema: Schema, file: [u8]) -> Ref {
+  Ref { at: u32(u32_at(file, 4)), shape: schema.root }
+}
+
+// The size of the object at this offset, with its header.
+pub spec fn size_of(file: [u8], at: Int) -> Int {
+  claim result >= 8
+
+  8 + u32_at(file, at + 4)
+}
+
+// The object lies inside the file, has the tag of its type, and has a body that suits that type.
+pub spec fn is_well_formed(schema: Schema, file: [u8], ref: Ref) -> Bool {
+  at = Int(ref.at)
+  end = at + size_of(file, at)
+  if at < 8 or end > file.size or ref.shape >= schema.shapes.size { return false }
+
+  kind = u16_at(file, at)
+  detail = u16_at(file, at + 2)
+  body = file[at + 8..end]
+  match schema.shapes[ref.shape] {
+    :string => kind == 'S' and detail == 0 and is_utf8(body)
+    :list(:link(_)) => kind == 'L' and detail == 0 and body.size % 4 == 0
+    :list(:scalar(scalar)) => kind == 'L'
+      and detail == scalar.code
+      and body.size % scalar.width == 0
+      and (scalar != :bool or every byte in body { byte <= 1 })
+    :table(table) => kind == 'T'
+      and detail == table.number
+      and body.size == table.body_size
+      and every field in table.fields {
+        if field.slot is :scalar(:bool) { byte_at(body, field.position) <= 1 }
+      }
+  }
+}
+
+// The number of fields or items that could hold an offset.
+pub spec fn slots_in(schema: Schema, file: [u8], ref: Ref) -> Int {
+  claim result >= 0
+
+  match schema.shapes.get(ref.shape) {
+    some(:table(table)) => table.fields.size
+    some(:list(:link(_))) => (size_of(file, ref.at) - 8) / 4
+    else => 0
+  }
+}
+
+// Where one of those leads, if anywhere. An offset of 0 that isn't optional leads to byte 0, where
+// no object is well formed.
+pub spec fn child_of(schema: Schema, file: [u8], ref: Ref, slot: Int) -> Ref? {
+  if not 0 <= slot < slots_in(schema, file, ref) { return none }
+  body = Int(ref.at) + 8
+  match schema.shapes.get(ref.shape) {
+    some(:table(table)) =>
+      target_of(file, body + table.fields[slot].position, table.fields[slot].slot)
+    some(:list(item)) => target_of(file, body + 4 * slot, item)
+    else => none
+  }
+}
+
+spec fn target_of(file: [u8], position: Int, slot: Slot) -> Ref? {
+  :link(link) = slot else return none
+  at = u32_at(file, position)
+  if at == 0 and link.is_optional { none } else { Ref { at: u32(at), shape: link.shape } }
+}
