@@ -56,6 +56,9 @@ type Visit {
 }
 
 type Walk {
+  schema: read Schema,
+  file: [u8],
+  limits: Limits,
   stack: List<Visit> = [],
   statuses: Map<Ref, Status> = Map(),
   examined: List<Ref> = [],
@@ -64,12 +67,12 @@ type Walk {
 
 pub fn check(schema: Schema, file: [u8], limits: Limits) -> Accepted fails Rejection {
   root = objects.root(schema, file) catch e { fail :bad_header(e) }
-  var walk = Walk {}
-  walk.enter(schema, file, limits, root, limits.max_size - objects.file_header_size)
+  var walk = Walk { schema, file, limits }
+  walk.enter(root, limits.max_size - objects.file_header_size)
   loop {
     visit = walk.stack[walk.stack.size - 1]
     if visit.slot < visit.slot_count {
-      walk.follow_slot(schema, file, limits)
+      walk.follow_slot()
       continue
     }
 
@@ -89,21 +92,21 @@ pub fn check(schema: Schema, file: [u8], limits: Limits) -> Accepted fails Rejec
 
 // If the slot leads to a new object, this enters that, and stays at the slot. The walk comes back
 // to it once the object is finished.
-fn Walk.follow_slot(edit self, schema: Schema, file: [u8], limits: Limits) fails Rejection {
+fn Walk.follow_slot(edit self) fails Rejection {
   top = @stack.size - 1
   visit = @stack[top]
-  child = objects.child(schema, file, visit.ref, visit.slot) else {
+  child = objects.child(@schema, @file, visit.ref, visit.slot) else {
     @stack[top].slot += 1
     return
   }
 
   // Sizes are compared with what's left of the limit before they're added, so no sum can overflow.
   room = visit.room - visit.so_far.size
-  status = @statuses.get(child.ref) else return @enter(schema, file, limits, child.ref, room)
+  status = @statuses.get(child.ref) else return @enter(child.ref, room)
   match status {
     :open(level) => fail @rejection(child.ref, :cycle(level))
     :finished(measure) => {
-      @check_limits(limits, child.ref, measure, room)
+      @check_limits(child.ref, measure, room)
       so_far = Measure {
         size: visit.so_far.size + measure.size,
         depth: max(visit.so_far.depth, measure.depth + 1),
@@ -114,9 +117,8 @@ fn Walk.follow_slot(edit self, schema: Schema, file: [u8], limits: Limits) fails
   }
 }
 
-fn Walk.enter(edit self, schema: Schema, file: [u8], limits: Limits, ref: Ref, room: Int)
-    fails Rejection {
-  size = objects.examine(schema, file, ref) catch defect { fail @rejection(ref, :defect(defect)) }
+fn Walk.enter(edit self, ref: Ref, room: Int) fails Rejection {
+  size = objects.examine(@schema, @file, ref) catch defect { fail @rejection(ref, :defect(defect)) }
 
   // This can't wait until the end of the walk. Objects that overlap could each be nearly as large
   // as the file, and examining them all would take quadratic time.
@@ -125,10 +127,10 @@ fn Walk.enter(edit self, schema: Schema, file: [u8], limits: Limits, ref: Ref, r
   }
 
   so_far = Measure { size, depth: 1 }
-  @check_limits(limits, ref, so_far, room)
+  @check_limits(ref, so_far, room)
 
   @statuses[ref] = :open(@stack.size)
-  slot_count = objects.slot_count(schema, file, ref)
+  slot_count = objects.slot_count(@schema, @file, ref)
   @stack.push(Visit { ref, slot_count, slot: 0, so_far, room })
 }
 
@@ -140,10 +142,10 @@ fn Walk.leave(edit self) -> Measure {
 }
 
 // Fails if an object that measures this much can't be placed where the walk is.
-fn Walk.check_limits(self, limits: Limits, ref: Ref, measure: Measure, room: Int) fails Rejection {
-  if measure.size > room { fail @rejection(ref, :too_large(limits.max_size)) }
-  if measure.depth > limits.max_depth - @stack.size {
-    fail @rejection(ref, :too_deep(limits.max_depth))
+fn Walk.check_limits(self, ref: Ref, measure: Measure, room: Int) fails Rejection {
+  if measure.size > room { fail @rejection(ref, :too_large(@limits.max_size)) }
+  if measure.depth > @limits.max_depth - @stack.size {
+    fail @rejection(ref, :too_deep(@limits.max_depth))
   }
 }
 
