@@ -2,8 +2,11 @@
 //
 // The walk goes depth first, and remembers each object's size and depth, so that a shared object
 // is added up again but not examined again. It keeps its own stack, since the file sets the depth.
+part checker_proof
+
 import ./footprint { Footprint }
 import ./objects { BadHeader, Defect, Ref }
+import ./safety
 import ./schema { Schema, ShapeId }
 
 pub type Amount = Int where it >= 0
@@ -66,10 +69,28 @@ type Walk {
 }
 
 pub fn check(schema: Schema, file: [u8], limits: Limits) -> Accepted fails Rejection {
+  spec start = safety.root_of(schema, file)
+
+  // Every object that can be reached is well formed, there's no cycle, and the depth is exact.
+  claim if succeeds {
+    safety.is_sound(schema, file, start, result.depth)
+      and not safety.is_sound(schema, file, start, result.depth - 1)
+      and result.depth <= limits.max_depth
+  }
+
+  // The expanded size is exact, and within the limit.
+  claim if succeeds {
+    result.expanded_size == 8 + safety.expanded_size(schema, file, start, limits.max_depth)
+      and result.expanded_size <= limits.max_size
+  }
+
   root = objects.root(schema, file) catch e { fail :bad_header(e) }
   var walk = Walk { schema, file, limits }
   walk.enter(root, limits.max_size - objects.file_header_size)
   loop {
+    invariant identical(walk.schema, schema) and walk.file == file and walk.limits == limits
+    invariant walk.is_under_way() and walk.has_true_measures()
+
     visit = walk.stack[walk.stack.size - 1]
     if visit.slot < visit.slot_count {
       walk.follow_slot()
@@ -93,6 +114,10 @@ pub fn check(schema: Schema, file: [u8], limits: Limits) -> Accepted fails Rejec
 // If the slot leads to a new object, this enters that, and stays at the slot. The walk comes back
 // to it once the object is finished.
 fn Walk.follow_slot(edit self) fails Rejection {
+  proved require @is_under_way() and @has_true_measures()
+  proved require @stack[@stack.size - 1].slot < @stack[@stack.size - 1].slot_count
+  claim if succeeds { @is_under_way() and @has_true_measures() }
+
   top = @stack.size - 1
   visit = @stack[top]
   child = objects.child(@schema, @file, visit.ref, visit.slot) else {
@@ -107,6 +132,9 @@ fn Walk.follow_slot(edit self) fails Rejection {
     :open(level) => fail @rejection(child.ref, :cycle(level))
     :finished(measure) => {
       @check_limits(child.ref, measure, room)
+      proof adding_a_child(
+        @schema, @file, visit.ref, visit.slot, visit.so_far.depth, child.ref, measure.depth,
+      )
       so_far = Measure {
         size: visit.so_far.size + measure.size,
         depth: max(visit.so_far.depth, measure.depth + 1),
@@ -118,6 +146,15 @@ fn Walk.follow_slot(edit self) fails Rejection {
 }
 
 fn Walk.enter(edit self, ref: Ref, room: Int) fails Rejection {
+  proved require @has_true_measures()
+  claim if succeeds { @has_true_measures() }
+  claim if succeeds {
+    @stack.size == old @stack.size + 1
+      and @stack[..old @stack.size] == old @stack
+      and @stack[old @stack.size].ref == ref
+      and @stack[old @stack.size].room == room
+  }
+
   size = objects.examine(@schema, @file, ref) catch defect { fail @rejection(ref, :defect(defect)) }
 
   // This can't wait until the end of the walk. Objects that overlap could each be nearly as large
@@ -135,7 +172,14 @@ fn Walk.enter(edit self, ref: Ref, room: Int) fails Rejection {
 }
 
 fn Walk.leave(edit self) -> Measure {
+  proved require @stack.size > 0 and @has_true_measures()
+  proved require @stack[@stack.size - 1].slot == @stack[@stack.size - 1].slot_count
+  claim @has_true_measures() and @stack == (old @stack)[..old @stack.size - 1]
+  claim result == (old @stack)[@stack.size].so_far
+  claim is_measure_of(@schema, @file, @limits, (old @stack)[@stack.size].ref, result)
+
   visit = @stack.pop() else never
+  proof finishing(@schema, @file, @limits, visit, @stack.size)
   @statuses[visit.ref] = :finished(visit.so_far)
   @examined.push(visit.ref)
   visit.so_far

@@ -84,3 +84,32 @@ spec fn target_of(file: [u8], position: Int, slot: Slot) -> Ref? {
   at = u32_at(file, position)
   if at == 0 and link.is_optional { none } else { Ref { at: u32(at), shape: link.shape } }
 }
+
+// Every path from this object meets only well-formed objects, and no more than `levels` of them. A
+// cycle makes paths of every length, so an object that leads to one is never sound.
+pub spec fn is_sound(schema: Schema, file: [u8], ref: Ref, levels: Int) -> Bool {
+  decreases levels
+
+  levels > 0
+    and is_well_formed(schema, file, ref)
+    and every slot in 0..slots_in(schema, file, ref) {
+      if child_of(schema, file, ref, slot) is some(child) {
+        is_sound(schema, file, child, levels - 1)
+      }
+    }
+}
+
+// The size of this many levels from an object down, if each offset led to a copy of its own.
+pub spec fn expanded_size(schema: Schema, file: [u8], ref: Ref, levels: Int) -> Int {
+  decreases levels
+  claim result >= 0
+
+  if levels <= 0 { return 0 }
+  size_of(file, ref.at) + range_list(0, slots_in(schema, file, ref)).sum(slot => {
+    if child_of(schema, file, ref, slot) is some(child) {
+      expanded_size(schema, file, child, levels - 1)
+    } else {
+      0
+    }
+  })
+}

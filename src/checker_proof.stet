@@ -1,0 +1,144 @@
+// Why the checker's claims hold: what's true at each step of the walk, and the lemmas that it
+// needs.
+part of checker
+
+// What one slot adds to an object's expanded size.
+spec fn slot_size(schema: Schema, file: [u8], ref: Ref, slot: Int, levels: Int) -> Int {
+  claim result >= 0
+
+  child = safety.child_of(schema, file, ref, slot) else return 0
+  safety.expanded_size(schema, file, child, levels)
+}
+
+// The expanded size of an object and its first few slots.
+spec fn size_up_to(schema: Schema, file: [u8], ref: Ref, slots: Int, levels: Int) -> Int {
+  decreases slots
+
+  if slots <= 0 { return safety.size_of(file, ref.at) }
+  size_up_to(schema, file, ref, slots - 1, levels) + slot_size(schema, file, ref, slots - 1, levels)
+}
+
+proof fn size_up_to_is_a_sum(schema: Schema, file: [u8], ref: Ref, slots: Int, levels: Int) {
+  require slots >= 0
+  decreases slots
+  claim size_up_to(schema, file, ref, slots, levels)
+    == safety.size_of(file, ref.at)
+      + range_list(0, slots).sum(slot => slot_size(schema, file, ref, slot, levels))
+
+  if slots > 0 { size_up_to_is_a_sum(schema, file, ref, slots - 1, levels) }
+}
+
+proof fn all_slots_make_the_size(schema: Schema, file: [u8], ref: Ref, levels: Int) {
+  require levels >= 0
+  claim size_up_to(schema, file, ref, safety.slots_in(schema, file, ref), levels)
+    == safety.expanded_size(schema, file, ref, levels + 1)
+
+  size_up_to_is_a_sum(schema, file, ref, safety.slots_in(schema, file, ref), levels)
+}
+
+// Once there are enough levels for an object, more of them change nothing.
+proof fn spare_levels(schema: Schema, file: [u8], ref: Ref, levels: Int, more: Int) {
+  require safety.is_sound(schema, file, ref, levels), levels <= more
+  decreases levels
+  claim safety.is_sound(schema, file, ref, more)
+  claim safety.expanded_size(schema, file, ref, more)
+    == safety.expanded_size(schema, file, ref, levels)
+
+  prove every slot in 0..safety.slots_in(schema, file, ref) {
+    if safety.child_of(schema, file, ref, slot) is some(child) {
+      safety.is_sound(schema, file, child, more - 1)
+        and safety.expanded_size(schema, file, child, more - 1)
+          == safety.expanded_size(schema, file, child, levels - 1)
+    }
+  } by {
+    if safety.child_of(schema, file, ref, slot) is some(child) {
+      spare_levels(schema, file, child, levels - 1, more - 1)
+    }
+  }
+}
+
+spec fn is_measure_of(
+  schema: Schema,
+  file: [u8],
+  limits: Limits,
+  ref: Ref,
+  measure: Measure,
+) -> Bool {
+  safety.is_sound(schema, file, ref, measure.depth)
+    and not safety.is_sound(schema, file, ref, measure.depth - 1)
+    and measure.size == safety.expanded_size(schema, file, ref, limits.max_depth)
+}
+
+spec fn are_slots_sound(schema: Schema, file: [u8], ref: Ref, slots: Int, levels: Int) -> Bool {
+  every slot in 0..slots {
+    if safety.child_of(schema, file, ref, slot) is some(child) {
+      safety.is_sound(schema, file, child, levels)
+    }
+  }
+}
+
+// A visit has the measure of its object and of the slots that are done, and is within the limits.
+spec fn is_measured(schema: Schema, file: [u8], limits: Limits, visit: Visit, level: Int) -> Bool {
+  safety.is_well_formed(schema, file, visit.ref)
+    and visit.slot <= visit.slot_count
+    and visit.slot_count == safety.slots_in(schema, file, visit.ref)
+    and visit.so_far.size == size_up_to(schema, file, visit.ref, visit.slot, limits.max_depth)
+    and visit.so_far.size <= visit.room
+    and 1 <= visit.so_far.depth <= limits.max_depth - level
+    and are_slots_sound(schema, file, visit.ref, visit.slot, visit.so_far.depth - 1)
+    and not safety.is_sound(schema, file, visit.ref, visit.so_far.depth - 1)
+}
+
+proof fn adding_a_child(
+  schema: Schema,
+  file: [u8],
+  ref: Ref,
+  slot: Int,
+  depth: Int,
+  child: Ref,
+  child_depth: Int,
+) {
+  require safety.child_of(schema, file, ref, slot) == child
+  require are_slots_sound(schema, file, ref, slot, depth - 1)
+  require safety.is_sound(schema, file, child, child_depth),
+    not safety.is_sound(schema, file, child, child_depth - 1)
+  claim are_slots_sound(schema, file, ref, slot + 1, max(depth - 1, child_depth))
+  claim not safety.is_sound(schema, file, ref, child_depth)
+
+  spec deepest = max(depth - 1, child_depth)
+  spare_levels(schema, file, child, child_depth, deepest)
+  prove every earlier in 0..slot {
+    if safety.child_of(schema, file, ref, earlier) is some(other) {
+      safety.is_sound(schema, file, other, deepest)
+    }
+  } by {
+    if safety.child_of(schema, file, ref, earlier) is some(other) {
+      spare_levels(schema, file, other, depth - 1, deepest)
+    }
+  }
+}
+
+proof fn finishing(schema: Schema, file: [u8], limits: Limits, visit: Visit, level: Int) {
+  require is_measured(schema, file, limits, visit, level),
+    visit.slot == visit.slot_count,
+    level >= 0
+  claim is_measure_of(schema, file, limits, visit.ref, visit.so_far)
+  claim safety.is_sound(schema, file, visit.ref, limits.max_depth)
+
+  all_slots_make_the_size(schema, file, visit.ref, limits.max_depth)
+  spare_levels(schema, file, visit.ref, visit.so_far.depth, limits.max_depth)
+  spare_levels(schema, file, visit.ref, visit.so_far.depth, limits.max_depth + 1)
+}
+
+spec fn Walk.has_true_measures(self) -> Bool {
+  (every level, visit in @stack { is_measured(@schema, @file, @limits, visit, level) })
+    and every ref, status in @statuses {
+      if status is :finished(measure) { is_measure_of(@schema, @file, @limits, ref, measure) }
+    }
+}
+
+spec fn Walk.is_under_way(self) -> Bool {
+  @stack.size > 0
+    and @stack[0].ref == safety.root_of(@schema, @file)
+    and @stack[0].room == @limits.max_size - 8
+}
