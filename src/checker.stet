@@ -37,7 +37,7 @@ pub data Step { shape: ShapeId, slot: Size }
 pub type Problem =
   | defect(Defect)
   | cycle(ancestor_steps: Size)  // This many of the path's steps lead to the same object.
-  | overlap(other_at: Size)
+  | overlap(other_at: u32)
   | too_large(limit: Amount)
   | too_deep(limit: Amount)
 
@@ -84,12 +84,16 @@ pub fn check(schema: Schema, file: [u8], limits: Limits) -> Accepted fails Rejec
       and result.expanded_size <= limits.max_size
   }
 
+  claim if succeeds {
+    safety.has_header(file) and safety.has_no_overlap(schema, file)
+  }
+
   root = objects.root(schema, file) catch e { fail :bad_header(e) }
   var walk = Walk { schema, file, limits }
   walk.enter(root, limits.max_size - objects.file_header_size)
   loop {
     invariant identical(walk.schema, schema) and walk.file == file and walk.limits == limits
-    invariant walk.is_under_way() and walk.has_true_measures()
+    invariant walk.is_under_way() and walk.is_consistent()
 
     visit = walk.stack[walk.stack.size - 1]
     if visit.slot < visit.slot_count {
@@ -99,6 +103,7 @@ pub fn check(schema: Schema, file: [u8], limits: Limits) -> Accepted fails Rejec
 
     measure = walk.leave()
     if walk.stack.is_empty() {
+      proof nothing_overlaps(walk)
       return Accepted {
         schema,
         file,
@@ -114,9 +119,9 @@ pub fn check(schema: Schema, file: [u8], limits: Limits) -> Accepted fails Rejec
 // If the slot leads to a new object, this enters that, and stays at the slot. The walk comes back
 // to it once the object is finished.
 fn Walk.follow_slot(edit self) fails Rejection {
-  proved require @is_under_way() and @has_true_measures()
+  proved require @is_under_way() and @is_consistent()
   proved require @stack[@stack.size - 1].slot < @stack[@stack.size - 1].slot_count
-  claim if succeeds { @is_under_way() and @has_true_measures() }
+  claim if succeeds { @is_under_way() and @is_consistent() }
 
   top = @stack.size - 1
   visit = @stack[top]
@@ -146,8 +151,10 @@ fn Walk.follow_slot(edit self) fails Rejection {
 }
 
 fn Walk.enter(edit self, ref: Ref, room: Int) fails Rejection {
-  proved require @has_true_measures()
-  claim if succeeds { @has_true_measures() }
+  proved require @is_consistent() and not @statuses.has(ref)
+  claim if succeeds { @statuses.has(ref) }
+  claim every other, _ in old @statuses { @statuses.has(other) }
+  claim if succeeds { @is_consistent() }
   claim if succeeds {
     @stack.size == old @stack.size + 1
       and @stack[..old @stack.size] == old @stack
@@ -159,9 +166,7 @@ fn Walk.enter(edit self, ref: Ref, room: Int) fails Rejection {
 
   // This can't wait until the end of the walk. Objects that overlap could each be nearly as large
   // as the file, and examining them all would take quadratic time.
-  if @footprint.add(ref.at, ref.at + size) is some(other_at) {
-    fail @rejection(ref, :overlap(other_at))
-  }
+  if @footprint.add(@file, ref.at) is some(other_at) { fail @rejection(ref, :overlap(other_at)) }
 
   so_far = Measure { size, depth: 1 }
   @check_limits(ref, so_far, room)
@@ -172,9 +177,10 @@ fn Walk.enter(edit self, ref: Ref, room: Int) fails Rejection {
 }
 
 fn Walk.leave(edit self) -> Measure {
-  proved require @stack.size > 0 and @has_true_measures()
+  proved require @stack.size > 0 and @is_consistent()
   proved require @stack[@stack.size - 1].slot == @stack[@stack.size - 1].slot_count
-  claim @has_true_measures() and @stack == (old @stack)[..old @stack.size - 1]
+  claim @is_consistent() and @stack == (old @stack)[..old @stack.size - 1]
+  claim every other, _ in old @statuses { @statuses.has(other) }
   claim result == (old @stack)[@stack.size].so_far
   claim is_measure_of(@schema, @file, @limits, (old @stack)[@stack.size].ref, result)
 

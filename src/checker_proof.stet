@@ -139,6 +139,75 @@ spec fn Walk.has_true_measures(self) -> Bool {
 
 spec fn Walk.is_under_way(self) -> Bool {
   @stack.size > 0
+    and @statuses.has(safety.root_of(@schema, @file))
     and @stack[0].ref == safety.root_of(@schema, @file)
     and @stack[0].room == @limits.max_size - 8
+}
+
+spec fn are_slots_seen(
+  schema: Schema,
+  file: [u8],
+  statuses: Map<Ref, Status>,
+  ref: Ref,
+  slots: Int,
+) -> Bool {
+  every slot in 0..slots {
+    if safety.child_of(schema, file, ref, slot) is some(child) { statuses.has(child) }
+  }
+}
+
+// No slot has been skipped, and the open objects are those on the stack.
+spec fn Walk.has_missed_nothing(self) -> Bool {
+  (every visit in @stack {
+    are_slots_seen(@schema, @file, @statuses, visit.ref, visit.slot) and @statuses.has(visit.ref)
+  })
+    and every ref, status in @statuses {
+      match status {
+        :open(level) => level < @stack.size and @stack[level].ref == ref
+        :finished(_) =>
+          are_slots_seen(@schema, @file, @statuses, ref, safety.slots_in(@schema, @file, ref))
+      }
+    }
+}
+
+spec fn Walk.has_true_footprint(self) -> Bool {
+  @footprint.is_true_of(@file) and every ref, _ in @statuses { @footprint.has_object(ref.at) }
+}
+
+spec fn Walk.is_consistent(self) -> Bool {
+  safety.has_header(@file)
+    and @has_true_measures()
+    and @has_missed_nothing()
+    and @has_true_footprint()
+}
+
+spec fn Walk.is_over(self) -> Bool {
+  @has_missed_nothing() and @stack.size == 0 and @statuses.has(safety.root_of(@schema, @file))
+}
+
+proof fn everything_was_seen(walk: Walk, ref: Ref, steps: Int) {
+  require walk.is_over(), safety.is_within(walk.schema, walk.file, ref, steps)
+  decreases steps
+  claim walk.statuses.has(ref)
+
+  if steps > 0 {
+    prove every parent: Ref {
+      if safety.is_within(walk.schema, walk.file, parent, steps - 1) { walk.statuses.has(parent) }
+    } by {
+      everything_was_seen(walk, parent, steps - 1)
+    }
+  }
+}
+
+proof fn nothing_overlaps(walk: Walk) {
+  require walk.is_over(), walk.has_true_footprint()
+  claim safety.has_no_overlap(walk.schema, walk.file)
+
+  prove every ref: Ref {
+    every steps: Size {
+      if safety.is_within(walk.schema, walk.file, ref, steps) { walk.statuses.has(ref) }
+    }
+  } by {
+    everything_was_seen(walk, ref, steps)
+  }
 }

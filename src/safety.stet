@@ -113,3 +113,30 @@ pub spec fn expanded_size(schema: Schema, file: [u8], ref: Ref, levels: Int) -> 
     }
   })
 }
+
+// This object is found by following no more than `steps` offsets from the root.
+pub spec fn is_within(schema: Schema, file: [u8], ref: Ref, steps: Int) -> Bool {
+  decreases steps
+
+  if steps <= 0 { return ref == root_of(schema, file) }
+  ref == root_of(schema, file) or any parent: Ref {
+    is_within(schema, file, parent, steps - 1) and any slot in 0..slots_in(schema, file, parent) {
+      child_of(schema, file, parent, slot) == ref
+    }
+  }
+}
+
+pub spec fn is_reachable(schema: Schema, file: [u8], ref: Ref) -> Bool {
+  any steps: Size { is_within(schema, file, ref, steps) }
+}
+
+// Each reachable object ends before any later one starts.
+pub spec fn has_no_overlap(schema: Schema, file: [u8]) -> Bool {
+  every a: Ref {
+    every b: Ref {
+      if is_reachable(schema, file, a) and is_reachable(schema, file, b) and a.at < b.at {
+        a.at + size_of(file, a.at) <= b.at
+      }
+    }
+  }
+}
