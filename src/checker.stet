@@ -71,7 +71,10 @@ type Walk {
 pub fn check(schema: Schema, file: [u8], limits: Limits) -> Accepted fails Rejection {
   spec start = safety.root_of(schema, file)
 
-  // Every object that can be reached is well formed, there's no cycle, and the depth is exact.
+  // Every safe file is accepted, and no other.
+  claim succeeds == safety.is_safe(schema, file, limits.max_size, limits.max_depth)
+
+  // The depth is exact, and within the limit.
   claim if succeeds {
     safety.is_sound(schema, file, start, result.depth)
       and not safety.is_sound(schema, file, start, result.depth - 1)
@@ -122,6 +125,7 @@ fn Walk.follow_slot(edit self) fails Rejection {
   proved require @is_under_way() and @is_consistent()
   proved require @stack[@stack.size - 1].slot < @stack[@stack.size - 1].slot_count
   claim if succeeds { @is_under_way() and @is_consistent() }
+  claim if (old self).is_file_safe() { succeeds }
 
   top = @stack.size - 1
   visit = @stack[top]
@@ -130,12 +134,22 @@ fn Walk.follow_slot(edit self) fails Rejection {
     return
   }
 
+  proof if @is_file_safe() { a_child_fits(@schema, @file, @limits, visit, top, child.ref) }
+  prove safety.is_within(@schema, @file, child.ref, @stack.size)
+
   // Sizes are compared with what's left of the limit before they're added, so no sum can overflow.
   room = visit.room - visit.so_far.size
   status = @statuses.get(child.ref) else return @enter(child.ref, room)
   match status {
     :open(level) => fail @rejection(child.ref, :cycle(level))
     :finished(measure) => {
+      proof depth_is_the_least(
+        @schema,
+        @file,
+        child.ref,
+        measure.depth,
+        @limits.max_depth - @stack.size,
+      )
       @check_limits(child.ref, measure, room)
       proof adding_a_child(
         @schema, @file, visit.ref, visit.slot, visit.so_far.depth, child.ref, measure.depth,
@@ -152,6 +166,14 @@ fn Walk.follow_slot(edit self) fails Rejection {
 
 fn Walk.enter(edit self, ref: Ref, room: Int) fails Rejection {
   proved require @is_consistent() and not @statuses.has(ref)
+  proved require safety.is_within(@schema, @file, ref, @stack.size)
+  proved require if @is_file_safe() {
+    fits(@schema, @file, @limits, ref, @stack.size, room) and every visit in @stack {
+      full_size(@schema, @file, @limits, ref) < full_size(@schema, @file, @limits, visit.ref)
+    }
+  }
+
+  claim if (old self).is_file_safe() { succeeds }
   claim if succeeds { @statuses.has(ref) }
   claim every other, _ in old @statuses { @statuses.has(other) }
   claim if succeeds { @is_consistent() }
@@ -162,6 +184,7 @@ fn Walk.enter(edit self, ref: Ref, room: Int) fails Rejection {
       and @stack[old @stack.size].room == room
   }
 
+  prove safety.is_reachable(@schema, @file, ref)
   size = objects.examine(@schema, @file, ref) catch defect { fail @rejection(ref, :defect(defect)) }
 
   // This can't wait until the end of the walk. Objects that overlap could each be nearly as large
@@ -181,6 +204,7 @@ fn Walk.leave(edit self) -> Measure {
   proved require @stack[@stack.size - 1].slot == @stack[@stack.size - 1].slot_count
   claim @is_consistent() and @stack == (old @stack)[..old @stack.size - 1]
   claim every other, _ in old @statuses { @statuses.has(other) }
+  claim safety.is_sound(@schema, @file, (old @stack)[@stack.size].ref, @limits.max_depth)
   claim result == (old @stack)[@stack.size].so_far
   claim is_measure_of(@schema, @file, @limits, (old @stack)[@stack.size].ref, result)
 

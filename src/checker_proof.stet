@@ -179,6 +179,8 @@ spec fn Walk.is_consistent(self) -> Bool {
     and @has_true_measures()
     and @has_missed_nothing()
     and @has_true_footprint()
+    and @has_only_reachable_objects()
+    and (not @is_file_safe() or @has_room())
 }
 
 spec fn Walk.is_over(self) -> Bool {
@@ -209,5 +211,88 @@ proof fn nothing_overlaps(walk: Walk) {
     }
   } by {
     everything_was_seen(walk, ref, steps)
+  }
+}
+
+// The rest shows that a safe file is never refused.
+
+spec fn Walk.is_file_safe(self) -> Bool {
+  safety.is_safe(@schema, @file, @limits.max_size, @limits.max_depth)
+}
+
+spec fn full_size(schema: Schema, file: [u8], limits: Limits, ref: Ref) -> Int {
+  safety.expanded_size(schema, file, ref, limits.max_depth)
+}
+
+spec fn fits(schema: Schema, file: [u8], limits: Limits, ref: Ref, level: Int, room: Int) -> Bool {
+  safety.is_sound(schema, file, ref, limits.max_depth - level)
+    and full_size(schema, file, limits, ref) <= room
+}
+
+// In a safe file, each object on the stack fits where it is. It's also smaller than those that
+// hold it, so it can't be one of them.
+spec fn Walk.has_room(self) -> Bool {
+  every level, visit in @stack {
+    fits(@schema, @file, @limits, visit.ref, level, visit.room) and every above in 0..level {
+      full_size(@schema, @file, @limits, visit.ref)
+        < full_size(@schema, @file, @limits, @stack[above].ref)
+    }
+  }
+}
+
+spec fn Walk.has_only_reachable_objects(self) -> Bool {
+  (every level, visit in @stack { safety.is_within(@schema, @file, visit.ref, level) })
+    and every at: u32 {
+      if @footprint.has_object(at) {
+        any ref: Ref { ref.at == at and safety.is_reachable(@schema, @file, ref) }
+      }
+    }
+}
+
+proof fn later_slots_only_add(
+  schema: Schema,
+  file: [u8],
+  ref: Ref,
+  slots: Int,
+  more: Int,
+  levels: Int,
+) {
+  require 0 <= slots <= more
+  decreases more
+  claim size_up_to(schema, file, ref, slots, levels) <= size_up_to(schema, file, ref, more, levels)
+
+  if slots < more {
+    later_slots_only_add(schema, file, ref, slots, more - 1, levels)
+  }
+}
+
+proof fn a_child_fits(
+  schema: Schema,
+  file: [u8],
+  limits: Limits,
+  visit: Visit,
+  level: Int,
+  child: Ref,
+) {
+  require level >= 0, is_measured(schema, file, limits, visit, level)
+  require safety.child_of(schema, file, visit.ref, visit.slot) == child
+  require fits(schema, file, limits, visit.ref, level, visit.room)
+  claim fits(schema, file, limits, child, level + 1, visit.room - visit.so_far.size)
+  claim full_size(schema, file, limits, child) < full_size(schema, file, limits, visit.ref)
+
+  spec levels = limits.max_depth
+  later_slots_only_add(schema, file, visit.ref, 0, visit.slot, levels)
+  later_slots_only_add(schema, file, visit.ref, visit.slot + 1, visit.slot_count, levels)
+  all_slots_make_the_size(schema, file, visit.ref, levels)
+  spare_levels(schema, file, visit.ref, levels - level, levels)
+  spare_levels(schema, file, visit.ref, levels - level, levels + 1)
+}
+
+proof fn depth_is_the_least(schema: Schema, file: [u8], ref: Ref, depth: Int, levels: Int) {
+  require not safety.is_sound(schema, file, ref, depth - 1)
+  claim if safety.is_sound(schema, file, ref, levels) { depth <= levels }
+
+  if safety.is_sound(schema, file, ref, levels) and levels < depth {
+    spare_levels(schema, file, ref, levels, depth - 1)
   }
 }

@@ -140,3 +140,11 @@ pub spec fn has_no_overlap(schema: Schema, file: [u8]) -> Bool {
     }
   }
 }
+
+pub spec fn is_safe(schema: Schema, file: [u8], max_size: Int, max_depth: Int) -> Bool {
+  root = root_of(schema, file)
+  has_header(file)
+    and is_sound(schema, file, root, max_depth)
+    and 8 + expanded_size(schema, file, root, max_depth) <= max_size
+    and has_no_overlap(schema, file)
+}
