@@ -91,12 +91,21 @@ pub fn check(schema: Schema, file: [u8], limits: Limits) -> Accepted fails Rejec
     safety.has_header(file) and safety.has_no_overlap(schema, file)
   }
 
+  // The walk ends, and never examines an object twice as one type.
+  claim terminates
+  claim before objects.examine(_, _, ref) { not objects.examine(ref: ref) called }
+
   root = objects.root(schema, file) catch e { fail :bad_header(e) }
   var walk = Walk { schema, file, limits }
   walk.enter(root, limits.max_size - objects.file_header_size)
   loop {
     invariant identical(walk.schema, schema) and walk.file == file and walk.limits == limits
     invariant walk.is_under_way() and walk.is_consistent()
+    invariant every ref: Ref {
+      if objects.examine(ref: ref) called { walk.statuses.has(ref) }
+    }
+
+    decreases ((1 << 32) - walk.statuses.size, walk.stack.size, walk.slots_left())
 
     visit = walk.stack[walk.stack.size - 1]
     if visit.slot < visit.slot_count {
@@ -125,6 +134,13 @@ fn Walk.follow_slot(edit self) fails Rejection {
   proved require @is_under_way() and @is_consistent()
   proved require @stack[@stack.size - 1].slot < @stack[@stack.size - 1].slot_count
   claim if succeeds { @is_under_way() and @is_consistent() }
+  claim if succeeds {
+    @statuses.size > old @statuses.size
+      or (@statuses.size == old @statuses.size
+        and @stack.size == old @stack.size
+        and @slots_left() < (old self).slots_left())
+  }
+
   claim if (old self).is_file_safe() { succeeds }
 
   top = @stack.size - 1
@@ -174,7 +190,7 @@ fn Walk.enter(edit self, ref: Ref, room: Int) fails Rejection {
   }
 
   claim if (old self).is_file_safe() { succeeds }
-  claim if succeeds { @statuses.has(ref) }
+  claim if succeeds { @statuses.has(ref) and @statuses.size > old @statuses.size }
   claim every other, _ in old @statuses { @statuses.has(other) }
   claim if succeeds { @is_consistent() }
   claim if succeeds {
@@ -205,6 +221,7 @@ fn Walk.leave(edit self) -> Measure {
   claim @is_consistent() and @stack == (old @stack)[..old @stack.size - 1]
   claim every other, _ in old @statuses { @statuses.has(other) }
   claim safety.is_sound(@schema, @file, (old @stack)[@stack.size].ref, @limits.max_depth)
+  claim @statuses.size == old @statuses.size
   claim result == (old @stack)[@stack.size].so_far
   claim is_measure_of(@schema, @file, @limits, (old @stack)[@stack.size].ref, result)
 

@@ -137,6 +137,11 @@ spec fn Walk.has_true_measures(self) -> Bool {
     }
 }
 
+spec fn Walk.slots_left(self) -> Int {
+  visit = @stack.last() else return 0
+  visit.slot_count - visit.slot
+}
+
 spec fn Walk.is_under_way(self) -> Bool {
   @stack.size > 0
     and @statuses.has(safety.root_of(@schema, @file))
