@@ -34,6 +34,13 @@ pub type Accepted {
 // One field or item on the way from the root.
 pub data Step { shape: ShapeId, slot: Size }
 
+// The object that these steps lead to from the root, if each is a slot of the object before it.
+pub spec fn end_of(schema: Schema, file: [u8], path: [Step]) -> Ref? {
+  step = path.last() else return safety.root_of(schema, file)
+  parent = try end_of(schema, file, path[..path.size - 1])
+  if parent.shape == step.shape { safety.child_of(schema, file, parent, step.slot) } else { none }
+}
+
 pub type Problem =
   | defect(Defect)
   | cycle(ancestor_steps: Size)  // This many of the path's steps lead to the same object.
@@ -91,6 +98,9 @@ pub fn check(schema: Schema, file: [u8], limits: Limits) -> Accepted fails Rejec
     safety.has_header(file) and safety.has_no_overlap(schema, file)
   }
 
+  // A rejection's path leads to the object that it names.
+  claim if fails :bad_object(path, target, _) { end_of(schema, file, path) == target }
+
   // The walk ends, and never examines an object twice as one type.
   claim terminates
   claim before objects.examine(_, _, ref) { not objects.examine(ref: ref) called }
@@ -134,6 +144,7 @@ fn Walk.follow_slot(edit self) fails Rejection {
   proved require @is_under_way() and @is_consistent()
   proved require @stack[@stack.size - 1].slot < @stack[@stack.size - 1].slot_count
   claim if succeeds { @is_under_way() and @is_consistent() }
+  claim if fails :bad_object(path, target, _) { end_of(@schema, @file, path) == target }
   claim if succeeds {
     @statuses.size > old @statuses.size
       or (@statuses.size == old @statuses.size
@@ -182,7 +193,7 @@ fn Walk.follow_slot(edit self) fails Rejection {
 
 fn Walk.enter(edit self, ref: Ref, room: Int) fails Rejection {
   proved require @is_consistent() and not @statuses.has(ref)
-  proved require safety.is_within(@schema, @file, ref, @stack.size)
+  proved require safety.is_within(@schema, @file, ref, @stack.size) and @is_next(@stack.size, ref)
   proved require if @is_file_safe() {
     fits(@schema, @file, @limits, ref, @stack.size, room) and every visit in @stack {
       full_size(@schema, @file, @limits, ref) < full_size(@schema, @file, @limits, visit.ref)
@@ -193,6 +204,7 @@ fn Walk.enter(edit self, ref: Ref, room: Int) fails Rejection {
   claim if succeeds { @statuses.has(ref) and @statuses.size > old @statuses.size }
   claim every other, _ in old @statuses { @statuses.has(other) }
   claim if succeeds { @is_consistent() }
+  claim if fails :bad_object(path, target, _) { end_of(@schema, @file, path) == target }
   claim if succeeds {
     @stack.size == old @stack.size + 1
       and @stack[..old @stack.size] == old @stack
@@ -234,6 +246,8 @@ fn Walk.leave(edit self) -> Measure {
 
 // Fails if an object that measures this much can't be placed where the walk is.
 fn Walk.check_limits(self, ref: Ref, measure: Measure, room: Int) fails Rejection {
+  proved require @is_a_path() and @is_next(@stack.size, ref)
+
   if measure.size > room { fail @rejection(ref, :too_large(@limits.max_size)) }
   if measure.depth > @limits.max_depth - @stack.size {
     fail @rejection(ref, :too_deep(@limits.max_depth))
@@ -241,9 +255,10 @@ fn Walk.check_limits(self, ref: Ref, measure: Measure, room: Int) fails Rejectio
 }
 
 fn Walk.rejection(self, target: Ref, problem: Problem) -> Rejection {
-  :bad_object(
-    @stack.map(visit => Step { shape: visit.ref.shape, slot: visit.slot }),
-    target,
-    problem,
-  )
+  proved require @is_a_path() and @is_next(@stack.size, target)
+  claim result is :bad_object(steps, named, _) and end_of(@schema, @file, steps) == named
+
+  path = @stack.map(visit => Step { shape: visit.ref.shape, slot: visit.slot })
+  proof steps_follow_the_stack(self, path, target)
+  :bad_object(path, target, problem)
 }

@@ -184,6 +184,7 @@ spec fn Walk.is_consistent(self) -> Bool {
     and @has_true_measures()
     and @has_missed_nothing()
     and @has_true_footprint()
+    and @is_a_path()
     and @has_only_reachable_objects()
     and (not @is_file_safe() or @has_room())
 }
@@ -216,6 +217,31 @@ proof fn nothing_overlaps(walk: Walk) {
     }
   } by {
     everything_was_seen(walk, ref, steps)
+  }
+}
+
+// This is where the stack's first `level` visits lead.
+spec fn Walk.is_next(self, level: Int, ref: Ref) -> Bool {
+  if level == 0 { return ref == safety.root_of(@schema, @file) }
+  @stack.get(level - 1) is some(parent)
+    and safety.child_of(@schema, @file, parent.ref, parent.slot) == ref
+}
+
+spec fn Walk.is_a_path(self) -> Bool {
+  every level, visit in @stack { @is_next(level, visit.ref) }
+}
+
+proof fn steps_follow_the_stack(walk: Walk, path: [Step], target: Ref) {
+  require walk.is_a_path(), path.size <= walk.stack.size, walk.is_next(path.size, target)
+  require every level, step in path {
+    step.shape == walk.stack[level].ref.shape and step.slot == walk.stack[level].slot
+  }
+
+  decreases path.size
+  claim end_of(walk.schema, walk.file, path) == target
+
+  if path.size > 0 {
+    steps_follow_the_stack(walk, path[..path.size - 1], walk.stack[path.size - 1].ref)
   }
 }
 
