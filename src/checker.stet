@@ -30,6 +30,8 @@ pub type Accepted {
   // Each object, after all that it leads to, and once for each type that's claimed for it.
   pub readonly examined: List<Ref>,
 }
+  claim safety.has_header(@file)
+  claim every ref in @examined { safety.is_well_formed(@schema, @file, ref) }
 
 // One field or item on the way from the root.
 pub data Step { shape: ShapeId, slot: Size }
@@ -101,8 +103,9 @@ pub fn check(schema: Schema, file: [u8], limits: Limits) -> Accepted fails Rejec
   // A rejection's path leads to the object that it names.
   claim if fails :bad_object(path, target, _) { end_of(schema, file, path) == target }
 
-  // The walk ends, and never examines an object twice as one type.
+  // The walk ends without a panic, and never examines an object twice as one type.
   claim terminates
+  claim never panics
   claim before objects.examine(_, _, ref) { not objects.examine(ref: ref) called }
 
   root = objects.root(schema, file) catch e { fail :bad_header(e) }
@@ -192,7 +195,7 @@ fn Walk.follow_slot(edit self) fails Rejection {
 }
 
 fn Walk.enter(edit self, ref: Ref, room: Int) fails Rejection {
-  proved require @is_consistent() and not @statuses.has(ref)
+  proved require @is_consistent() and not @statuses.has(ref) and ref.shape < @schema.shapes.size
   proved require safety.is_within(@schema, @file, ref, @stack.size) and @is_next(@stack.size, ref)
   proved require if @is_file_safe() {
     fits(@schema, @file, @limits, ref, @stack.size, room) and every visit in @stack {

@@ -185,6 +185,7 @@ spec fn Walk.is_consistent(self) -> Bool {
     and @has_missed_nothing()
     and @has_true_footprint()
     and @is_a_path()
+    and (every ref in @examined { safety.is_well_formed(@schema, @file, ref) })
     and @has_only_reachable_objects()
     and (not @is_file_safe() or @has_room())
 }

@@ -114,6 +114,7 @@ pub fn size_at(file: [u8], at: u32) -> Size {
 // How many slots have to be searched for offsets: a table's fields, or a list's items if they're
 // offsets.
 pub fn slot_count(schema: Schema, file: [u8], ref: Ref) -> Size {
+  proved require safety.is_well_formed(schema, file, ref)
   claim result == safety.slots_in(schema, file, ref)
 
   match schema.shapes[ref.shape] {
@@ -128,8 +129,11 @@ pub data Child { position: Size, ref: Ref }
 
 // Returns none if the slot holds a scalar, or an optional offset that's 0.
 pub fn child(schema: Schema, file: [u8], ref: Ref, slot: Size) -> Child? {
-  claim if slot < safety.slots_in(schema, file, ref) {
-    result?.ref == safety.child_of(schema, file, ref, slot)
+  proved require safety.is_well_formed(schema, file, ref)
+  proved require slot < safety.slots_in(schema, file, ref)
+  claim result?.ref == safety.child_of(schema, file, ref, slot)
+  claim if result is some(found) {
+    found.ref.shape < schema.shapes.size and found.position + 4 <= safety.size_of(file, ref.at)
   }
 
   (in_body, contents) = match schema.shapes[ref.shape] {

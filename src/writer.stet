@@ -4,6 +4,8 @@
 import ./checker { Accepted }
 import ./objects
 
+must only panic explicitly
+
 pub fn in_standard_order(accepted: Accepted) -> List<u8> {
   (schema, file) = (accepted.schema, accepted.file)
   var output = copy file[..objects.file_header_size]
