@@ -27,6 +27,15 @@ data Options {
 
 Options is cli.Cli { schema as "SCHEMA", file as "FILE", out as "-o --out OUT" }
 
+// The only thing that's ever written is the standard order of a file that has been accepted.
+claim before io.save(_, contents, _) {
+  last checker.check returned _
+    and last writer.in_standard_order returned output
+    and contents == output
+}
+
+claim never uses files except [files.read, io.save]
+
 // A failure that isn't the untrusted file's fault.
 type Trouble { message: Text }
 
@@ -60,6 +69,8 @@ fn is_output_an_input(options: Options) -> Bool {
 }
 
 fn run(options: Options) -> u8 {
+  claim if succeeds and result == 0 { checker.check returned _ }
+
   if is_output_an_input(options) { fail Trouble { message: "--out is one of the inputs" } }
   schema = read_schema(options.schema)
   verdict = check_file(options, schema) catch checker.Rejection(rejection) {
