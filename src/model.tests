@@ -66,7 +66,6 @@ fn Unpacked.add(edit self, file: [u8], at: Int, type: Type, ancestors: [Int]) fa
 
   @size += 8 + body.size
   @depth = max(@depth, ancestors.size + 1)
-  @extents.add((at, at + 8 + body.size))
   offsets = offsets_in(type, body.size / 4)
   @contents.add("({type.name} {codec.hex(body[4 * offsets.size..])}")
   for i, (child_type, is_optional) in offsets {
@@ -79,6 +78,7 @@ fn Unpacked.add(edit self, file: [u8], at: Int, type: Type, ancestors: [Int]) fa
   }
 
   @contents.add(")")
+  @extents.add((at, at + 8 + body.size))  // So they're listed in the standard order.
 }
 
 fn unpack(file: [u8]) -> Unpacked? {
@@ -199,6 +199,7 @@ fn expect_agreement(file: [u8], limits: Limits) -> Text {
   output = writer.in_standard_order(accepted)
   written = unpack(output) else panic("the output isn't safe")
   expect written.contents == model.contents and written.extents.size == model.extents.size
+  expect written.extents.keys().is_sorted()
   expect output.size == 8 + model.extents.keys().sum(((start, end)) => end - start)
   "accepted"
 }

@@ -31,6 +31,21 @@ test "an object's size includes its header" {
   expect examine_as("Flagged", 'T', 2, [9, 9, 1]) == 11
 }
 
+// The proofs take these from the same table as the code does.
+test "each scalar has the code and the width that README.md gives it" {
+  names = ["bool", "u8", "i8", "u16", "i16", "u32", "i32", "u64", "i64", "f32", "f64"]
+  for i, width in [1, 1, 1, 2, 2, 4, 4, 8, 8, 4, 8] {
+    for size in 1..=width {
+      body = List.filled(size, u8(0))
+      if size == width {
+        expect examine_as("[{names[i]}]", 'L', u16(i + 1), body) == 8 + width
+      } else {
+        expect examine_as("[{names[i]}]", 'L', u16(i + 1), body) fails :partial_item(_, _)
+      }
+    }
+  }
+}
+
 test "one type can't pass for another" {
   expect examine_as("string", 'L', 2, "abc") fails :wrong_tag(Tag { kind: 'L', detail: 2 })
   expect examine_as("string", 'S', 1, "abc") fails :wrong_tag(_)
