@@ -113,6 +113,8 @@ pub fn check(schema: Schema, file: [u8], limits: Limits) -> Accepted fails Rejec
   walk.enter(root, limits.max_size - objects.file_header_size)
   loop {
     invariant identical(walk.schema, schema) and walk.file == file and walk.limits == limits
+
+    // The proof rests on this. checker_proof.stet spells it out.
     invariant walk.is_under_way() and walk.is_consistent()
     invariant every ref: Ref {
       if objects.examine(ref: ref) called { walk.statuses.has(ref) }

@@ -18,22 +18,10 @@ spec fn size_up_to(schema: Schema, file: [u8], ref: Ref, slots: Int, levels: Int
   size_up_to(schema, file, ref, slots - 1, levels) + slot_size(schema, file, ref, slots - 1, levels)
 }
 
-proof fn size_up_to_is_a_sum(schema: Schema, file: [u8], ref: Ref, slots: Int, levels: Int) {
-  require slots >= 0
-  decreases slots
-  claim size_up_to(schema, file, ref, slots, levels)
-    == safety.size_of(file, ref.at)
-      + range_list(0, slots).sum(slot => slot_size(schema, file, ref, slot, levels))
-
-  if slots > 0 { size_up_to_is_a_sum(schema, file, ref, slots - 1, levels) }
-}
-
 proof fn all_slots_make_the_size(schema: Schema, file: [u8], ref: Ref, levels: Int) {
   require levels >= 0
   claim size_up_to(schema, file, ref, safety.slots_in(schema, file, ref), levels)
     == safety.expanded_size(schema, file, ref, levels + 1)
-
-  size_up_to_is_a_sum(schema, file, ref, safety.slots_in(schema, file, ref), levels)
 }
 
 // Once there are enough levels for an object, more of them change nothing.
