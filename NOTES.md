@@ -28,3 +28,8 @@ README.md defines them. These are the places where the brief can be read in more
 ## Other rules
 - A file with several problems is rejected for the first one that's met, going depth first through
   fields and items in order.
+- A rejection for a limit names the place where unpacking in that order would pass the limit. If
+  that's inside a shared object that was already measured, the path stops at that object.
+- A path is never shortened, so the verdict on a very deep file can be megabytes long.
+- Every bit pattern of a number is accepted and written unchanged, including a float's NaNs.
+- If the verdict can't be printed, the exit code is 2, though OUT may already have been written.
