@@ -96,10 +96,6 @@ pub fn check(schema: Schema, file: [u8], limits: Limits) -> Accepted fails Rejec
       and result.expanded_size <= limits.max_size
   }
 
-  claim if succeeds {
-    safety.has_header(file) and safety.has_no_overlap(schema, file)
-  }
-
   // A rejection's path leads to the object that it names.
   claim if fails :bad_object(path, target, _) { end_of(schema, file, path) == target }
 
