@@ -32,4 +32,6 @@ README.md defines them. These are the places where the brief can be read in more
   that's inside a shared object that was already measured, the path stops at that object.
 - A path is never shortened, so the verdict on a very deep file can be megabytes long.
 - Every bit pattern of a number is accepted and written unchanged, including a float's NaNs.
+- Standard input counts as an input that OUT can't be, if /dev/stdin leads to that file. Nothing
+  says where a pipe's bytes came from, so `cat in | obuf SCHEMA - -o in` does replace `in`.
 - If the verdict can't be printed, the exit code is 2, though OUT may already have been written.

@@ -64,8 +64,10 @@ fn check_file(options: Options, schema: Schema) -> Text {
 
 fn is_output_an_input(options: Options) -> Bool {
   out = options.out else return false
-  io.is_same_file(out.path(), options.schema.path())
-    or (options.file.path() is some(path) and io.is_same_file(out.path(), path))
+
+  // `io.open_stdin` would miss a file that's open for writing too, or that has been partly read.
+  file = options.file.path() else "/dev/stdin"
+  io.is_same_file(out.path(), options.schema.path()) or io.is_same_file(out.path(), file)
 }
 
 fn run(options: Options) -> u8 {

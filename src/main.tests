@@ -88,8 +88,10 @@ test "an accepted file is written in the standard order, and writing that change
   with_tool(() => {
     expect run_command("schema shared -o once") == CommandResult { stdout: shared_verdict }
     expect run_command("schema once -o twice") == CommandResult { stdout: shared_verdict }
+    expect run_command("schema - -o piped", input: shared_file).stdout == shared_verdict
     once = read_file_bytes("once") else panic("nothing was written")
     expect once.size == shared_file.size - "junk".size and read_file_bytes("twice") == once
+    expect read_file_bytes("piped") == once
   })
 }
 

@@ -27,6 +27,27 @@ expect_exit 0 "$PROGRAM" "$schema" "$samples/shared.obuf" -o once
 expect_exit 0 "$PROGRAM" "$schema" once -o twice
 cmp once twice
 
+# OUT can't be an input by any name, nor the file that standard input is redirected from.
+cp "$samples/shared.obuf" in
+ln in hard
+ln -s in soft
+for name in in hard soft; do
+  expect_exit 2 "$PROGRAM" "$schema" in -o $name
+  expect_text err 'is one of the inputs'
+  expect_exit 2 "$PROGRAM" "$schema" - -o $name < in
+  expect_text err 'is one of the inputs'
+  expect_exit 2 "$PROGRAM" "$schema" - -o $name <> in
+  expect_text err 'is one of the inputs'
+done
+cmp in "$samples/shared.obuf"
+
+# Any other OUT is written, whether standard input is a file, a pipe or closed.
+for name in redirected piped closed; do echo old > $name; done
+expect_exit 0 "$PROGRAM" "$schema" - -o redirected < in
+cat in | expect_exit 0 "$PROGRAM" "$schema" - -o piped
+expect_exit 0 "$PROGRAM" "$schema" in -o closed <&-
+for name in redirected piped closed; do cmp once $name; done
+
 cat "$samples/bomb.obuf" | expect_exit 1 "$PROGRAM" "$schema" -
 expect_text out 'past the limit of 1073741824 bytes'
 
