@@ -36,14 +36,73 @@ pub fn Slot.width(self) -> Width {
 // The position is counted in bytes from the start of the table's body.
 pub data Field { name: Text, position: Size, slot: Slot }
 
-pub data Table { name: Text, number: u16, fields: List<Field>, body_size: Size }
-  where every field in fields { field.position + field.slot.width() <= body_size }
+spec fn Field.end(self) -> Int { @position + @slot.width() }
+
+// Where the first few fields end.
+spec fn end_of(fields: [Field], count: Int) -> Int {
+  field = fields.get(count - 1) else return 0
+  field.end()
+}
+
+// The fields follow one another from the start of the body, with no gaps, and share no byte.
+spec fn are_packed(fields: [Field]) -> Bool {
+  every later, field in fields {
+    field.position == end_of(fields, later)
+      and every earlier in 0..later { fields[earlier].end() <= field.position }
+  }
+}
+
+pub type Table {
+  pub readonly name: Text,
+  pub readonly number: u16,
+  pub readonly fields: List<Field>,
+  pub readonly body_size: Size,
+} where every field in fields { field.position + field.slot.width() <= body_size }
+  claim are_packed(@fields) and @body_size == end_of(@fields, @fields.size)
+
+pub fn Table.new(name: Str, number: u16, named_slots: [(Text, Slot)]) -> Table {
+  claim result.name == name and result.number == number
+  claim result.fields.map(field => (field.name, field.slot)) == named_slots
+
+  var fields = List<Field>(), body_size = 0
+  for done, (field_name, slot) in named_slots {
+    invariant fields.size == done and are_packed(fields) and body_size == end_of(fields, done)
+    invariant every i, field in fields {
+      field.end() <= body_size and (field.name, field.slot) == named_slots[i]
+    }
+
+    fields.push(Field { name: field_name, position: body_size, slot })
+    body_size += slot.width()
+  }
+
+  Table { name, number, fields, body_size }
+}
 
 // The type of an object.
 pub type Shape = string | list(Slot) | table(Table)
 
-pub data Schema { shapes: List<Shape>, root: ShapeId }
+pub spec fn Shape.table_number(self) -> u16? {
+  if self is :table(table) { table.number } else { none }
+}
+
+// No two tables have the same number, so none can pass for another.
+pub spec fn have_distinct_numbers(shapes: [Shape]) -> Bool {
+  every a, first in shapes {
+    every b, second in shapes {
+      if first is :table(_) and first.table_number() == second.table_number() { a == b }
+    }
+  }
+}
+
+pub type Schema { pub readonly shapes: List<Shape>, pub readonly root: ShapeId }
   where root < shapes.size and every shape in shapes { shape.links_below(shapes.size) }
+  claim have_distinct_numbers(@shapes) and @shapes[@root] is :table(_)
+
+pub fn Schema.new(take shapes: List<Shape>, root: ShapeId) -> Schema {
+  proved require have_distinct_numbers(shapes) and shapes.get(root) is some(:table(_))
+
+  Schema { shapes, root }
+}
 
 fn Shape.links_below(self, shape_count: Size) -> Bool {
   match self {

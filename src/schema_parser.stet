@@ -8,7 +8,7 @@
 //     table File = 2 { size: u64, contents: [u8] }
 //     root Folder
 import scan
-import ./schema { Field, Link, Scalar, Schema, Shape, ShapeId, Slot, Table }
+import ./schema { Link, Scalar, Schema, Shape, ShapeId, Slot, Table }
 
 const name_bytes = ascii_set_where(c => c is 'a'..='z' | 'A'..='Z' | '0'..='9' | '_')
 const string_shape: ShapeId = 0
@@ -24,10 +24,38 @@ type Parser {
   table_numbers: Set<u16> = Set(),
 }
 
+// Each table's number is its own, and a table's name only ever stands for a table.
+spec fn Parser.is_consistent(self) -> Bool {
+  (every a in 0..@shapes.size {
+    if @number_at(a) is some(number) {
+      @table_numbers.has(number)
+        and every b in 0..@shapes.size { a == b or @number_at(b) != number }
+    }
+  }) and every _, mention in @tables { @is_for_a_table(mention.shape) }
+}
+
+spec fn Parser.number_at(self, id: Int) -> u16? {
+  if @shapes.get(id) is some(some(:table(table))) { table.number } else { none }
+}
+
+spec fn Parser.is_for_a_table(self, id: Int) -> Bool {
+  @shapes.get(id) is some(none) or @shapes.get(id) is some(some(:table(_)))
+}
+
+// All that has been added since is lists, and mentions of tables.
+spec fn Parser.has_only_mentioned_since(self, earlier: Parser) -> Bool {
+  earlier.shapes.is_prefix_of(@shapes)
+    and identical(@table_numbers, earlier.table_numbers)
+    and every id in earlier.shapes.size..@shapes.size { @number_at(id) is none }
+}
+
 pub fn parse(text: Str) -> Schema fails scan.ParseError {
   var parser = Parser { input: scan.new(text, scan.Comments { line: "#" }) }
   var root: ShapeId? = none
   while parser.input.skip_to_token() is not none {
+    invariant parser.is_consistent()
+    invariant if root is some(id) { parser.is_for_a_table(id) }
+
     start = parser.input.offset()
     match parser.input.eat_word(name_bytes) {
       "table" => parser.read_table()
@@ -43,10 +71,10 @@ pub fn parse(text: Str) -> Schema fails scan.ParseError {
     }
   }
 
-  Schema {
-    shapes: parser.shapes.map(shape => shape else panic("every table has been declared")),
-    root: root else fail parser.input.error("expected a line such as `root Folder`"),
-  }
+  Schema(
+    parser.shapes.map(shape => shape else panic("every table has been declared")),
+    root else fail parser.input.error("expected a line such as `root Folder`"),
+  )
 }
 
 fn Parser.read_root(edit self) -> ShapeId {
@@ -56,6 +84,12 @@ fn Parser.read_root(edit self) -> ShapeId {
 }
 
 fn Parser.read_table(edit self) {
+  proved require @is_consistent()
+  claim if succeeds { @is_consistent() }
+  claim every id in 0..old @shapes.size {
+    if (old self).is_for_a_table(id) { @is_for_a_table(id) }
+  }
+
   (name, start) = @read_name()
   if is_built_in(name) { fail @input.error_at(start, "{name} is a built-in type") }
   shape = @table_shape(name, start)
@@ -64,21 +98,22 @@ fn Parser.read_table(edit self) {
   @input.expect_token("=")
   number = @read_table_number()
   @input.expect_token("\{")
-  var fields = List<Field>(), field_names = Set<Text>(), body_size = 0
+  var fields = List<(Text, Slot)>(), field_names = Set<Text>()
+  spec at_start = self
   while not @input.eat_token("}") {
+    invariant @is_consistent() and @has_only_mentioned_since(at_start)
+
     (field_name, field_start) = @read_name()
     if not field_names.add(field_name) {
       fail @input.error_at(field_start, "{name} already has a field called {field_name}")
     }
 
     @input.expect_token(":")
-    slot = @read_slot()
-    fields.push(Field { name: field_name, position: body_size, slot })
-    body_size += slot.width()
+    fields.push((field_name, @read_slot()))
     _ = @input.eat_token(",")
   }
 
-  @shapes[shape] = :table(Table { name, number, fields, body_size })
+  @shapes[shape] = :table(Table(name, number, fields))
 }
 
 // Two tables with one number could pass for each other.
@@ -96,11 +131,16 @@ fn Parser.read_table_number(edit self) -> u16 {
 
 // Reads a type from the inside out, so that deep nesting needs no recursion.
 fn Parser.read_slot(edit self) -> Slot {
+  proved require @is_consistent()
+  claim @is_consistent() and @has_only_mentioned_since(old self)
+
   var open_lists = 0
   while @input.eat_token("[") { open_lists += 1 }
 
   var slot = @read_named_slot()
   for _ in 0..open_lists {
+    invariant @is_consistent() and @has_only_mentioned_since(old self)
+
     @input.expect_token("]")
     shape = @list_shape(slot)
     slot = @read_link_to(shape)
