@@ -2,10 +2,11 @@
 //
 // The walk goes depth first, and remembers each object's size and depth, so that a shared object
 // is added up again but not examined again. It keeps its own stack, since the file sets the depth.
-part checker_proof
+part checker_proof, checker_order_proof
 
 import ./footprint { Footprint }
 import ./objects { BadHeader, Defect, Ref }
+import ./order
 import ./safety
 import ./schema { Schema, ShapeId }
 
@@ -32,6 +33,7 @@ pub type Accepted {
 }
   claim safety.has_header(@file)
   claim every ref in @examined { safety.is_well_formed(@schema, @file, ref) }
+  claim @examined == order.standard(@schema, @file)
 
 // One field or item on the way from the root.
 pub data Step { shape: ShapeId, slot: Size }
@@ -62,9 +64,10 @@ type Status = open(level: Size) | finished(Measure)
 type Visit {
   ref: Ref,
   slot_count: Size,
-  slot: Size,       // The slots before this one are done.
+  slot: Size,  // The slots before this one are done.
   so_far: Measure,  // of the object and those slots
-  room: Amount,     // how much of the size limit was left when the walk came to it
+  room: Amount,  // how much of the size limit was left when the walk came to it
+  listed_before: ProofOnly<List<Ref>>,  // the objects that were finished by then
 }
 
 type Walk {
@@ -111,7 +114,7 @@ pub fn check(schema: Schema, file: [u8], limits: Limits) -> Accepted fails Rejec
     invariant identical(walk.schema, schema) and walk.file == file and walk.limits == limits
 
     // The proof rests on this. checker_proof.stet spells it out.
-    invariant walk.is_under_way() and walk.is_consistent()
+    invariant walk.is_under_way() and walk.is_consistent() and walk.is_in_order()
     invariant every ref: Ref {
       if objects.examine(ref: ref) called { walk.statuses.has(ref) }
     }
@@ -142,9 +145,10 @@ pub fn check(schema: Schema, file: [u8], limits: Limits) -> Accepted fails Rejec
 // If the slot leads to a new object, this enters that, and stays at the slot. The walk comes back
 // to it once the object is finished.
 fn Walk.follow_slot(edit self) fails Rejection {
-  proved require @is_under_way() and @is_consistent()
+  proved require @is_under_way() and @is_consistent() and @is_in_order()
   proved require @stack[@stack.size - 1].slot < @stack[@stack.size - 1].slot_count
   claim if succeeds { @is_under_way() and @is_consistent() }
+  claim if succeeds { @is_in_order() }
   claim if fails :bad_object(path, target, _) { end_of(@schema, @file, path) == target }
   claim if succeeds {
     @statuses.size > old @statuses.size
@@ -195,6 +199,7 @@ fn Walk.follow_slot(edit self) fails Rejection {
 fn Walk.enter(edit self, ref: Ref, room: Int) fails Rejection {
   proved require @is_consistent() and not @statuses.has(ref) and ref.shape < @schema.shapes.size
   proved require safety.is_within(@schema, @file, ref, @stack.size) and @is_next(@stack.size, ref)
+  proved require @is_in_order() and @has_just_arrived()
   proved require if @is_file_safe() {
     fits(@schema, @file, @limits, ref, @stack.size, room) and every visit in @stack {
       full_size(@schema, @file, @limits, ref) < full_size(@schema, @file, @limits, visit.ref)
@@ -205,6 +210,7 @@ fn Walk.enter(edit self, ref: Ref, room: Int) fails Rejection {
   claim if succeeds { @statuses.has(ref) and @statuses.size > old @statuses.size }
   claim every other, _ in old @statuses { @statuses.has(other) }
   claim if succeeds { @is_consistent() }
+  claim if succeeds { @is_in_order() }
   claim if fails :bad_object(path, target, _) { end_of(@schema, @file, path) == target }
   claim if succeeds {
     @stack.size == old @stack.size + 1
@@ -225,16 +231,25 @@ fn Walk.enter(edit self, ref: Ref, room: Int) fails Rejection {
 
   @statuses[ref] = :open(@stack.size)
   slot_count = objects.slot_count(@schema, @file, ref)
-  @stack.push(Visit { ref, slot_count, slot: 0, so_far, room })
+  @stack.push(Visit {
+    ref,
+    slot_count,
+    slot: 0,
+    so_far,
+    room,
+    listed_before: proof_only(@examined),
+  })
 }
 
 fn Walk.leave(edit self) -> Measure {
-  proved require @stack.size > 0 and @is_consistent()
+  proved require @stack.size > 0 and @is_consistent() and @is_in_order()
   proved require @stack[@stack.size - 1].slot == @stack[@stack.size - 1].slot_count
   claim @is_consistent() and @stack == (old @stack)[..old @stack.size - 1]
   claim every other, _ in old @statuses { @statuses.has(other) }
   claim safety.is_sound(@schema, @file, (old @stack)[@stack.size].ref, @limits.max_depth)
   claim @statuses.size == old @statuses.size
+  claim if @stack.size > 0 { @is_in_order() }
+  claim if @stack.size == 0 { @examined == order.standard(@schema, @file) }
   claim result == (old @stack)[@stack.size].so_far
   claim is_measure_of(@schema, @file, @limits, (old @stack)[@stack.size].ref, result)
 
