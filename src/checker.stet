@@ -31,7 +31,7 @@ pub type Accepted {
   // Each object, after all that it leads to, and once for each type that's claimed for it.
   pub readonly examined: List<Ref>,
 }
-  claim safety.has_header(@file)
+  claim safety.is_readable(@schema, @file)
   claim every ref in @examined { safety.is_well_formed(@schema, @file, ref) }
   claim @examined == order.standard(@schema, @file)
 
@@ -130,6 +130,7 @@ pub fn check(schema: Schema, file: [u8], limits: Limits) -> Accepted fails Rejec
     measure = walk.leave()
     if walk.stack.is_empty() {
       proof nothing_overlaps(walk)
+      proof spare_levels(schema, file, start, limits.max_depth, safety.all_levels)
       return Accepted {
         schema,
         file,
@@ -219,7 +220,7 @@ fn Walk.enter(edit self, ref: Ref, room: Int) fails Rejection {
       and @stack[old @stack.size].room == room
   }
 
-  prove safety.is_reachable(@schema, @file, ref)
+  proof safety.within_is_reachable(@schema, @file, ref, @stack.size)
   size = objects.examine(@schema, @file, ref) catch defect { fail @rejection(ref, :defect(defect)) }
 
   // This can't wait until the end of the walk. Objects that overlap could each be nearly as large

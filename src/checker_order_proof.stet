@@ -3,7 +3,7 @@ part of checker
 
 // What has been finished once the first few slots of the visit at this level are done.
 spec fn listed_after(schema: Schema, file: [u8], visit: Visit, slots: Int, level: Int) -> [Ref] {
-  order.after_slots(schema, file, visit.listed_before, visit.ref, slots, order.all_levels - level)
+  order.after_slots(schema, file, visit.listed_before, visit.ref, slots, safety.all_levels - level)
 }
 
 // What had been finished when the walk came to this level.

@@ -201,11 +201,11 @@ proof fn nothing_overlaps(walk: Walk) {
   claim safety.has_no_overlap(walk.schema, walk.file)
 
   prove every ref: Ref {
-    every steps: Size {
-      if safety.is_within(walk.schema, walk.file, ref, steps) { walk.statuses.has(ref) }
+    every steps: safety.Steps {
+      if safety.is_within(walk.schema, walk.file, ref, steps.count) { walk.statuses.has(ref) }
     }
   } by {
-    everything_was_seen(walk, ref, steps)
+    everything_was_seen(walk, ref, steps.count)
   }
 }
 

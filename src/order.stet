@@ -1,11 +1,10 @@
 // The standard order, as README.md says it: depth first from the root, through fields and items in
 // order, with each object after all that it leads to. Like safety.stet, this never runs.
+part order_proof
+
 import ./objects { Ref }
 import ./safety
 import ./schema { Schema }
-
-// The recursion needs a limit, since a file may have a cycle. No accepted file is deeper than this.
-pub const all_levels = Int.max_value()
 
 // Adds to a list all that an object's first few slots lead to, apart from what's listed already.
 pub spec fn after_slots(
@@ -29,5 +28,21 @@ pub spec fn after_slots(
 // An object is listed once for each type that's claimed for it.
 pub spec fn standard(schema: Schema, file: [u8]) -> [Ref] {
   root = safety.root_of(schema, file)
-  after_slots(schema, file, [], root, safety.slots_in(schema, file, root), all_levels) + [root]
+  after_slots(schema, file, [], root, safety.slots_in(schema, file, root), safety.all_levels)
+    + [root]
+}
+
+// An object that's listed under several types is only written the first time.
+pub spec fn is_first(listed: [Ref], index: Int) -> Bool {
+  listed.get(index) is some(ref) and every earlier in 0..index { listed[earlier].at != ref.at }
+}
+
+// The size of a file that has just the first few of these objects, with no gaps.
+pub spec fn packed_size(file: [u8], listed: [Ref], count: Int) -> Int {
+  decreases count
+  claim result >= 8
+
+  ref = listed.get(count - 1) else return 8
+  packed_size(file, listed, count - 1)
+    + if is_first(listed, count - 1) { safety.size_of(file, ref.at) } else { 0 }
 }

@@ -126,8 +126,13 @@ pub spec fn is_within(schema: Schema, file: [u8], ref: Ref, steps: Int) -> Bool 
   }
 }
 
+// A count with no upper limit, which a plain Int in an `any` would have.
+pub spec data Steps { count: Int }
+
 pub spec fn is_reachable(schema: Schema, file: [u8], ref: Ref) -> Bool {
-  any steps: Size { is_within(schema, file, ref, steps) }
+  any steps: Steps {
+    steps.count >= 0 and is_within(schema, file, ref, steps.count)
+  }
 }
 
 // Each reachable object ends before any later one starts.
@@ -147,4 +152,35 @@ pub spec fn is_safe(schema: Schema, file: [u8], max_size: Int, max_depth: Int) -
     and is_sound(schema, file, root, max_depth)
     and 8 + expanded_size(schema, file, root, max_depth) <= max_size
     and has_no_overlap(schema, file)
+}
+
+// A recursion over a file needs a limit, in case of a cycle. No accepted file is deeper than this.
+pub const all_levels = Int.max_value()
+
+// The file is safe, whatever size it would expand to.
+pub spec fn is_readable(schema: Schema, file: [u8]) -> Bool {
+  has_header(file)
+    and is_sound(schema, file, root_of(schema, file), all_levels)
+    and has_no_overlap(schema, file)
+}
+
+pub proof fn within_is_reachable(schema: Schema, file: [u8], ref: Ref, count: Int) {
+  require count >= 0, is_within(schema, file, ref, count)
+  claim is_reachable(schema, file, ref)
+
+  spec steps = Steps { count }
+  prove is_within(schema, file, ref, steps.count)
+}
+
+pub proof fn a_child_is_reachable(schema: Schema, file: [u8], parent: Ref, slot: Int, child: Ref) {
+  require is_reachable(schema, file, parent), child_of(schema, file, parent, slot) == child
+  claim is_reachable(schema, file, child)
+
+  prove every steps: Steps {
+    if steps.count >= 0 and is_within(schema, file, parent, steps.count) {
+      is_reachable(schema, file, child)
+    }
+  } by {
+    within_is_reachable(schema, file, child, steps.count + 1)
+  }
 }

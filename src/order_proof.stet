@@ -1,0 +1,179 @@
+// What the writer needs to know about the standard order of a readable file.
+part of order
+
+pub spec fn are_slots_listed(
+  schema: Schema,
+  file: [u8],
+  listed: [Ref],
+  ref: Ref,
+  slots: Int,
+) -> Bool {
+  every slot in 0..slots {
+    if safety.child_of(schema, file, ref, slot) is some(child) { listed.has(child) }
+  }
+}
+
+// Each object is reachable and well formed, and comes after those that it leads to.
+pub spec fn has_children_first(schema: Schema, file: [u8], listed: [Ref]) -> Bool {
+  every i, ref in listed {
+    safety.is_reachable(schema, file, ref)
+      and safety.is_well_formed(schema, file, ref)
+      and are_slots_listed(schema, file, listed[..i], ref, safety.slots_in(schema, file, ref))
+  }
+}
+
+proof fn listing_a_parent(schema: Schema, file: [u8], listed: [Ref], ref: Ref) {
+  require has_children_first(schema, file, listed)
+  require safety.is_reachable(schema, file, ref), safety.is_well_formed(schema, file, ref)
+  require are_slots_listed(schema, file, listed, ref, safety.slots_in(schema, file, ref))
+  claim has_children_first(schema, file, listed + [ref])
+}
+
+proof fn listing_slots(
+  schema: Schema,
+  file: [u8],
+  listed: [Ref],
+  ref: Ref,
+  slots: Int,
+  levels: Int,
+) {
+  require has_children_first(schema, file, listed)
+  require safety.is_reachable(schema, file, ref), safety.is_sound(schema, file, ref, levels)
+  decreases (levels, slots)
+
+  spec longer = after_slots(schema, file, listed, ref, slots, levels)
+  claim has_children_first(schema, file, longer)
+  claim every other in listed { longer.has(other) }
+  claim are_slots_listed(schema, file, longer, ref, slots)
+
+  if slots > 0 {
+    listing_slots(schema, file, listed, ref, slots - 1, levels)
+    spec earlier = after_slots(schema, file, listed, ref, slots - 1, levels)
+    if safety.child_of(schema, file, ref, slots - 1) is some(child) and not earlier.has(child) {
+      spec count = safety.slots_in(schema, file, child)
+      safety.a_child_is_reachable(schema, file, ref, slots - 1, child)
+      listing_slots(schema, file, earlier, child, count, levels - 1)
+      listing_a_parent(
+        schema,
+        file,
+        after_slots(schema, file, earlier, child, count, levels - 1),
+        child,
+      )
+    }
+  }
+}
+
+proof fn none_is_left_out(schema: Schema, file: [u8], listed: [Ref], steps: Int) {
+  require has_children_first(schema, file, listed), listed.has(safety.root_of(schema, file))
+  decreases steps
+  claim every ref: Ref {
+    if safety.is_within(schema, file, ref, steps) { listed.has(ref) }
+  }
+
+  if steps > 0 { none_is_left_out(schema, file, listed, steps - 1) }
+}
+
+pub proof fn lists_what_is_reachable(schema: Schema, file: [u8]) {
+  require safety.is_readable(schema, file)
+  claim has_children_first(schema, file, standard(schema, file))
+  claim every ref: Ref {
+    standard(schema, file).has(ref) == safety.is_reachable(schema, file, ref)
+  }
+
+  spec root = safety.root_of(schema, file)
+  spec count = safety.slots_in(schema, file, root)
+  safety.within_is_reachable(schema, file, root, 0)
+  listing_slots(schema, file, [], root, count, safety.all_levels)
+  listing_a_parent(
+    schema,
+    file,
+    after_slots(schema, file, [], root, count, safety.all_levels),
+    root,
+  )
+  prove every steps: safety.Steps {
+    every ref: Ref {
+      if safety.is_within(schema, file, ref, steps.count) { standard(schema, file).has(ref) }
+    }
+  } by {
+    none_is_left_out(schema, file, standard(schema, file), steps.count)
+  }
+}
+
+// The size of those of the first few objects that start in this range.
+spec fn size_between(file: [u8], listed: [Ref], count: Int, low: Int, high: Int) -> Int {
+  decreases count
+
+  ref = listed.get(count - 1) else return 0
+  size_between(file, listed, count - 1, low, high)
+    + if is_first(listed, count - 1) and low <= ref.at < high {
+      safety.size_of(file, ref.at)
+    } else {
+      0
+    }
+}
+
+proof fn splitting_at_a_gap(
+  file: [u8],
+  listed: [Ref],
+  count: Int,
+  low: Int,
+  from: Int,
+  to: Int,
+  high: Int,
+) {
+  require 0 <= count <= listed.size, low <= from <= to <= high
+  require every i in 0..count { not from <= listed[i].at < to }
+  decreases count
+  claim size_between(file, listed, count, low, high)
+    == size_between(file, listed, count, low, from) + size_between(file, listed, count, to, high)
+
+  if count > 0 {
+    splitting_at_a_gap(file, listed, count - 1, low, from, to, high)
+  }
+}
+
+spec fn are_apart(file: [u8], listed: [Ref]) -> Bool {
+  every a in listed {
+    every b in listed {
+      if a.at < b.at { a.at + safety.size_of(file, a.at) <= b.at }
+    }
+  }
+}
+
+// The last object cuts the range in two, and the others each fit on one side of it.
+proof fn a_range_has_room(file: [u8], listed: [Ref], count: Int, low: Int, high: Int) {
+  require 0 <= count <= listed.size, low <= high, are_apart(file, listed)
+  require every ref in listed {
+    if low <= ref.at < high { ref.at + safety.size_of(file, ref.at) <= high }
+  }
+
+  decreases count
+  claim size_between(file, listed, count, low, high) <= high - low
+
+  if listed.get(count - 1) is some(ref) {
+    a_range_has_room(file, listed, count - 1, low, high)
+    if is_first(listed, count - 1) and low <= ref.at < high {
+      spec end = ref.at + safety.size_of(file, ref.at)
+      splitting_at_a_gap(file, listed, count - 1, low, ref.at, end, high)
+      a_range_has_room(file, listed, count - 1, low, ref.at)
+      a_range_has_room(file, listed, count - 1, end, high)
+    }
+  }
+}
+
+proof fn every_object_counts(file: [u8], listed: [Ref], count: Int) {
+  require every ref in listed { 8 <= ref.at < file.size }
+  decreases count
+  claim packed_size(file, listed, count) == 8 + size_between(file, listed, count, 8, file.size)
+
+  if count > 0 { every_object_counts(file, listed, count - 1) }
+}
+
+pub proof fn packing_never_grows(schema: Schema, file: [u8], listed: [Ref], count: Int) {
+  require safety.is_readable(schema, file), has_children_first(schema, file, listed)
+  require 0 <= count <= listed.size
+  claim packed_size(file, listed, count) <= file.size
+
+  every_object_counts(file, listed, count)
+  a_range_has_room(file, listed, count, 8, file.size)
+}
