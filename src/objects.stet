@@ -4,6 +4,7 @@
 //   object   a u16 kind, a u16 detail, the u32 size of its body, and the body
 //
 // An offset is counted in bytes from the start of the file.
+import ./copies
 import ./safety
 import ./schema { Link, Schema, Shape, ShapeId, Slot }
 
@@ -135,6 +136,8 @@ pub fn child(schema: Schema, file: [u8], ref: Ref, slot: Size) -> Child? {
   claim if result is some(found) {
     found.ref.shape < schema.shapes.size and found.position + 4 <= safety.size_of(file, ref.at)
   }
+
+  claim if result is some(found) { found.position == copies.position_of(schema, ref, slot) }
 
   (in_body, contents) = match schema.shapes[ref.shape] {
     :string => return none

@@ -3,7 +3,7 @@
 import ./objects { Ref }
 import ./schema { Schema, Slot }
 
-spec fn byte_at(file: [u8], at: Int) -> Int {
+pub spec fn byte_at(file: [u8], at: Int) -> Int {
   if 0 <= at < file.size { file[at] } else { 0 }
 }
 

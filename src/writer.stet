@@ -1,35 +1,70 @@
 // Writes an accepted file in the standard order: depth first from the root, through fields and
 // items in order, with each object just after the last new one that it leads to. So every offset
 // points backward, and the root comes last.
+part writer_proof
+
 import ./checker { Accepted }
-import ./objects
+import ./copies { Moves, place }
+import ./objects { Ref }
+import ./order
+import ./safety
+import ./schema { Schema }
 
 must only panic explicitly
 
 pub fn in_standard_order(accepted: Accepted) -> List<u8> {
-  (schema, file) = (accepted.schema, accepted.file)
+  // The output has the input's data, in the standard order, and nothing else.
+  claim copies.is_standard_form(accepted.schema, accepted.file, result)
+  claim result.size <= accepted.file.size
+  claim terminates
+  claim never panics
+
+  (schema, file, listed) = (accepted.schema, accepted.file, accepted.examined)
+  proof order.lists_what_is_reachable(schema, file)
   var output = copy file[..objects.file_header_size]
-  var moved_to = Map<u32, u32>()
-  for ref in accepted.examined {
+  var moves = Moves()
+  for done, ref in listed {
+    invariant is_written(schema, file, listed, done, output, moves) and output[..4] == file[..4]
+
     // An object's tag fixes where its offsets are, so any type that it passed as will do.
-    if moved_to.has(ref.at) { continue }
-    start = output.size
-    output.extend(file[ref.at..ref.at + objects.size_at(file, ref.at)])
-    for slot in 0..objects.slot_count(schema, file, ref) {
-      child = objects.child(schema, file, ref, slot) else continue
-      output.store_le32(start + child.position, new_offset(moved_to, child.ref.at))
+    if moves.has(ref.at) {
+      proof skipping_an_object(schema, file, listed, done, output, moves)
+      continue
     }
 
-    moved_to[ref.at] = u32.of(start) else panic("objects that don't overlap fit in the file's size")
+    proof order.packing_never_grows(schema, file, listed, done + 1)
+    proof children_are_written(schema, file, listed, done, moves, done)
+    spec before = (output, moves)
+    start = u32(output.size)
+    add_object(edit output, schema, file, ref, moves)
+    moves[ref.at] = start
+    proof adding_an_object(schema, file, listed, done, before.0, before.1, output, moves)
   }
 
-  output.store_le32(
-    objects.root_position,
-    new_offset(moved_to, file.load_le32(objects.root_position)),
-  )
+  proof order.packing_never_grows(schema, file, listed, listed.size)
+  spec without_root = output
+  output.store_le32(objects.root_position, moves[file.load_le32(objects.root_position)])
+  proof setting_the_root(schema, file, without_root, moves, output)
   output
 }
 
-fn new_offset(moved_to: Map<u32, u32>, at: u32) -> u32 {
-  moved_to.get(at) else panic("an object is written before any offset that leads to it")
+fn add_object(edit output: List<u8>, schema: Schema, file: [u8], ref: Ref, moves: Moves) {
+  proved require safety.is_well_formed(schema, file, ref)
+  proved require has_known_offsets(schema, file, ref, moves) and 8 <= output.size < 1 << 32
+  claim (old output).is_prefix_of(output)
+  claim output.size == old output.size + safety.size_of(file, ref.at)
+  claim copies.is_copied(schema, file, ref, output, old output.size, moves)
+
+  proof copies.offsets_are_apart(schema, file, ref)
+  start = output.size
+  output.extend(file[ref.at..ref.at + objects.size_at(file, ref.at)])
+  for slot in 0..objects.slot_count(schema, file, ref) {
+    invariant output.size == start + safety.size_of(file, ref.at)
+    invariant (old output).is_prefix_of(output)
+    invariant is_partly_copied(schema, file, ref, output, start, moves, slot)
+
+    proof copies.an_offset_names_its_child(schema, file, ref, slot)
+    child = objects.child(schema, file, ref, slot) else continue
+    output.store_le32(start + child.position, moves[child.ref.at])
+  }
 }

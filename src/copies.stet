@@ -1,0 +1,104 @@
+// What it means for one file to hold the same data as another, and to be its standard form. The
+// writer is proved against these definitions, so they call none of its code. They never run.
+part copies_proof
+
+import ./objects { Ref }
+import ./order
+import ./safety { byte_at, size_of, slots_in, u32_at }
+import ./schema { Schema }
+
+// The place of each object in the second file, by its place in the first.
+pub type Moves = Map<u32, u32>
+
+// An offset of 0 leads to no object, and stays 0.
+pub spec fn place(moves: Moves, at: Int) -> Int {
+  if 0 < at < 1 << 32 { moves.get(u32(at)) else 0 } else { 0 }
+}
+
+pub spec fn is_an_offset(schema: Schema, ref: Ref, slot: Int) -> Bool {
+  match schema.shapes.get(ref.shape) {
+    some(:table(table)) => table.fields.get(slot) is some(field) and field.slot is :link(_)
+    some(:list(item)) => item is :link(_)
+    else => false
+  }
+}
+
+// Where a slot that's an offset is, in bytes from the start of its object.
+pub spec fn position_of(schema: Schema, ref: Ref, slot: Int) -> Int {
+  if schema.shapes.get(ref.shape) is some(:table(table)) and table.fields.get(slot) is some(field) {
+    8 + field.position
+  } else {
+    8 + 4 * slot
+  }
+}
+
+pub spec fn is_in_an_offset(schema: Schema, file: [u8], ref: Ref, byte: Int) -> Bool {
+  any slot in 0..slots_in(schema, file, ref) {
+    is_an_offset(schema, ref, slot) and 0 <= byte - position_of(schema, ref, slot) < 4
+  }
+}
+
+// The other file has this object at `to`, byte for byte, except that its offsets follow the moves.
+pub spec fn is_copied(
+  schema: Schema,
+  file: [u8],
+  ref: Ref,
+  other: [u8],
+  to: Int,
+  moves: Moves,
+) -> Bool {
+  8 <= to
+    and to + size_of(file, ref.at) <= other.size
+    and (every byte in 0..size_of(file, ref.at) {
+      is_in_an_offset(schema, file, ref, byte)
+        or byte_at(other, to + byte) == byte_at(file, ref.at + byte)
+    })
+    and every slot in 0..slots_in(schema, file, ref) {
+      if is_an_offset(schema, ref, slot) {
+        u32_at(other, to + position_of(schema, ref, slot))
+          == place(moves, u32_at(file, ref.at + position_of(schema, ref, slot)))
+      }
+    }
+}
+
+pub spec fn are_placed_apart(file: [u8], moves: Moves, a: Int, b: Int) -> Bool {
+  place(moves, a) + size_of(file, a) <= place(moves, b)
+    or place(moves, b) + size_of(file, b) <= place(moves, a)
+}
+
+// The other file has one copy of each reachable object, and its root is the root's. So it has the
+// same data, what was shared is still shared, and what was separate is still separate.
+pub spec fn has_same_data(schema: Schema, file: [u8], other: [u8], moves: Moves) -> Bool {
+  safety.has_header(other)
+    and u32_at(other, 4) == place(moves, u32_at(file, 4))
+    and every ref: Ref {
+      if safety.is_reachable(schema, file, ref) {
+        is_copied(schema, file, ref, other, place(moves, ref.at), moves) and every second: Ref {
+          if safety.is_reachable(schema, file, second) and second.at != ref.at {
+            are_placed_apart(file, moves, ref.at, second.at)
+          }
+        }
+      }
+    }
+}
+
+// The first few of these objects follow one another from the end of the file's header.
+pub spec fn are_packed(file: [u8], listed: [Ref], count: Int, moves: Moves) -> Bool {
+  every i, ref in listed {
+    if i < count and order.is_first(listed, i) {
+      place(moves, ref.at) == order.packed_size(file, listed, i)
+    }
+  }
+}
+
+pub spec fn is_standard_form_by(schema: Schema, file: [u8], other: [u8], moves: Moves) -> Bool {
+  listed = order.standard(schema, file)
+  has_same_data(schema, file, other, moves)
+    and are_packed(file, listed, listed.size, moves)
+    and other.size == order.packed_size(file, listed, listed.size)
+}
+
+// The other file has the same data, in the standard order, and nothing else.
+pub spec fn is_standard_form(schema: Schema, file: [u8], other: [u8]) -> Bool {
+  any moves: Moves { is_standard_form_by(schema, file, other, moves) }
+}
