@@ -1,6 +1,6 @@
 // What it means for one file to hold the same data as another, and to be its standard form. The
 // writer is proved against these definitions, so they call none of its code. They never run.
-part copies_proof
+part copies_proof, copies_safety_proof
 
 import ./objects { Ref }
 import ./order
@@ -12,6 +12,8 @@ pub type Moves = Map<u32, u32>
 
 // An offset of 0 leads to no object, and stays 0.
 pub spec fn place(moves: Moves, at: Int) -> Int {
+  claim 0 <= result < 1 << 32
+
   if 0 < at < 1 << 32 { moves.get(u32(at)) else 0 } else { 0 }
 }
 
@@ -80,6 +82,33 @@ pub spec fn has_same_data(schema: Schema, file: [u8], other: [u8], moves: Moves)
         }
       }
     }
+}
+
+spec fn measure_alike(
+  schema: Schema,
+  file: [u8],
+  ref: Ref,
+  other: [u8],
+  twin: Ref,
+  levels: Int,
+) -> Bool {
+  safety.is_sound(schema, other, twin, levels) == safety.is_sound(schema, file, ref, levels)
+    and safety.expanded_size(schema, other, twin, levels)
+      == safety.expanded_size(schema, file, ref, levels)
+}
+
+// The two files have the same depth and the same expanded size.
+pub spec fn has_same_measures(schema: Schema, file: [u8], other: [u8]) -> Bool {
+  every levels: Int {
+    measure_alike(
+      schema,
+      file,
+      safety.root_of(schema, file),
+      other,
+      safety.root_of(schema, other),
+      levels,
+    )
+  }
 }
 
 // The first few of these objects follow one another from the end of the file's header.

@@ -3,7 +3,7 @@
 // points backward, and the root comes last.
 part writer_proof
 
-import ./checker { Accepted }
+import ./checker { Accepted, Limits }
 import ./copies { Moves, place }
 import ./objects { Ref }
 import ./order
@@ -16,6 +16,14 @@ pub fn in_standard_order(accepted: Accepted) -> List<u8> {
   // The output has the input's data, in the standard order, and nothing else.
   claim copies.is_standard_form(accepted.schema, accepted.file, result)
   claim result.size <= accepted.file.size
+
+  // It has the same depth and expanded size, and is safe within any limits that the input is.
+  claim copies.has_same_measures(accepted.schema, accepted.file, result)
+  claim every limits: Limits {
+    safety.is_safe(accepted.schema, result, limits.max_size, limits.max_depth)
+      == safety.is_safe(accepted.schema, accepted.file, limits.max_size, limits.max_depth)
+  }
+
   claim terminates
   claim never panics
 
@@ -45,6 +53,7 @@ pub fn in_standard_order(accepted: Accepted) -> List<u8> {
   spec without_root = output
   output.store_le32(objects.root_position, moves[file.load_le32(objects.root_position)])
   proof setting_the_root(schema, file, without_root, moves, output)
+  proof copies.the_same_data_is_as_safe(schema, file, output, moves)
   output
 }
 

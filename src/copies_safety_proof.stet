@@ -1,0 +1,162 @@
+// Why a file with the same data as a safe one is safe too, and measures the same.
+part of copies
+
+spec fn moved(moves: Moves, ref: Ref) -> Ref {
+  Ref { at: u32(place(moves, ref.at)), shape: ref.shape }
+}
+
+spec fn is_a_move(schema: Schema, file: [u8], other: [u8], moves: Moves) -> Bool {
+  safety.is_readable(schema, file) and has_same_data(schema, file, other, moves)
+}
+
+proof fn a_copy_is_well_formed(schema: Schema, file: [u8], ref: Ref, other: [u8], moves: Moves) {
+  spec to = place(moves, ref.at)
+  spec size = size_of(file, ref.at)
+
+  require safety.is_well_formed(schema, file, ref), is_copied(schema, file, ref, other, to, moves)
+
+  claim size_of(other, to) == size
+  claim safety.is_well_formed(schema, other, moved(moves, ref))
+  claim slots_in(schema, other, moved(moves, ref)) == slots_in(schema, file, ref)
+
+  offsets_are_apart(schema, file, ref)
+  prove every byte in 0..8 { byte_at(other, to + byte) == byte_at(file, ref.at + byte) }
+  prove size_of(other, to) == size
+  match schema.shapes[ref.shape] {
+    :string | :list(:scalar(_)) => {
+      prove every byte in 0..size { byte_at(other, to + byte) == byte_at(file, ref.at + byte) }
+      prove other[to + 8..to + size] == file[ref.at + 8..ref.at + size]
+    }
+    :list(:link(_)) => {}
+    :table(table) => {
+      prove every field in table.fields {
+        if field.slot is :scalar(_) { not is_in_an_offset(schema, file, ref, 8 + field.position) }
+      }
+    }
+  }
+}
+
+// A reachable object's copy is well formed, and its slots lead to the copies of its children.
+proof fn a_copy_is_alike(schema: Schema, file: [u8], other: [u8], moves: Moves, ref: Ref) {
+  require is_a_move(schema, file, other, moves), safety.is_reachable(schema, file, ref)
+
+  spec twin = moved(moves, ref)
+  claim safety.is_well_formed(schema, file, ref) and safety.is_well_formed(schema, other, twin)
+  claim size_of(other, twin.at) == size_of(file, ref.at)
+  claim slots_in(schema, other, twin) == slots_in(schema, file, ref)
+  claim every slot in 0..slots_in(schema, file, ref) {
+    match safety.child_of(schema, file, ref, slot) {
+      some(child) => safety.is_reachable(schema, file, child)
+        and safety.child_of(schema, other, twin, slot) == moved(moves, child)
+      none => safety.child_of(schema, other, twin, slot) is none
+    }
+  } by {
+    if safety.child_of(schema, file, ref, slot) is some(child) {
+      safety.a_child_is_reachable(schema, file, ref, slot, child)
+    }
+
+    an_offset_names_its_child(schema, file, ref, slot)
+    an_offset_names_its_child(schema, other, twin, slot)
+  }
+
+  order.lists_what_is_reachable(schema, file)
+  a_copy_is_well_formed(schema, file, ref, other, moves)
+}
+
+proof fn a_copy_measures_the_same(
+  schema: Schema,
+  file: [u8],
+  other: [u8],
+  moves: Moves,
+  ref: Ref,
+  levels: Int,
+) {
+  require is_a_move(schema, file, other, moves), safety.is_reachable(schema, file, ref)
+  decreases levels
+  claim measure_alike(schema, file, ref, other, moved(moves, ref), levels)
+
+  if levels > 0 {
+    a_copy_is_alike(schema, file, other, moves, ref)
+    prove every slot in 0..slots_in(schema, file, ref) {
+      if safety.child_of(schema, file, ref, slot) is some(child) {
+        measure_alike(schema, file, child, other, moved(moves, child), levels - 1)
+      }
+    } by {
+      if safety.child_of(schema, file, ref, slot) is some(child) {
+        a_copy_measures_the_same(schema, file, other, moves, child, levels - 1)
+      }
+    }
+  }
+}
+
+spec fn is_a_copy(schema: Schema, file: [u8], moves: Moves, twin: Ref) -> Bool {
+  any ref: Ref {
+    safety.is_reachable(schema, file, ref) and moved(moves, ref) == twin
+  }
+}
+
+proof fn only_copies_are_reached(
+  schema: Schema,
+  file: [u8],
+  other: [u8],
+  moves: Moves,
+  steps: Int,
+) {
+  require is_a_move(schema, file, other, moves)
+  decreases steps
+  claim every twin: Ref {
+    if safety.is_within(schema, other, twin, steps) { is_a_copy(schema, file, moves, twin) }
+  }
+
+  safety.within_is_reachable(schema, file, safety.root_of(schema, file), 0)
+  prove moved(moves, safety.root_of(schema, file)) == safety.root_of(schema, other)
+  if steps > 0 {
+    only_copies_are_reached(schema, file, other, moves, steps - 1)
+    prove every ref: Ref {
+      if safety.is_reachable(schema, file, ref) {
+        every slot in 0..slots_in(schema, other, moved(moves, ref)) {
+          if safety.child_of(schema, other, moved(moves, ref), slot) is some(twin) {
+            is_a_copy(schema, file, moves, twin)
+          }
+        }
+      }
+    } by {
+      a_copy_is_alike(schema, file, other, moves, ref)
+    }
+  }
+}
+
+proof fn copies_do_not_overlap(schema: Schema, file: [u8], other: [u8], moves: Moves) {
+  require is_a_move(schema, file, other, moves)
+  claim safety.has_no_overlap(schema, other)
+
+  prove every steps: safety.Steps {
+    every twin: Ref {
+      if safety.is_within(schema, other, twin, steps.count) { is_a_copy(schema, file, moves, twin) }
+    }
+  } by {
+    only_copies_are_reached(schema, file, other, moves, steps.count)
+  }
+
+  prove every ref: Ref {
+    if safety.is_reachable(schema, file, ref) {
+      size_of(other, place(moves, ref.at)) == size_of(file, ref.at)
+    }
+  } by {
+    a_copy_is_alike(schema, file, other, moves, ref)
+  }
+}
+
+pub proof fn the_same_data_is_as_safe(schema: Schema, file: [u8], other: [u8], moves: Moves) {
+  require safety.is_readable(schema, file), has_same_data(schema, file, other, moves)
+  claim safety.is_readable(schema, other) and has_same_measures(schema, file, other)
+
+  spec root = safety.root_of(schema, file)
+  safety.within_is_reachable(schema, file, root, 0)
+  copies_do_not_overlap(schema, file, other, moves)
+  prove every levels: Int {
+    measure_alike(schema, file, root, other, safety.root_of(schema, other), levels)
+  } by {
+    a_copy_measures_the_same(schema, file, other, moves, root, levels)
+  }
+}
