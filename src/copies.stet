@@ -1,6 +1,6 @@
 // What it means for one file to hold the same data as another, and to be its standard form. The
 // writer is proved against these definitions, so they call none of its code. They never run.
-part copies_proof, copies_safety_proof
+part copies_proof, copies_safety_proof, copies_unique_proof
 
 import ./objects { Ref }
 import ./order

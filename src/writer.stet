@@ -57,6 +57,23 @@ pub fn in_standard_order(accepted: Accepted) -> List<u8> {
   output
 }
 
+// The output doesn't depend on where the input kept its objects, or on what it can't reach. The
+// output has the same data too, so writing it again changes nothing.
+pub proof fn places_are_ignored(first: Accepted, second: Accepted, moves: Moves) {
+  require identical(first.schema, second.schema)
+  require copies.has_same_data(first.schema, first.file, second.file, moves)
+  claim in_standard_order(first) == in_standard_order(second)
+
+  copies.the_same_data_has_one_form(
+    first.schema,
+    first.file,
+    second.file,
+    moves,
+    in_standard_order(first),
+    in_standard_order(second),
+  )
+}
+
 fn add_object(edit output: List<u8>, schema: Schema, file: [u8], ref: Ref, moves: Moves) {
   proved require safety.is_well_formed(schema, file, ref)
   proved require has_known_offsets(schema, file, ref, moves) and 8 <= output.size < 1 << 32
