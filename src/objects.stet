@@ -5,6 +5,7 @@
 //
 // An offset is counted in bytes from the start of the file.
 import ./copies
+import ./rejections
 import ./safety
 import ./schema { Link, Schema, Shape, ShapeId, Slot }
 
@@ -45,6 +46,7 @@ pub type Defect =
 pub fn root(schema: Schema, file: [u8]) -> Ref fails BadHeader {
   claim succeeds == safety.has_header(file)
   claim if succeeds { result == safety.root_of(schema, file) }
+  claim if fails problem { rejections.has_bad_header(file, problem) }
 
   at = file.le32(root_position) else fail :too_short
   if not file.starts_with(magic) { fail :wrong_magic }
@@ -66,6 +68,7 @@ pub fn examine(schema: Schema, file: [u8], ref: Ref) -> Size fails Defect {
   require ref.shape < schema.shapes.size
   claim succeeds == safety.is_well_formed(schema, file, ref)
   claim if succeeds { result == safety.size_of(file, ref.at) }
+  claim if fails defect { rejections.has_defect(schema, file, ref, defect) }
 
   at = Int(ref.at)
   if at == 0 { fail :missing }
