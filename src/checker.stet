@@ -2,12 +2,13 @@
 //
 // The walk goes depth first, and remembers each object's size and depth, so that a shared object
 // is added up again but not examined again. It keeps its own stack, since the file sets the depth.
-part checker_proof, checker_order_proof
+part checker_proof, checker_order_proof, checker_rejection_proof
 
 import ./footprint { Footprint }
 import ./objects { BadHeader, Defect, Ref }
 import ./order
-import ./safety
+import ./rejections
+import ./safety { size_up_to }
 import ./schema { Schema, ShapeId }
 
 pub type Amount = Int where it >= 0
@@ -37,13 +38,6 @@ pub type Accepted {
 
 // One field or item on the way from the root.
 pub data Step { shape: ShapeId, slot: Size }
-
-// The object that these steps lead to from the root, if each is a slot of the object before it.
-pub spec fn end_of(schema: Schema, file: [u8], path: [Step]) -> Ref? {
-  step = path.last() else return safety.root_of(schema, file)
-  parent = try end_of(schema, file, path[..path.size - 1])
-  if parent.shape == step.shape { safety.child_of(schema, file, parent, step.slot) } else { none }
-}
 
 pub type Problem =
   | defect(Defect)
@@ -99,8 +93,8 @@ pub fn check(schema: Schema, file: [u8], limits: Limits) -> Accepted fails Rejec
       and result.expanded_size <= limits.max_size
   }
 
-  // A rejection's path leads to the object that it names.
-  claim if fails :bad_object(path, target, _) { end_of(schema, file, path) == target }
+  // A rejection's path leads to the object that it names, which really has that problem.
+  claim if fails rejection { rejections.is_right(schema, file, limits, rejection) }
 
   // The walk ends without a panic, and never examines an object twice as one type.
   claim terminates
@@ -115,6 +109,7 @@ pub fn check(schema: Schema, file: [u8], limits: Limits) -> Accepted fails Rejec
 
     // The proof rests on this. checker_proof.stet spells it out.
     invariant walk.is_under_way() and walk.is_consistent() and walk.is_in_order()
+    invariant walk.can_explain()
     invariant every ref: Ref {
       if objects.examine(ref: ref) called { walk.statuses.has(ref) }
     }
@@ -146,11 +141,11 @@ pub fn check(schema: Schema, file: [u8], limits: Limits) -> Accepted fails Rejec
 // If the slot leads to a new object, this enters that, and stays at the slot. The walk comes back
 // to it once the object is finished.
 fn Walk.follow_slot(edit self) fails Rejection {
-  proved require @is_under_way() and @is_consistent() and @is_in_order()
+  proved require @is_under_way() and @is_consistent() and @is_in_order() and @can_explain()
   proved require @stack[@stack.size - 1].slot < @stack[@stack.size - 1].slot_count
   claim if succeeds { @is_under_way() and @is_consistent() }
-  claim if succeeds { @is_in_order() }
-  claim if fails :bad_object(path, target, _) { end_of(@schema, @file, path) == target }
+  claim if succeeds { @is_in_order() and @can_explain() }
+  claim if fails rejection { rejections.is_right(@schema, @file, @limits, rejection) }
   claim if succeeds {
     @statuses.size > old @statuses.size
       or (@statuses.size == old @statuses.size
@@ -200,7 +195,8 @@ fn Walk.follow_slot(edit self) fails Rejection {
 fn Walk.enter(edit self, ref: Ref, room: Int) fails Rejection {
   proved require @is_consistent() and not @statuses.has(ref) and ref.shape < @schema.shapes.size
   proved require safety.is_within(@schema, @file, ref, @stack.size) and @is_next(@stack.size, ref)
-  proved require @is_in_order() and @has_just_arrived()
+  proved require @is_in_order() and @can_explain() and @has_just_arrived()
+  proved require room == @room_at(@stack.size)
   proved require if @is_file_safe() {
     fits(@schema, @file, @limits, ref, @stack.size, room) and every visit in @stack {
       full_size(@schema, @file, @limits, ref) < full_size(@schema, @file, @limits, visit.ref)
@@ -211,8 +207,8 @@ fn Walk.enter(edit self, ref: Ref, room: Int) fails Rejection {
   claim if succeeds { @statuses.has(ref) and @statuses.size > old @statuses.size }
   claim every other, _ in old @statuses { @statuses.has(other) }
   claim if succeeds { @is_consistent() }
-  claim if succeeds { @is_in_order() }
-  claim if fails :bad_object(path, target, _) { end_of(@schema, @file, path) == target }
+  claim if succeeds { @is_in_order() and @can_explain() }
+  claim if fails rejection { rejections.is_right(@schema, @file, @limits, rejection) }
   claim if succeeds {
     @stack.size == old @stack.size + 1
       and @stack[..old @stack.size] == old @stack
@@ -243,13 +239,13 @@ fn Walk.enter(edit self, ref: Ref, room: Int) fails Rejection {
 }
 
 fn Walk.leave(edit self) -> Measure {
-  proved require @stack.size > 0 and @is_consistent() and @is_in_order()
+  proved require @stack.size > 0 and @is_consistent() and @is_in_order() and @can_explain()
   proved require @stack[@stack.size - 1].slot == @stack[@stack.size - 1].slot_count
   claim @is_consistent() and @stack == (old @stack)[..old @stack.size - 1]
   claim every other, _ in old @statuses { @statuses.has(other) }
   claim safety.is_sound(@schema, @file, (old @stack)[@stack.size].ref, @limits.max_depth)
   claim @statuses.size == old @statuses.size
-  claim if @stack.size > 0 { @is_in_order() }
+  claim if @stack.size > 0 { @is_in_order() and @can_explain() }
   claim if @stack.size == 0 { @examined == order.standard(@schema, @file) }
   claim result == (old @stack)[@stack.size].so_far
   claim is_measure_of(@schema, @file, @limits, (old @stack)[@stack.size].ref, result)
@@ -263,7 +259,8 @@ fn Walk.leave(edit self) -> Measure {
 
 // Fails if an object that measures this much can't be placed where the walk is.
 fn Walk.check_limits(self, ref: Ref, measure: Measure, room: Int) fails Rejection {
-  proved require @is_a_path() and @is_next(@stack.size, ref)
+  proved require @has_come_to(ref) and @would_add(ref, measure) and room == @room_at(@stack.size)
+  proved require @has_just_arrived() or @has_room_for(measure)
 
   if measure.size > room { fail @rejection(ref, :too_large(@limits.max_size)) }
   if measure.depth > @limits.max_depth - @stack.size {
@@ -272,10 +269,10 @@ fn Walk.check_limits(self, ref: Ref, measure: Measure, room: Int) fails Rejectio
 }
 
 fn Walk.rejection(self, target: Ref, problem: Problem) -> Rejection {
-  proved require @is_a_path() and @is_next(@stack.size, target)
-  claim result is :bad_object(steps, named, _) and end_of(@schema, @file, steps) == named
+  proved require @has_come_to(target) and @has_just_arrived() and @has_found(target, problem)
+  claim rejections.is_right(@schema, @file, @limits, result)
 
   path = @stack.map(visit => Step { shape: visit.ref.shape, slot: visit.slot })
-  proof steps_follow_the_stack(self, path, target)
+  proof the_problem_is_there(self, path, target, problem)
   :bad_object(path, target, problem)
 }

@@ -2,22 +2,6 @@
 // needs.
 part of checker
 
-// What one slot adds to an object's expanded size.
-spec fn slot_size(schema: Schema, file: [u8], ref: Ref, slot: Int, levels: Int) -> Int {
-  claim result >= 0
-
-  child = safety.child_of(schema, file, ref, slot) else return 0
-  safety.expanded_size(schema, file, child, levels)
-}
-
-// The expanded size of an object and its first few slots.
-spec fn size_up_to(schema: Schema, file: [u8], ref: Ref, slots: Int, levels: Int) -> Int {
-  decreases slots
-
-  if slots <= 0 { return safety.size_of(file, ref.at) }
-  size_up_to(schema, file, ref, slots - 1, levels) + slot_size(schema, file, ref, slots - 1, levels)
-}
-
 proof fn all_slots_make_the_size(schema: Schema, file: [u8], ref: Ref, levels: Int) {
   require levels >= 0
   claim size_up_to(schema, file, ref, safety.slots_in(schema, file, ref), levels)
@@ -218,20 +202,6 @@ spec fn Walk.is_next(self, level: Int, ref: Ref) -> Bool {
 
 spec fn Walk.is_a_path(self) -> Bool {
   every level, visit in @stack { @is_next(level, visit.ref) }
-}
-
-proof fn steps_follow_the_stack(walk: Walk, path: [Step], target: Ref) {
-  require walk.is_a_path(), path.size <= walk.stack.size, walk.is_next(path.size, target)
-  require every level, step in path {
-    step.shape == walk.stack[level].ref.shape and step.slot == walk.stack[level].slot
-  }
-
-  decreases path.size
-  claim end_of(walk.schema, walk.file, path) == target
-
-  if path.size > 0 {
-    steps_follow_the_stack(walk, path[..path.size - 1], walk.stack[path.size - 1].ref)
-  }
 }
 
 // The rest shows that a safe file is never refused.

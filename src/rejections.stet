@@ -1,6 +1,8 @@
 // What it means for a rejection to be right. The checker is proved against these definitions, so
 // they call none of its code. They never run.
+import ./checker { Limits, Problem, Rejection, Step }
 import ./objects { BadHeader, Defect, Ref }
+import ./order
 import ./safety { byte_at, size_of, u16_at }
 import ./schema { Schema, Shape }
 
@@ -65,5 +67,98 @@ spec fn bool_in(shape: Shape, body: [u8], slot: Int) -> Int {
     :table(table) if table.fields.get(slot) is some(field) and field.slot is :scalar(:bool) =>
       byte_at(body, field.position)
     else => 0
+  }
+}
+
+// The object that a path's first few steps lead to, if each is a slot of the object before it.
+pub spec fn object_at(schema: Schema, file: [u8], path: [Step], steps: Int) -> Ref? {
+  decreases steps
+
+  step = path.get(steps - 1) else return safety.root_of(schema, file)
+  parent = try object_at(schema, file, path, steps - 1)
+  if parent.shape == step.shape { safety.child_of(schema, file, parent, step.slot) } else { none }
+}
+
+// Going depth first, these are the objects that are finished by the end of those steps.
+pub spec fn finished_before(schema: Schema, file: [u8], path: [Step], steps: Int) -> [Ref] {
+  decreases steps
+
+  step = path.get(steps - 1) else return []
+  parent = object_at(schema, file, path, steps - 1) else return []
+  earlier = finished_before(schema, file, path, steps - 1)
+  order.after_slots(schema, file, earlier, parent, step.slot, safety.all_levels - (steps - 1))
+}
+
+// And this is how many bytes have been unpacked by then.
+pub spec fn size_before(
+  schema: Schema,
+  file: [u8],
+  limits: Limits,
+  path: [Step],
+  steps: Int,
+) -> Int {
+  decreases steps
+
+  step = path.get(steps - 1) else return 8
+  parent = object_at(schema, file, path, steps - 1) else return 8
+  size_before(schema, file, limits, path, steps - 1)
+    + safety.size_up_to(schema, file, parent, step.slot, limits.max_depth)
+}
+
+pub spec fn is_met_before(schema: Schema, file: [u8], path: [Step], ref: Ref) -> Bool {
+  finished_before(schema, file, path, path.size).has(ref)
+    or any steps in 0..path.size { object_at(schema, file, path, steps) == ref }
+}
+
+pub spec fn share_a_byte(file: [u8], a: Int, b: Int) -> Bool {
+  a != b and a < b + size_of(file, b) and b < a + size_of(file, a)
+}
+
+// The object at the end of the path really has this problem. A limit is passed by that object
+// alone if it's new, and by it and all that it leads to if it has been measured before.
+pub spec fn is_there(
+  schema: Schema,
+  file: [u8],
+  limits: Limits,
+  path: [Step],
+  target: Ref,
+  problem: Problem,
+) -> Bool {
+  is_measured = finished_before(schema, file, path, path.size).has(target)
+  is_well_formed = safety.is_well_formed(schema, file, target)
+  match problem {
+    :defect(defect) => has_defect(schema, file, target, defect)
+    :cycle(steps) => steps < path.size and object_at(schema, file, path, steps) == target
+    :overlap(other_at) => is_well_formed
+      and share_a_byte(file, target.at, other_at)
+      and any other: Ref {
+        other.at == other_at and is_met_before(schema, file, path, other)
+      }
+    :too_large(limit) => {
+      size = if is_measured {
+        safety.expanded_size(schema, file, target, limits.max_depth)
+      } else {
+        size_of(file, target.at)
+      }
+
+      is_well_formed
+        and limit == limits.max_size
+        and size_before(schema, file, limits, path, path.size) + size > limit
+    }
+    :too_deep(limit) => is_well_formed
+      and limit == limits.max_depth
+      and if is_measured {
+        not safety.is_sound(schema, file, target, limit - path.size)
+      } else {
+        path.size >= limit
+      }
+  }
+}
+
+pub spec fn is_right(schema: Schema, file: [u8], limits: Limits, rejection: Rejection) -> Bool {
+  match rejection {
+    :bad_header(problem) => has_bad_header(file, problem)
+    :bad_object(path, target, problem) => object_at(schema, file, path, path.size) == target
+      and is_there(schema, file, limits, path, target, problem)
   }
 }

@@ -114,6 +114,22 @@ pub spec fn expanded_size(schema: Schema, file: [u8], ref: Ref, levels: Int) -> 
   })
 }
 
+// What one slot adds to an object's expanded size.
+spec fn slot_size(schema: Schema, file: [u8], ref: Ref, slot: Int, levels: Int) -> Int {
+  claim result >= 0
+
+  child = child_of(schema, file, ref, slot) else return 0
+  expanded_size(schema, file, child, levels)
+}
+
+// The expanded size of an object and its first few slots.
+pub spec fn size_up_to(schema: Schema, file: [u8], ref: Ref, slots: Int, levels: Int) -> Int {
+  decreases slots
+
+  if slots <= 0 { return size_of(file, ref.at) }
+  size_up_to(schema, file, ref, slots - 1, levels) + slot_size(schema, file, ref, slots - 1, levels)
+}
+
 // This object is found by following no more than `steps` offsets from the root.
 pub spec fn is_within(schema: Schema, file: [u8], ref: Ref, steps: Int) -> Bool {
   decreases steps
