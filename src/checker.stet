@@ -8,7 +8,7 @@ import ./footprint { Footprint }
 import ./objects { BadHeader, Defect, Ref }
 import ./order
 import ./rejections
-import ./safety { size_up_to }
+import ./safety { are_slots_sound, size_up_to }
 import ./schema { Schema, ShapeId }
 
 pub type Amount = Int where it >= 0
@@ -93,7 +93,8 @@ pub fn check(schema: Schema, file: [u8], limits: Limits) -> Accepted fails Rejec
       and result.expanded_size <= limits.max_size
   }
 
-  // A rejection's path leads to the object that it names, which really has that problem.
+  // A rejection's path leads to the object that it names, which really has that problem, and
+  // nothing that's met before it has one.
   claim if fails rejection { rejections.is_right(schema, file, limits, rejection) }
 
   // The walk ends without a panic, and never examines an object twice as one type.
@@ -274,5 +275,6 @@ fn Walk.rejection(self, target: Ref, problem: Problem) -> Rejection {
 
   path = @stack.map(visit => Step { shape: visit.ref.shape, slot: visit.slot })
   proof the_problem_is_there(self, path, target, problem)
+  proof nothing_earlier_is_wrong(self, path, target)
   :bad_object(path, target, problem)
 }

@@ -41,14 +41,6 @@ spec fn is_measure_of(
     and measure.size == safety.expanded_size(schema, file, ref, limits.max_depth)
 }
 
-spec fn are_slots_sound(schema: Schema, file: [u8], ref: Ref, slots: Int, levels: Int) -> Bool {
-  every slot in 0..slots {
-    if safety.child_of(schema, file, ref, slot) is some(child) {
-      safety.is_sound(schema, file, child, levels)
-    }
-  }
-}
-
 // A visit has the measure of its object and of the slots that are done, and is within the limits.
 spec fn is_measured(schema: Schema, file: [u8], limits: Limits, visit: Visit, level: Int) -> Bool {
   safety.is_well_formed(schema, file, visit.ref)

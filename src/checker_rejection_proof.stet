@@ -40,7 +40,9 @@ spec fn Walk.can_explain(self) -> Bool {
 
 // What a rejection relies on. The footprint may already have the target.
 spec fn Walk.has_come_to(self, target: Ref) -> Bool {
-  @is_a_path()
+  safety.has_header(@file)
+    and @is_a_path()
+    and @has_true_footprint()
     and @is_next(@stack.size, target)
     and @has_true_measures()
     and @has_missed_nothing()
@@ -137,5 +139,56 @@ proof fn the_problem_is_there(walk: Walk, path: [Step], target: Ref, problem: Pr
         walk.limits.max_depth - path.size,
       )
     }
+  }
+}
+
+proof fn more_levels_for_slots(
+  schema: Schema,
+  file: [u8],
+  ref: Ref,
+  slots: Int,
+  levels: Int,
+  more: Int,
+) {
+  require are_slots_sound(schema, file, ref, slots, levels), levels <= more
+  claim are_slots_sound(schema, file, ref, slots, more)
+
+  prove every slot in 0..slots {
+    if safety.child_of(schema, file, ref, slot) is some(child) {
+      safety.is_sound(schema, file, child, more)
+    }
+  } by {
+    if safety.child_of(schema, file, ref, slot) is some(child) {
+      spare_levels(schema, file, child, levels, more)
+    }
+  }
+}
+
+proof fn nothing_earlier_is_wrong(walk: Walk, path: [Step], target: Ref) {
+  require walk.has_come_to(target), walk.has_just_arrived(), walk.is_spelled_by(path)
+  claim rejections.is_clear(walk.schema, walk.file, walk.limits, path)
+
+  steps_follow_the_stack(walk, path, target, path.size)
+  prove walk.agrees_at(path, path.size)
+  the_seen_were_met(walk, path, target)
+  prove every level, visit in walk.stack {
+    rejections.object_at(walk.schema, walk.file, path, level) == visit.ref
+      and are_slots_sound(
+        walk.schema,
+        walk.file,
+        visit.ref,
+        visit.slot,
+        walk.limits.max_depth - level - 1,
+      )
+  } by {
+    prove walk.agrees_at(path, level)
+    more_levels_for_slots(
+      walk.schema,
+      walk.file,
+      visit.ref,
+      visit.slot,
+      visit.so_far.depth - 1,
+      walk.limits.max_depth - level - 1,
+    )
   }
 }

@@ -155,10 +155,33 @@ pub spec fn is_there(
   }
 }
 
+// Nothing that's met before the end of the path has a problem. The objects on it are well formed
+// and all different, their earlier slots are sound, the limits are met so far, and nothing
+// overlaps.
+pub spec fn is_clear(schema: Schema, file: [u8], limits: Limits, path: [Step]) -> Bool {
+  safety.has_header(file)
+    and (every level, step in path {
+      object_at(schema, file, path, level) is some(ref)
+        and safety.is_well_formed(schema, file, ref)
+        and (every above in 0..level { object_at(schema, file, path, above) != ref })
+        and safety.are_slots_sound(schema, file, ref, step.slot, limits.max_depth - level - 1)
+    })
+    and path.size <= limits.max_depth
+    and (path.size == 0 or size_before(schema, file, limits, path, path.size) <= limits.max_size)
+    and every a: Ref {
+      every b: Ref {
+        if is_met_before(schema, file, path, a) and is_met_before(schema, file, path, b) {
+          not share_a_byte(file, a.at, b.at)
+        }
+      }
+    }
+}
+
 pub spec fn is_right(schema: Schema, file: [u8], limits: Limits, rejection: Rejection) -> Bool {
   match rejection {
     :bad_header(problem) => has_bad_header(file, problem)
     :bad_object(path, target, problem) => object_at(schema, file, path, path.size) == target
       and is_there(schema, file, limits, path, target, problem)
+      and is_clear(schema, file, limits, path)
   }
 }

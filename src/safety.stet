@@ -99,6 +99,13 @@ pub spec fn is_sound(schema: Schema, file: [u8], ref: Ref, levels: Int) -> Bool 
     }
 }
 
+// The same, for all that an object's first few slots lead to.
+pub spec fn are_slots_sound(schema: Schema, file: [u8], ref: Ref, slots: Int, levels: Int) -> Bool {
+  every slot in 0..slots {
+    if child_of(schema, file, ref, slot) is some(child) { is_sound(schema, file, child, levels) }
+  }
+}
+
 // The size of this many levels from an object down, if each offset led to a copy of its own.
 pub spec fn expanded_size(schema: Schema, file: [u8], ref: Ref, levels: Int) -> Int {
   decreases levels
