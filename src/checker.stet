@@ -34,6 +34,7 @@ pub type Accepted {
 }
   claim safety.is_readable(@schema, @file)
   claim every ref in @examined { safety.is_well_formed(@schema, @file, ref) }
+  claim safety.has_measures(@schema, @file, @depth, @expanded_size)
   claim @examined == order.standard(@schema, @file)
 
 // One field or item on the way from the root.
@@ -79,6 +80,8 @@ pub fn check(schema: Schema, file: [u8], limits: Limits) -> Accepted fails Rejec
 
   // Every safe file is accepted, and no other.
   claim succeeds == safety.is_safe(schema, file, limits.max_size, limits.max_depth)
+
+  claim if succeeds { identical(result.schema, schema) and result.file == file }
 
   // The depth is exact, and within the limit.
   claim if succeeds {

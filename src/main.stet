@@ -1,12 +1,17 @@
 // obuf SCHEMA FILE [-o OUT]
 //
 // Checks an untrusted file against a schema, and prints the verdict.
+part main_terms
+
 import cli
 import io
 import system
 import ./checker { Amount, Limits }
+import ./copies
 import ./explain
 import ./objects
+import ./rejections
+import ./safety
 import ./schema { Schema }
 import ./schema_parser
 import ./writer
@@ -27,11 +32,18 @@ data Options {
 
 Options is cli.Cli { schema as "SCHEMA", file as "FILE", out as "-o --out OUT" }
 
-// The only thing that's ever written is the standard order of a file that has been accepted.
-claim before io.save(_, contents, _) {
-  last checker.check returned _
-    and last writer.in_standard_order returned output
-    and contents == output
+// OUT is the only file that's written, and only if FILE is safe under the user's schema and limits.
+// It gets FILE's data in the standard order, and is safe under them too.
+claim before io.save(path, contents, _) {
+  last cli.read<Options>(_, _, _, _, _) returned options
+    and last read_schema returned schema
+    and last read_untrusted returned file
+    and are_inputs(options, schema, file)
+    and is_safe_for(options, schema, file)
+    and options.out is some(out)
+    and path == out.path()
+    and copies.is_standard_form(schema, file, contents)
+    and is_safe_for(options, schema, contents)
 }
 
 claim never uses files except [files.read, io.save]
@@ -71,8 +83,6 @@ fn is_output_an_input(options: Options) -> Bool {
 }
 
 fn run(options: Options) -> u8 {
-  claim if succeeds and result == 0 { checker.check returned _ }
-
   if is_output_an_input(options) { fail Trouble { message: "--out is one of the inputs" } }
   schema = read_schema(options.schema)
   verdict = check_file(options, schema) catch checker.Rejection(rejection) {
@@ -85,6 +95,13 @@ fn run(options: Options) -> u8 {
 }
 
 fn main() -> u8 {
+  // The exit code and the line that's printed are about the user's file, schema and limits.
+  claim cli.report called or any cli.read<Options>(_, _, _, _, _) returned options {
+    (result == 0 and was_rightly_accepted(options))
+      or (result == 1 and was_rightly_rejected(options))
+      or result == 2
+  }
+
   options = cli.read<Options>("obuf") catch e { return cli.report(e) }
   run(options) catch e {
     match e {

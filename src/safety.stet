@@ -187,6 +187,13 @@ pub spec fn is_readable(schema: Schema, file: [u8]) -> Bool {
     and has_no_overlap(schema, file)
 }
 
+pub spec fn has_measures(schema: Schema, file: [u8], depth: Int, size: Int) -> Bool {
+  root = root_of(schema, file)
+  is_sound(schema, file, root, depth)
+    and not is_sound(schema, file, root, depth - 1)
+    and size == 8 + expanded_size(schema, file, root, all_levels)
+}
+
 pub proof fn within_is_reachable(schema: Schema, file: [u8], ref: Ref, count: Int) {
   require count >= 0, is_within(schema, file, ref, count)
   claim is_reachable(schema, file, ref)

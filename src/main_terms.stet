@@ -1,0 +1,74 @@
+// The terms that main's claims use. Each looks back at the calls that the program has made.
+part of main
+
+spec fn is_schema_in(source: cli.File, schema: Schema) -> Bool {
+  any io.read_text(path, _) returned text {
+    path == source.path() and any schema_parser.parse(given) returned parsed {
+      given == text and identical(parsed, schema)
+    }
+  }
+}
+
+spec fn is_contents_of(source: cli.FileOrDash, file: [u8]) -> Bool {
+  (every io.reader_or_stdin(path) returned _ { path == source.path() })
+    and any io.reader_or_stdin(_) returned opened {
+      any io.Reader.read_all(reader, _) returned contents {
+        reader.name == opened.name and contents == file
+      }
+    }
+}
+
+// These are the schema and the file that the options name.
+spec fn are_inputs(options: Options, schema: Schema, file: [u8]) -> Bool {
+  is_schema_in(options.schema, schema) and is_contents_of(options.file, file)
+}
+
+spec fn limits_in(options: Options) -> Limits {
+  Limits { max_size: options.max_size, max_depth: options.max_depth else safety.all_levels }
+}
+
+spec fn is_safe_for(options: Options, schema: Schema, file: [u8]) -> Bool {
+  safety.is_safe(schema, file, limits_in(options).max_size, limits_in(options).max_depth)
+}
+
+// The file is safe, OUT was saved if it was asked for, and the line has this file's measures.
+spec fn was_rightly_accepted(options: Options) -> Bool {
+  last read_schema returned schema
+    and last read_untrusted returned file
+    and are_inputs(options, schema, file)
+    and is_safe_for(options, schema, file)
+    and (options.out is none or io.save returned _)
+    and any explain.acceptance(accepted) returned verdict {
+      identical(accepted.schema, schema)
+        and accepted.file == file
+        and is_all_that_was_printed(verdict)
+    }
+}
+
+// The file isn't safe, nothing was saved, and the line is about this file's first problem.
+spec fn was_rightly_rejected(options: Options) -> Bool {
+  last read_schema returned schema
+    and is_schema_in(options.schema, schema)
+    and io.save never called
+    and any explain.rejection(given, rejection) returned verdict {
+      identical(given, schema)
+        and is_all_that_was_printed(verdict)
+        and (is_right_for(options, schema, rejection)
+          or (rejection is :bad_header(:too_long) and was_too_long_to_read()))
+    }
+}
+
+spec fn is_right_for(options: Options, schema: Schema, rejection: checker.Rejection) -> Bool {
+  last read_untrusted returned file
+    and is_contents_of(options.file, file)
+    and not is_safe_for(options, schema, file)
+    and rejections.is_right(schema, file, limits_in(options), rejection)
+}
+
+spec fn was_too_long_to_read() -> Bool {
+  (any io.Reader.read_all(_, max_bytes) failed error {
+    max_bytes == 1 << 32 and error.reason is :too_large
+  }) or any io.reader_or_stdin(_) failed error { error.reason is :too_large }
+}
+
+spec fn is_all_that_was_printed(line: Str) -> Bool { io.printed() == line.bytes + ['\n'] }
