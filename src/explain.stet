@@ -2,6 +2,7 @@
 // file can't put text of its own in a log.
 import ./checker { Accepted, Problem, Rejection, Step }
 import ./objects { BadHeader, Defect, Ref, Tag }
+import ./rejections
 import ./schema { Scalar, Schema }
 
 pub fn acceptance(accepted: Accepted) -> Text {
@@ -10,6 +11,8 @@ pub fn acceptance(accepted: Accepted) -> Text {
 }
 
 pub fn rejection(schema: Schema, rejected: Rejection) -> Text {
+  proved require rejections.can_be_worded(schema, rejected)
+
   match rejected {
     :bad_header(problem) => "rejected: {root_name(schema)}: {header_text(problem)}"
     :bad_object(path, target, problem) => {
@@ -24,22 +27,26 @@ pub fn rejection(schema: Schema, rejected: Rejection) -> Text {
 }
 
 fn root_name(schema: Schema) -> Text {
-  :table(table) = schema.shapes[schema.root] else panic("the parser only takes a table as the root")
+  :table(table) = schema.shapes[schema.root] else never
   table.name
 }
 
 // Returns a path such as Folder.files[2].name.
 fn path_text(schema: Schema, path: [Step]) -> Text {
+  proved require every step in path { rejections.has_slot(schema, step.shape, step.slot) }
+
   var text = root_name(schema)
   for step in path { text.add(step_text(schema, step)) }
   text
 }
 
 fn step_text(schema: Schema, step: Step) -> Text {
+  proved require rejections.has_slot(schema, step.shape, step.slot)
+
   match schema.shapes[step.shape] {
     :table(table) => ".{table.fields[step.slot].name}"
     :list(_) => "[{step.slot}]"
-    :string => panic("a string has no slots")
+    :string => never
   }
 }
 
@@ -50,6 +57,8 @@ table header_text(problem: BadHeader) -> Str {
 }
 
 fn problem_text(schema: Schema, path: [Step], target: Ref, problem: Problem) -> Text {
+  proved require rejections.can_be_worded(schema, :bad_object(path, target, problem))
+
   object = "the object at byte {target.at}"
   match problem {
     :defect(defect) => defect_text(schema, target, defect)
@@ -62,6 +71,8 @@ fn problem_text(schema: Schema, path: [Step], target: Ref, problem: Problem) -> 
 }
 
 fn defect_text(schema: Schema, target: Ref, defect: Defect) -> Text {
+  proved require target.shape < schema.shapes.size
+
   at = target.at
   expected = tag_text(schema, objects.tag_for(schema.shapes[target.shape]))
   match defect {

@@ -16,6 +16,8 @@ import ./schema { Schema }
 import ./schema_parser
 import ./writer
 
+must not panic
+
 const accepted_code: u8 = 0
 const rejected_code: u8 = 1
 const no_verdict_code: u8 = 2

@@ -185,3 +185,46 @@ pub spec fn is_right(schema: Schema, file: [u8], limits: Limits, rejection: Reje
       and is_clear(schema, file, limits, path)
   }
 }
+
+pub spec fn has_slot(schema: Schema, shape: Int, slot: Int) -> Bool {
+  match schema.shapes.get(shape) {
+    some(:table(table)) => slot < table.fields.size
+    some(:list(_)) => true
+    else => false
+  }
+}
+
+// The schema has a name for each type, field and item that the rejection mentions.
+pub spec fn can_be_worded(schema: Schema, rejection: Rejection) -> Bool {
+  :bad_object(path, target, problem) = rejection else return true
+  (every step in path { has_slot(schema, step.shape, step.slot) })
+    and target.shape < schema.shapes.size
+    and match problem {
+      :defect(:not_bool(slot, _)) => has_slot(schema, target.shape, slot)
+      :cycle(steps) => steps <= path.size
+      else => true
+    }
+}
+
+proof fn each_step_is_a_slot(schema: Schema, file: [u8], path: [Step], steps: Int) {
+  require 0 <= steps <= path.size, object_at(schema, file, path, steps) is not none
+  decreases steps
+  claim every i in 0..steps { has_slot(schema, path[i].shape, path[i].slot) }
+  claim object_at(schema, file, path, steps) is some(ref) and ref.shape < schema.shapes.size
+
+  if steps > 0 { each_step_is_a_slot(schema, file, path, steps - 1) }
+}
+
+pub proof fn a_right_rejection_can_be_worded(
+  schema: Schema,
+  file: [u8],
+  limits: Limits,
+  rejection: Rejection,
+) {
+  require is_right(schema, file, limits, rejection)
+
+  about is_right(schema, file, limits, rejection)
+  claim can_be_worded(schema, rejection)
+
+  if rejection is :bad_object(path, _, _) { each_step_is_a_slot(schema, file, path, path.size) }
+}

@@ -100,11 +100,12 @@ pub type Schema { pub readonly shapes: List<Shape>, pub readonly root: ShapeId }
 
 pub fn Schema.new(take shapes: List<Shape>, root: ShapeId) -> Schema {
   proved require have_distinct_numbers(shapes) and shapes.get(root) is some(:table(_))
+  proved require every shape in shapes { shape.links_below(shapes.size) }
 
   Schema { shapes, root }
 }
 
-fn Shape.links_below(self, shape_count: Size) -> Bool {
+pub fn Shape.links_below(self, shape_count: Size) -> Bool {
   match self {
     :string => true
     :list(item) => item.links_below(shape_count)
@@ -112,7 +113,7 @@ fn Shape.links_below(self, shape_count: Size) -> Bool {
   }
 }
 
-fn Slot.links_below(self, shape_count: Size) -> Bool {
+pub fn Slot.links_below(self, shape_count: Size) -> Bool {
   match self {
     :scalar(_) => true
     :link(link) => link.shape < shape_count

@@ -26,12 +26,27 @@ type Parser {
 
 // Each table's number is its own, and a table's name only ever stands for a table.
 spec fn Parser.is_consistent(self) -> Bool {
-  (every a in 0..@shapes.size {
-    if @number_at(a) is some(number) {
-      @table_numbers.has(number)
-        and every b in 0..@shapes.size { a == b or @number_at(b) != number }
+  @has_no_loose_ids()
+    and (every _, mention in @tables { @is_for_a_table(mention.shape) })
+    and every a in 0..@shapes.size {
+      if @number_at(a) is some(number) {
+        @table_numbers.has(number)
+          and every b in 0..@shapes.size { a == b or @number_at(b) != number }
+      }
     }
-  }) and every _, mention in @tables { @is_for_a_table(mention.shape) }
+}
+
+// Every link leads to a shape, and a shape that's still missing is a table that was mentioned.
+spec fn Parser.has_no_loose_ids(self) -> Bool {
+  @shapes.size > 0
+    and (every _, id in @lists { id < @shapes.size })
+    and every id, shape in @shapes {
+      if shape is some(known) {
+        known.links_below(@shapes.size)
+      } else {
+        any _, mention in @tables { mention.shape == id }
+      }
+    }
 }
 
 spec fn Parser.number_at(self, id: Int) -> u16? {
@@ -72,7 +87,7 @@ pub fn parse(text: Str) -> Schema fails scan.ParseError {
   }
 
   Schema(
-    parser.shapes.map(shape => shape else panic("every table has been declared")),
+    parser.shapes.map(shape => shape else never),
     root else fail parser.input.error("expected a line such as `root Folder`"),
   )
 }
@@ -102,6 +117,7 @@ fn Parser.read_table(edit self) {
   spec at_start = self
   while not @input.eat_token("}") {
     invariant @is_consistent() and @has_only_mentioned_since(at_start)
+    invariant every field in fields { field.1.links_below(@shapes.size) }
 
     (field_name, field_start) = @read_name()
     if not field_names.add(field_name) {
@@ -133,6 +149,7 @@ fn Parser.read_table_number(edit self) -> u16 {
 fn Parser.read_slot(edit self) -> Slot {
   proved require @is_consistent()
   claim @is_consistent() and @has_only_mentioned_since(old self)
+  claim if succeeds { result.links_below(@shapes.size) }
 
   var open_lists = 0
   while @input.eat_token("[") { open_lists += 1 }
@@ -140,6 +157,7 @@ fn Parser.read_slot(edit self) -> Slot {
   var slot = @read_named_slot()
   for _ in 0..open_lists {
     invariant @is_consistent() and @has_only_mentioned_since(old self)
+    invariant slot.links_below(@shapes.size)
 
     @input.expect_token("]")
     shape = @list_shape(slot)
