@@ -1,45 +1,12 @@
 // Compares the checker and the writer with a plain model, which really unpacks each file. The model
-// follows README.md, has its schema written into it, and calls none of the program's code.
+// follows README.md, and calls none of the program's code.
 import codec
 import random { Rng }
-import ./builder { Builder, schema_of, words }
-import ./checker { Limits, Problem }
+import ./builder { Builder, schema_of }
+import ./checker { Limits, Problem, Step }
+import ./explain
+import ./sketch { Sketch, Type, draw_sketch, one_table }
 import ./writer
-
-const schema_text = """
-  table Node = 1 \{
-    name: string, next: Node?, nodes: [Node]?, maybe: [Node?]?, names: [string]?, numbers: [u16]?
-    flag: bool
-  }
-  root Node
-  """
-
-table Type | kind: u8 | detail: u16 {
-  node     | 'T'      | 1
-  string   | 'S'      | 0
-  nodes    | 'L'      | 0
-  maybe    | 'L'      | 0
-  names    | 'L'      | 0
-  numbers  | 'L'      | 4
-}
-
-// The type of each offset at the start of a body, and whether it's optional.
-fn offsets_in(type: Type, item_count: Size) -> List<(Type, Bool)> {
-  match type {
-    :node => [
-      (:string, false),
-      (:node, true),
-      (:nodes, true),
-      (:maybe, true),
-      (:names, true),
-      (:numbers, true),
-    ]
-    :nodes => List.filled(item_count, (Type.node, false))
-    :maybe => List.filled(item_count, (Type.node, true))
-    :names => List.filled(item_count, (Type.string, false))
-    :string | :numbers => []
-  }
-}
 
 // Everything that's met in unpacking a file. The contents leave out where each object was.
 type Unpacked {
@@ -51,29 +18,32 @@ type Unpacked {
 
 type Unsafe {}
 
-fn Unpacked.add(edit self, file: [u8], at: Int, type: Type, ancestors: [Int]) fails Unsafe {
+fn Unpacked.add(edit self, sketch: Sketch, file: [u8], at: Int, id: Int, ancestors: [Int])
+    fails Unsafe {
+  type = sketch.types[id]
   body_size = file.le32(at + 4) else fail Unsafe {}
   body = file.slice(at + 8, at + 8 + body_size) else fail Unsafe {}
-  is_valid = match type {
-    :node => body.size == 25 and body[24] <= 1
-    :string => body.utf8() is not none
-    :nodes | :maybe | :names => body.size % 4 == 0
-    :numbers => body.size % 2 == 0
+  slots = type.slots(body.size)
+  is_valid = if type is :string {
+    body.utf8() is not none
+  } else {
+    body.size == slots.sum(((_, slot)) => slot.width())
   }
 
-  has_tag = file.le16(at) == u16(type.kind) and file.le16(at + 2) == type.detail
+  (kind, detail) = type.tag()
+  has_tag = file.le16(at) == u16(kind) and file.le16(at + 2) == detail
   if at < 8 or not has_tag or not is_valid or ancestors.has(at) { fail Unsafe {} }
 
   @size += 8 + body.size
   @depth = max(@depth, ancestors.size + 1)
-  offsets = offsets_in(type, body.size / 4)
-  @contents.add("({type.name} {codec.hex(body[4 * offsets.size..])}")
-  for i, (child_type, is_optional) in offsets {
-    child = body.load_le32(4 * i)
-    if child == 0 and is_optional {
-      @contents.add(" none")
-    } else {
-      @add(file, child, child_type, ancestors + [at])
+  @contents.add("({id}")
+  if type is :string { @contents.add(" {codec.hex(body)}") }
+  for (position, slot) in slots {
+    match slot {
+      :number(:bool) if body[position] > 1 => fail Unsafe {}
+      :number(number) => @contents.add(" {codec.hex(body[position..position + number.width])}")
+      :offset(_, true) if body.load_le32(position) == 0 => @contents.add(" none")
+      :offset(child, _) => @add(sketch, file, body.load_le32(position), child, ancestors + [at])
     }
   }
 
@@ -81,10 +51,10 @@ fn Unpacked.add(edit self, file: [u8], at: Int, type: Type, ancestors: [Int]) fa
   @extents.add((at, at + 8 + body.size))  // So they're listed in the standard order.
 }
 
-fn unpack(file: [u8]) -> Unpacked? {
+fn unpack(sketch: Sketch, file: [u8]) -> Unpacked? {
   if not file.starts_with("OBUF") { return none }
   var unpacked = Unpacked {}
-  unpacked.add(file, try file.le32(4), :node, []) catch _ { return none }
+  unpacked.add(sketch, file, try file.le32(4), 0, []) catch _ { return none }
   for a in unpacked.extents {
     if unpacked.extents.any(b => a != b and a.0 < b.1 and b.0 < a.1) { return none }
   }
@@ -92,45 +62,69 @@ fn unpack(file: [u8]) -> Unpacked? {
   unpacked
 }
 
-// An object that hasn't been given a place. Its children are earlier Drafts, and the root is last.
-data Draft { type: Type, children: List<Int?>, scalars: List<u8> }
+// Returns a path's text, and the offset that it ends at.
+fn follow(sketch: Sketch, file: [u8], path: [Step]) -> (Text, u32) {
+  var text = "T0", at = file.load_le32(4), id = 0
+  for step in path {
+    type = sketch.types[id]
+    text.add(if type is :list(_) { "[{step.slot}]" } else { ".f{step.slot}" })
+    (position, :offset(child, _)) = type.slots(file.load_le32(Int(at) + 4))[step.slot] else {
+      panic("a path only goes through offsets")
+    }
 
-fn draw(edit rng: Rng, edit drafts: List<Draft>, type: Type, levels: Int) -> Int {
-  // A list of offsets may be shared under another type, if its items suit that.
-  shareable = List.filled_by(drafts.size, i => i).filter(i => {
-    draft = drafts[i]
-    draft.type == type
-      or (draft.type is :nodes and type is :maybe)
-      or (draft.type.kind == 'L'
-        and draft.type.detail == type.detail
-        and type.kind == 'L'
-        and draft.children.is_empty())
+    (at, id) = (file.load_le32(Int(at) + 8 + position), child)
+  }
+
+  (text, at)
+}
+
+// An object that hasn't been given a place. Its offsets are still 0, and `children` has the earlier
+// Draft that each leads to, if any, by its position in the body. The root is last.
+data Draft { tag: (u8, u16), body: List<u8>, children: Map<Int, Int?> }
+
+// A list of offsets may be shared under another type, if its items suit that.
+fn suits(sketch: Sketch, drafts: [Draft], index: Int, id: Int) -> Bool {
+  (draft, type) = (drafts[index], sketch.types[id])
+  draft.tag == type.tag() and type.slots(draft.body.size).all(((position, slot)) => {
+    :offset(child_id, is_optional) = slot else return true
+    child = draft.children[position] else return is_optional
+    suits(sketch, drafts, child, child_id)
   })
+}
 
-  if rng.chance(0.4) and rng.choice(shareable) is some(index) { return index }
-
-  var children = List<Int?>()
-  for (child_type, is_optional) in offsets_in(type, if levels > 0 { rng.below(3) } else { 0 }) {
-    is_absent = is_optional and (levels <= 0 or rng.chance(0.5))
-    children.push(
-      if is_absent { none } else { draw(edit rng, edit drafts, child_type, levels - 1) }
-    )
+fn draw(edit rng: Rng, sketch: Sketch, edit drafts: List<Draft>, id: Int, levels: Int) -> Int {
+  if rng.chance(0.4) {
+    shareable = List.filled_by(drafts.size, i => i).filter(i => suits(sketch, drafts, i, id))
+    if rng.choice(shareable) is some(index) { return index }
   }
 
-  scalars: List<u8> = match type {
-    :node => [u8(rng.below(2))]
-    :string => copy ["", "é", "abc"][rng.below(3)].bytes
-    :numbers => rng.bytes(2 * rng.below(3))
-    :nodes | :maybe | :names => []
+  type = sketch.types[id]
+  var body = List<u8>(), children = Map<Int, Int?>()
+  if type is :string { body.extend(["", "é", "abc"][rng.below(3)]) }
+  list_size = if type is :list(item) and levels > 0 { item.width() * rng.below(3) } else { 0 }
+  for (position, slot) in type.slots(list_size) {
+    match slot {
+      :number(:bool) => body.push(u8(rng.below(2)))
+      :number(number) => body.extend(rng.bytes(number.width))
+      :offset(child, is_optional) => {
+        body.put_le32(0)
+        is_absent = is_optional and (levels <= 0 or rng.chance(0.5))
+        children[position] = if is_absent {
+          none
+        } else {
+          draw(edit rng, sketch, edit drafts, child, levels - 1)
+        }
+      }
+    }
   }
 
-  drafts.push(Draft { type, children, scalars })
+  drafts.push(Draft { tag: type.tag(), body, children })
   drafts.size - 1
 }
 
-fn draw_file(edit rng: Rng) -> List<Draft> {
+fn draw_file(edit rng: Rng, sketch: Sketch) -> List<Draft> {
   var drafts = List<Draft>()
-  _ = draw(edit rng, edit drafts, :node, 4)
+  _ = draw(edit rng, sketch, edit drafts, 0, 4)
   drafts
 }
 
@@ -144,14 +138,13 @@ fn place(edit rng: Rng, drafts: [Draft]) -> Placed {
   for index in order {
     draft = drafts[index]
     if rng.chance(0.2) { built.bytes.extend(rng.bytes(3)) }
-    body = concat([words(draft.children.map(_ => u32(0))), draft.scalars])
-    starts[index] = built.object(draft.type.kind, draft.type.detail, body)
+    starts[index] = built.object(draft.tag.0, draft.tag.1, draft.body)
   }
 
   var file = built.with_root(starts[drafts.size - 1]), offset_positions: List<Int> = [4]
   for index, draft in drafts {
-    for i, child in draft.children {
-      position = Int(starts[index]) + 8 + 4 * i
+    for in_body, child in draft.children {
+      position = Int(starts[index]) + 8 + in_body
       offset_positions.push(position)
       if child is some(target) { file.store_le32(position, starts[target]) }
     }
@@ -176,18 +169,30 @@ fn damage(edit rng: Rng, placed: Placed) -> List<u8> {
 }
 
 // Returns the name of the verdict.
-fn expect_agreement(file: [u8], limits: Limits) -> Text {
-  schema = schema_of(schema_text)
-  unpacked = unpack(file)
+fn expect_agreement(sketch: Sketch, file: [u8], limits: Limits) -> Text {
+  schema = schema_of(sketch.source())
+  unpacked = unpack(sketch, file)
   is_safe = unpacked is some(it) and it.size <= limits.max_size and it.depth <= limits.max_depth
   accepted = checker.check(schema, file, limits) catch rejection {
     expect not is_safe
     :bad_object(path, target, problem) = rejection else return "bad_header"
-
-    // In this schema, an offset's slot is also its position in the body, in words.
-    var at = file.load_le32(4)
-    for step in path { at = file.load_le32(Int(at) + 8 + 4 * step.slot) }
+    (path_text, at) = follow(sketch, file, path)
     expect at == target.at
+
+    // A bad bool's path goes on to its field or item.
+    ending = if problem is :defect(:not_bool(slot, _)) {
+      if file[at] == 'L' { "[{slot}]" } else { ".f{slot}" }
+    } else {
+      ""
+    }
+
+    verdict = explain.rejection(schema, rejection)
+    expect verdict.starts_with("rejected: {path_text}{ending}: ")
+    if problem is :cycle(steps) {
+      (other_text, other_at) = follow(sketch, file, path[..steps])
+      expect other_at == at and verdict.ends_with("it's also {other_text}")
+    }
+
     return "{problem}".cut('(').0
   }
 
@@ -197,19 +202,26 @@ fn expect_agreement(file: [u8], limits: Limits) -> Text {
   expect accepted.object_count == model.extents.size
 
   output = writer.in_standard_order(accepted)
-  written = unpack(output) else panic("the output isn't safe")
+  written = unpack(sketch, output) else panic("the output isn't safe")
   expect written.contents == model.contents and written.extents.size == model.extents.size
   expect written.extents.keys().is_sorted()
   expect output.size == 8 + model.extents.keys().sum(((start, end)) => end - start)
-  "accepted"
+  if accepted.examined.size > accepted.object_count { "accepted_as_two_types" } else { "accepted" }
 }
 
 const no_limits = Limits { max_size: Int.max_value(), max_depth: Int.max_value() }
 
-fn try_damaged_file(seed: u64) -> Text {
+type Schemas = fixed | drawn
+
+fn Schemas.sketch(self, edit rng: Rng) -> Sketch {
+  if self is :fixed { one_table() } else { draw_sketch(edit rng) }
+}
+
+fn try_damaged_file(schemas: Schemas, seed: u64) -> Text {
   var rng = random.new(seed)
-  placed = place(edit rng, draw_file(edit rng))
-  whole = unpack(placed.file) else panic("a file is safe until it's damaged")
+  sketch = schemas.sketch(edit rng)
+  placed = place(edit rng, draw_file(edit rng, sketch))
+  whole = unpack(sketch, placed.file) else panic("a file is safe until it's damaged")
   limits = if rng.chance(0.7) {
     no_limits
   } else {
@@ -219,23 +231,31 @@ fn try_damaged_file(seed: u64) -> Text {
     }
   }
 
-  expect_agreement(damage(edit rng, placed), limits)
+  expect_agreement(sketch, damage(edit rng, placed), limits)
 }
 
-test "the checker and the writer agree with the model" (seed: u64) { _ = try_damaged_file(seed) }
+test "the checker and the writer agree with the model" (seed: u64) {
+  for schemas in Schemas.all { _ = try_damaged_file(schemas, seed) }
+}
 
 test "the damaged files meet every kind of verdict" {
-  verdicts = Set.of(List.filled_by(1000, seed => try_damaged_file(u64(seed))))
-  expect verdicts.keys().sorted()
-    == ["accepted", "bad_header", "cycle", "defect", "overlap", "too_deep", "too_large"]
+  schemas = each(Schemas.all)
+  verdicts = Set.of(List.filled_by(1000, seed => try_damaged_file(schemas, u64(seed))))
+  expect verdicts.keys().sorted() == [
+    "accepted", "accepted_as_two_types", "bad_header", "cycle", "defect", "overlap", "too_deep",
+    "too_large",
+  ]
 }
 
 test "the output doesn't depend on where the input kept its objects" (seed: u64) {
   var rng = random.new(seed)
-  schema = schema_of(schema_text)
-  drafts = draw_file(edit rng)
-  (first, second) = (place(edit rng, drafts).file, place(edit rng, drafts).file)
-  output = writer.in_standard_order(checker.check(schema, first, no_limits))
-  expect writer.in_standard_order(checker.check(schema, second, no_limits)) == output
-  expect writer.in_standard_order(checker.check(schema, output, no_limits)) == output
+  for schemas in Schemas.all {
+    sketch = schemas.sketch(edit rng)
+    schema = schema_of(sketch.source())
+    drafts = draw_file(edit rng, sketch)
+    (first, second) = (place(edit rng, drafts).file, place(edit rng, drafts).file)
+    output = writer.in_standard_order(checker.check(schema, first, no_limits))
+    expect writer.in_standard_order(checker.check(schema, second, no_limits)) == output
+    expect writer.in_standard_order(checker.check(schema, output, no_limits)) == output
+  }
 }

@@ -1,0 +1,123 @@
+// The tests' own picture of a schema, and random ones. It follows README.md, and calls none of the
+// program's code, so a sketch only reaches the program as text.
+import random { Rng }
+
+pub table Number | code: u16 | width: Int {
+  bool           | 1         | 1
+  u8             | 2         | 1
+  i8             | 3         | 1
+  u16            | 4         | 2
+  i16            | 5         | 2
+  u32            | 6         | 4
+  i32            | 7         | 4
+  u64            | 8         | 8
+  i64            | 9         | 8
+  f32            | 10        | 4
+  f64            | 11        | 8
+}
+
+// An offset's type is a position in the sketch's types.
+pub type Slot = number(Number) | offset(type: Int, is_optional: Bool)
+pub type Type = string | list(Slot) | table(number: u16, fields: List<Slot>)
+
+pub fn Slot.width(self) -> Int {
+  if self is :number(number) { number.width } else { 4 }
+}
+
+pub fn Type.tag(self) -> (u8, u16) {
+  match self {
+    :string => ('S', 0)
+    :list(:number(number)) => ('L', number.code)
+    :list(:offset(_, _)) => ('L', 0)
+    :table(number, _) => ('T', number)
+  }
+}
+
+// The fields of a table, or as many items as fit in a body of this size, with their positions.
+pub fn Type.slots(self, body_size: Int) -> List<(Int, Slot)> {
+  slots: List<Slot> = match self {
+    :string => []
+    :list(item) => List.filled(body_size / item.width(), item)
+    :table(_, fields) => fields
+  }
+
+  List.filled_by(slots.size, i => (slots[..i].sum(slot => slot.width()), slots[i]))
+}
+
+// The first type is the root. A table is called T and its position, and a field f and its own.
+pub data Sketch { types: List<Type> }
+
+pub fn Sketch.source(self) -> Text {
+  var text = "root T0\n"
+  for id, type in reverse @types {
+    :table(number, fields) = type else continue
+    text.add("table T{id} = {number} \{\n")
+    for i, field in fields { text.add("  f{i}: {@spelling(field)}\n") }
+    text.add("}\n")
+  }
+
+  text
+}
+
+fn Sketch.spelling(self, slot: Slot) -> Text {
+  match slot {
+    :number(number) => number.name
+    :offset(id, true) => @spelling(:offset(id, false)) + "?"
+    :offset(id, false) => match @types[id] {
+      :string => "string"
+      :list(item) => "[{@spelling(item)}]"
+      :table(_, _) => "T{id}"
+    }
+  }
+}
+
+// One table that leads to itself in three ways, so that its files have many cycles and many lists
+// that are shared as two types.
+pub fn one_table() -> Sketch {
+  optionals = [0, 2, 3, 4, 5].map(id => Slot.offset(id, true))
+  Sketch {
+    types: [
+      :table(1, [Slot.offset(1, false)] + optionals + [Slot.number(:bool)]),
+      :string,
+      :list(:offset(0, false)),
+      :list(:offset(0, true)),
+      :list(:offset(1, false)),
+      :list(:number(:u16)),
+    ],
+  }
+}
+
+pub fn draw_sketch(edit rng: Rng) -> Sketch {
+  // Some of these are also the details of other tags, and 256 has the same low byte as 0.
+  var numbers: List<u16> = [0, 1, 4, 256, 65535]
+  rng.shuffle(edit numbers)
+  table_count = rng.between(1, 4)
+  var types = List.filled(table_count, Type.table(0, [])) + [Type.string]
+  for id in 0..table_count {
+    var fields = List<Slot>()
+    for _ in 0..rng.between(if id == 0 { 2 } else { 0 }, 5) {
+      // A table that always had to hold itself would have no safe file.
+      fields.push(match draw_slot(edit rng, edit types, table_count) {
+        :offset(target, _) if target <= id => Slot.offset(target, true)
+        slot => slot
+      })
+    }
+
+    types[id] = :table(numbers[id], fields)
+  }
+
+  Sketch { types }
+}
+
+// The types begin with the tables, and then the string.
+fn draw_slot(edit rng: Rng, edit types: List<Type>, table_count: Int) -> Slot {
+  match rng.below(7) {
+    0 | 1 => :number(if rng.chance(0.3) { :bool } else { Number.all[rng.below(Number.all.size)] })
+    2 | 3 | 4 => :offset(rng.below(table_count + 1), rng.chance(0.5))
+    else => {
+      item = draw_slot(edit rng, edit types, table_count)
+      types.push(:list(item))
+      :offset(types.size - 1, rng.chance(0.5))
+    }
+  }
+}
