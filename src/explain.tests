@@ -33,9 +33,20 @@ test "an accepted file" {
   expect verdict(sample()) == "accepted: depth 4, expanded size 99 bytes, 5 objects"
 }
 
+test "a count of one is singular" {
+  schema = schema_of(`table A = 1 {} root A`)
+  var built = Builder {}
+  file = built.with_root(built.table(1, []))
+  expect acceptance(checker.check(schema, file, roomy))
+    == "accepted: depth 1, expanded size 16 bytes, 1 object"
+  expect verdict(sample(), Limits { ..roomy, max_size: 1 }).ends_with("past the limit of 1 byte")
+}
+
 test "a bad header" {
   expect verdict([]) == "rejected: Folder: the file is too short to have a header"
   expect verdict_with(0, 'X') == "rejected: Folder: the file doesn't begin with OBUF"
+  expect rejection(schema_of(folders), :bad_header(:too_long))
+    == "rejected: Folder: the file is larger than the 4 GiB that the format allows"
 }
 
 test "a bad offset" {

@@ -200,6 +200,9 @@ fn expect_agreement(sketch: Sketch, file: [u8], limits: Limits) -> Text {
   model = unpacked else never
   expect accepted.expanded_size == model.size and accepted.depth == model.depth
   expect accepted.object_count == model.extents.size
+  noun = if model.extents.size == 1 { "object" } else { "objects" }
+  expect explain.acceptance(accepted)
+    == "accepted: depth {model.depth}, expanded size {model.size} bytes, {model.extents.size} {noun}"
 
   output = writer.in_standard_order(accepted)
   written = unpack(sketch, output) else panic("the output isn't safe")
