@@ -98,10 +98,10 @@ fn run(options: Options) -> u8 {
 
 fn main() -> u8 {
   // The exit code and the line that's printed are about the user's file, schema and limits.
-  claim cli.report called or any cli.read<Options>(_, _, _, _, _) returned options {
+  claim cli.read<Options> failed _ or any cli.read<Options>(_, _, _, _, _) returned options {
     (result == 0 and was_rightly_accepted(options))
       or (result == 1 and was_rightly_rejected(options))
-      or result == 2
+      or (result == 2 and was_in_trouble())
   }
 
   options = cli.read<Options>("obuf") catch e { return cli.report(e) }

@@ -72,3 +72,15 @@ spec fn was_too_long_to_read() -> Bool {
 }
 
 spec fn is_all_that_was_printed(line: Str) -> Bool { io.printed() == line.bytes + ['\n'] }
+
+// OUT is an input, the schema is bad, or something couldn't be read or written.
+spec fn was_in_trouble() -> Bool {
+  io.is_same_file returned true
+    or schema_parser.parse failed _
+    or io.is_same_file failed _
+    or io.read_text failed _
+    or io.reader_or_stdin failed _
+    or io.Reader.read_all failed _
+    or io.save failed _
+    or io.write_stdout failed _
+}
