@@ -98,9 +98,7 @@ proof fn steps_follow_the_stack(walk: Walk, path: [Step], target: Ref, steps: In
 
   if steps > 0 {
     steps_follow_the_stack(walk, path, target, steps - 1)
-    prove walk.agrees_at(path, steps - 1)
     prove rejections.object_at(walk.schema, walk.file, path, steps - 1) == walk.stack[steps - 1].ref
-    prove walk.agrees_at(path, steps)
   }
 }
 
@@ -111,11 +109,8 @@ proof fn the_seen_were_met(walk: Walk, path: [Step], target: Ref) {
   }
 
   steps_follow_the_stack(walk, path, target, path.size)
-  prove walk.agrees_at(path, path.size)
   prove every level, visit in walk.stack {
     rejections.object_at(walk.schema, walk.file, path, level) == visit.ref
-  } by {
-    prove walk.agrees_at(path, level)
   }
 }
 
@@ -181,7 +176,6 @@ proof fn nothing_earlier_is_wrong(walk: Walk, path: [Step], target: Ref) {
         walk.limits.max_depth - level - 1,
       )
   } by {
-    prove walk.agrees_at(path, level)
     more_levels_for_slots(
       walk.schema,
       walk.file,

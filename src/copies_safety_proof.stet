@@ -19,19 +19,12 @@ proof fn a_copy_is_well_formed(schema: Schema, file: [u8], ref: Ref, other: [u8]
   claim safety.is_well_formed(schema, other, moved(moves, ref))
   claim slots_in(schema, other, moved(moves, ref)) == slots_in(schema, file, ref)
 
-  offsets_are_apart(schema, file, ref)
   prove every byte in 0..8 { byte_at(other, to + byte) == byte_at(file, ref.at + byte) }
-  prove size_of(other, to) == size
-  match schema.shapes[ref.shape] {
-    :string | :list(:scalar(_)) => {
-      prove every byte in 0..size { byte_at(other, to + byte) == byte_at(file, ref.at + byte) }
-      prove other[to + 8..to + size] == file[ref.at + 8..ref.at + size]
-    }
-    :list(:link(_)) => {}
-    :table(table) => {
-      prove every field in table.fields {
-        if field.slot is :scalar(_) { not is_in_an_offset(schema, file, ref, 8 + field.position) }
-      }
+
+  // Fields don't overlap, so changing an offset can't spoil a bool.
+  prove if schema.shapes[ref.shape] is :table(table) {
+    every field in table.fields {
+      if field.slot is :scalar(_) { not is_in_an_offset(schema, file, ref, 8 + field.position) }
     }
   }
 }
@@ -54,9 +47,6 @@ proof fn a_copy_is_alike(schema: Schema, file: [u8], other: [u8], moves: Moves, 
     if safety.child_of(schema, file, ref, slot) is some(child) {
       safety.a_child_is_reachable(schema, file, ref, slot, child)
     }
-
-    an_offset_names_its_child(schema, file, ref, slot)
-    an_offset_names_its_child(schema, other, twin, slot)
   }
 
   order.lists_what_is_reachable(schema, file)
@@ -108,8 +98,6 @@ proof fn only_copies_are_reached(
     if safety.is_within(schema, other, twin, steps) { is_a_copy(schema, file, moves, twin) }
   }
 
-  safety.within_is_reachable(schema, file, safety.root_of(schema, file), 0)
-  prove moved(moves, safety.root_of(schema, file)) == safety.root_of(schema, other)
   if steps > 0 {
     only_copies_are_reached(schema, file, other, moves, steps - 1)
     prove every ref: Ref {
@@ -142,8 +130,6 @@ proof fn copies_do_not_overlap(schema: Schema, file: [u8], other: [u8], moves: M
     if safety.is_reachable(schema, file, ref) {
       size_of(other, place(moves, ref.at)) == size_of(file, ref.at)
     }
-  } by {
-    a_copy_is_alike(schema, file, other, moves, ref)
   }
 }
 
@@ -152,7 +138,6 @@ pub proof fn the_same_data_is_as_safe(schema: Schema, file: [u8], other: [u8], m
   claim safety.is_readable(schema, other) and has_same_measures(schema, file, other)
 
   spec root = safety.root_of(schema, file)
-  safety.within_is_reachable(schema, file, root, 0)
   copies_do_not_overlap(schema, file, other, moves)
   prove every levels: Int {
     measure_alike(schema, file, root, other, safety.root_of(schema, other), levels)

@@ -72,9 +72,6 @@ proof fn the_orders_match(schema: Schema, file: [u8], other: [u8], moves: Moves)
   )
 
   spec root = safety.root_of(schema, file)
-  safety.within_is_reachable(schema, file, root, 0)
-  a_copy_is_alike(schema, file, other, moves, root)
-  prove moved(moves, root) == safety.root_of(schema, other)
   copies_are_listed_alike(
     schema,
     file,
@@ -153,9 +150,6 @@ proof fn the_places_match(both: TwoForms, count: Int) {
 proof fn a_word_fixes_its_bytes(a: [u8], b: [u8], at: Int) {
   require u32_at(a, at) == u32_at(b, at)
   claim every byte in at..at + 4 { byte_at(a, byte) == byte_at(b, byte) }
-
-  prove safety.u16_at(a, at) == safety.u16_at(b, at)
-    and safety.u16_at(a, at + 2) == safety.u16_at(b, at + 2)
 }
 
 proof fn the_objects_match(both: TwoForms, ref: Ref) {
@@ -190,12 +184,6 @@ proof fn the_objects_match(both: TwoForms, ref: Ref) {
     prove both.agree_on(u32_at(both.file, ref.at + position_of(schema, ref, slot)))
     a_word_fixes_its_bytes(both.form, both.other_form, to + position_of(schema, ref, slot))
   }
-
-  prove every byte in 0..size_of(both.file, ref.at) {
-    byte_at(both.form, to + byte) == byte_at(both.other_form, to + byte)
-  } by {
-    cases is_in_an_offset(schema, both.file, ref, byte)
-  }
 }
 
 proof fn the_bytes_match(both: TwoForms, count: Int) {
@@ -208,14 +196,12 @@ proof fn the_bytes_match(both: TwoForms, count: Int) {
     byte_at(both.form, byte) == byte_at(both.other_form, byte)
   }
 
-  order.lists_what_is_reachable(both.schema, both.file)
   if count > 0 {
     the_bytes_match(both, count - 1)
     the_objects_match(both, listed[count - 1])
   } else {
     the_places_match(both, listed.size)
     prove both.agree_on(u32_at(both.file, 4))
-    a_word_fixes_its_bytes(both.form, both.other_form, 4)
   }
 }
 
@@ -235,10 +221,6 @@ proof fn the_forms_match(both: TwoForms) {
     listed.size,
   )
   the_bytes_match(both, listed.size)
-  prove both.form.size == both.other_form.size
-  prove every byte in 0..both.form.size {
-    byte_at(both.form, byte) == byte_at(both.other_form, byte)
-  }
 }
 
 pub proof fn the_same_data_has_one_form(

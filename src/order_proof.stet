@@ -82,14 +82,7 @@ pub proof fn lists_what_is_reachable(schema: Schema, file: [u8]) {
 
   spec root = safety.root_of(schema, file)
   spec count = safety.slots_in(schema, file, root)
-  safety.within_is_reachable(schema, file, root, 0)
   listing_slots(schema, file, [], root, count, safety.all_levels)
-  listing_a_parent(
-    schema,
-    file,
-    after_slots(schema, file, [], root, count, safety.all_levels),
-    root,
-  )
   prove every steps: safety.Steps {
     every ref: Ref {
       if safety.is_within(schema, file, ref, steps.count) { standard(schema, file).has(ref) }
@@ -110,26 +103,6 @@ spec fn size_between(file: [u8], listed: [Ref], count: Int, low: Int, high: Int)
     } else {
       0
     }
-}
-
-proof fn splitting_at_a_gap(
-  file: [u8],
-  listed: [Ref],
-  count: Int,
-  low: Int,
-  from: Int,
-  to: Int,
-  high: Int,
-) {
-  require 0 <= count <= listed.size, low <= from <= to <= high
-  require every i in 0..count { not from <= listed[i].at < to }
-  decreases count
-  claim size_between(file, listed, count, low, high)
-    == size_between(file, listed, count, low, from) + size_between(file, listed, count, to, high)
-
-  if count > 0 {
-    splitting_at_a_gap(file, listed, count - 1, low, from, to, high)
-  }
 }
 
 spec fn are_apart(file: [u8], listed: [Ref]) -> Bool {
@@ -154,19 +127,10 @@ proof fn a_range_has_room(file: [u8], listed: [Ref], count: Int, low: Int, high:
     a_range_has_room(file, listed, count - 1, low, high)
     if is_first(listed, count - 1) and low <= ref.at < high {
       spec end = ref.at + safety.size_of(file, ref.at)
-      splitting_at_a_gap(file, listed, count - 1, low, ref.at, end, high)
       a_range_has_room(file, listed, count - 1, low, ref.at)
       a_range_has_room(file, listed, count - 1, end, high)
     }
   }
-}
-
-proof fn every_object_counts(file: [u8], listed: [Ref], count: Int) {
-  require every ref in listed { 8 <= ref.at < file.size }
-  decreases count
-  claim packed_size(file, listed, count) == 8 + size_between(file, listed, count, 8, file.size)
-
-  if count > 0 { every_object_counts(file, listed, count - 1) }
 }
 
 pub proof fn packing_never_grows(schema: Schema, file: [u8], listed: [Ref], count: Int) {
@@ -174,6 +138,5 @@ pub proof fn packing_never_grows(schema: Schema, file: [u8], listed: [Ref], coun
   require 0 <= count <= listed.size
   claim packed_size(file, listed, count) <= file.size
 
-  every_object_counts(file, listed, count)
   a_range_has_room(file, listed, count, 8, file.size)
 }

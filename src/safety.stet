@@ -197,9 +197,6 @@ pub spec fn has_measures(schema: Schema, file: [u8], depth: Int, size: Int) -> B
 pub proof fn within_is_reachable(schema: Schema, file: [u8], ref: Ref, count: Int) {
   require count >= 0, is_within(schema, file, ref, count)
   claim is_reachable(schema, file, ref)
-
-  spec steps = Steps { count }
-  prove is_within(schema, file, ref, steps.count)
 }
 
 pub proof fn a_child_is_reachable(schema: Schema, file: [u8], parent: Ref, slot: Int, child: Ref) {

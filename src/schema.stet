@@ -65,12 +65,7 @@ pub fn Table.new(name: Str, number: u16, named_slots: [(Text, Slot)]) -> Table {
   claim result.fields.map(field => (field.name, field.slot)) == named_slots
 
   var fields = List<Field>(), body_size = 0
-  for done, (field_name, slot) in named_slots {
-    invariant fields.size == done and are_packed(fields) and body_size == end_of(fields, done)
-    invariant every i, field in fields {
-      field.end() <= body_size and (field.name, field.slot) == named_slots[i]
-    }
-
+  for (field_name, slot) in named_slots {
     fields.push(Field { name: field_name, position: body_size, slot })
     body_size += slot.width()
   }

@@ -89,16 +89,6 @@ proof fn a_copy_lasts(
   require every byte in 8..output.size { later_output[byte] == output[byte] }
   require every at, _ in moves { later_moves.get(at) == moves.get(at) }
   claim copies.is_copied(schema, file, ref, later_output, to, later_moves)
-
-  copies.offsets_are_apart(schema, file, ref)
-  prove every slot in 0..safety.slots_in(schema, file, ref) {
-    if copies.is_an_offset(schema, ref, slot) {
-      safety.u32_at(later_output, to + copies.position_of(schema, ref, slot))
-        == place(later_moves, safety.u32_at(file, ref.at + copies.position_of(schema, ref, slot)))
-    }
-  } by {
-    copies.an_offset_names_its_child(schema, file, ref, slot)
-  }
 }
 
 proof fn skipping_an_object(
