@@ -69,22 +69,52 @@ An object has a tag (a u16 kind and a u16 detail), the u32 size of its body, and
 A scalar is stored in place, and a bool is 0 or 1. Any other field or item is an offset.
 
 ## What's proved
-src/safety.stet defines a safe file, apart from the checker's code. For every file, every parsed
-schema and any limits:
-- The checker accepts every safe file, and no other.
+Four files in src/ define the terms, apart from the code that they judge: safety.stet (a safe file),
+rejections.stet (a right rejection), order.stet (the standard order) and copies.stet (the same
+data). For every file, every parsed schema and any limits:
+
+**The checker**
+- It accepts every safe file, and no other.
 - An accepted file's depth and expanded size are exact, so no overflow can let a file pass.
-- The checker ends and doesn't panic, unless memory runs out. It never examines an object twice as
-  the same type.
-- The fields and items on a rejection's path lead to the object that it names.
-- OUT is only written, and a verdict only exits with 0, after the checker has accepted a file.
+- It ends, and never examines an object twice as the same type.
+- A rejection's path leads to the object that it names, and that object really has the problem, with
+  the numbers that are given. A cycle's other path leads to the same object, and an overlap's other
+  object was met earlier and shares a byte with it.
+- No object that's met earlier, going depth first, has a problem, and no limit is passed earlier.
+
+**The writer**
+- The output has one copy of each reachable object, changed only in its offsets, which lead to the
+  copies. They're in the standard order with nothing else, so it's never larger than the input.
+- It has the input's depth and expanded size, and is safe within any limits that the input is. So a
+  service needn't check OUT again under the same schema.
+- Two accepted files that differ only in where they keep their objects, or in bytes that can't be
+  reached, give the same output.
+
+**The command,** once its options have been read
+- It exits with 0 only if the bytes that it read from FILE are safe under the schema that it read
+  from SCHEMA and the limits in the options, and OUT was saved if it was asked for.
+- It exits with 1 only if they aren't safe or there were more than 4 GiB, and then it saves nothing.
+- Either way, all that it prints on standard output is the verdict made from that check.
+- Otherwise it exits with 2, and only if OUT is an input, the schema is refused, or a read or a
+  write failed.
+- It writes no file but OUT, and only ever the writer's output for a FILE that's safe.
+- No file or schema makes it panic, unless memory runs out.
+- In a parsed schema, the root is a table, no two tables have the same number, and each table's
+  fields are packed and share no byte.
+
+The proofs stop at Stet's library. They take its word for what the options are, what a read returns
+and what a save writes.
 
 These are only tested:
-- Parsing the schema, and the scalars' codes and sizes, which the proofs take as given.
-- Passing the options to the checker, the count of objects, and the verdict's words, including which
-  problem it names.
-- That the output has the input's data, in the standard order. Generated files are compared with a
-  model that really unpacks them. That each offset has a new place to lead to is checked at run time.
+- That a valid schema is parsed, and into the types that its text describes, and the scalars' codes
+  and sizes. The proofs take those as given. Files of generated schemas are compared with a model
+  that really unpacks them.
+- The verdict's words, including the names in a path and how its numbers are printed, and the count
+  of objects.
+- The options' names and defaults, and the exit code for a bad one.
+- Finding out that OUT is an input.
 - That OUT is replaced whole or not at all, even if the power fails.
+- How long a large or hostile file takes.
 
 ## Time and memory
 Both grow with the file's size and the number of types claimed for each object, and neither grows

@@ -81,6 +81,7 @@ pub fn check(schema: Schema, file: [u8], limits: Limits) -> Accepted fails Rejec
   // Every safe file is accepted, and no other.
   claim succeeds == safety.is_safe(schema, file, limits.max_size, limits.max_depth)
 
+  // The writer is given the schema and the file that were checked.
   claim if succeeds { identical(result.schema, schema) and result.file == file }
 
   // The depth is exact, and within the limit.
@@ -111,7 +112,7 @@ pub fn check(schema: Schema, file: [u8], limits: Limits) -> Accepted fails Rejec
   loop {
     invariant identical(walk.schema, schema) and walk.file == file and walk.limits == limits
 
-    // The proof rests on this. checker_proof.stet spells it out.
+    // The proof rests on these. This module's parts spell them out.
     invariant walk.is_under_way() and walk.is_consistent() and walk.is_in_order()
     invariant walk.can_explain()
     invariant every ref: Ref {
