@@ -41,6 +41,11 @@ for name in in hard soft; do
 done
 cmp in "$samples/shared.obuf"
 
+# Nor can it be standard output, which is for the verdict.
+expect_exit 2 "$PROGRAM" "$schema" in -o /dev/stdout
+expect_text err '--out is standard output'
+cmp out /dev/null
+
 # Any other OUT is written, whether standard input is a file, a pipe or closed.
 for name in redirected piped closed; do echo old > $name; done
 expect_exit 0 "$PROGRAM" "$schema" - -o redirected < in
