@@ -35,4 +35,6 @@ README.md defines them. These are the places where the brief can be read in more
 - Every bit pattern of a number is accepted and written unchanged, including a float's NaNs.
 - Standard input counts as an input that OUT can't be, if /dev/stdin leads to that file. Nothing
   says where a pipe's bytes came from, so `cat in | obuf SCHEMA - -o in` does replace `in`.
+- OUT can't be standard output by any name, as in `-o /dev/stdout` or `-o out > out`, unless both
+  are /dev/null.
 - If the verdict can't be printed, the exit code is 2, though OUT may already have been written.

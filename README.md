@@ -19,7 +19,7 @@ The command is `obuf SCHEMA FILE`, where FILE may be `-` for standard input.
 |-|-|
 | `--max-size N` | The largest expanded size to accept, in bytes, up to 2^63 - 1. The default is 1 GiB. |
 | `--max-depth N` | The greatest depth to accept. By default there's no limit. |
-| `-o OUT` | Writes FILE to OUT in the standard order, if it's accepted. OUT can't be an input. |
+| `-o OUT` | Writes FILE to OUT in the standard order, if it's accepted. OUT can't be an input, or standard output. |
 
 The verdict is one line on standard output. The exit code is 0 for an accepted file and 1 for a
 rejected one. It's 2, with a message on standard error, for a bad option, a bad schema, or a failure
@@ -95,8 +95,8 @@ data). For every file, every parsed schema and any limits:
   from SCHEMA and the limits in the options, and OUT was saved if it was asked for.
 - It exits with 1 only if they aren't safe or there were more than 4 GiB, and then it saves nothing.
 - Either way, all that it prints on standard output is the verdict made from that check.
-- Otherwise it exits with 2, and only if OUT is an input, the schema is refused, or a read or a
-  write failed.
+- Otherwise it exits with 2, and only if OUT is an input or standard output, the schema is refused,
+  or a read or a write failed.
 - It writes no file but OUT, and only ever the writer's output for a FILE that's safe.
 - No file or schema makes it panic, unless memory runs out.
 - In a parsed schema, the root is a table, no two tables have the same number, and each table's
@@ -112,7 +112,7 @@ These are only tested:
 - The verdict's words, including the names in a path and how its numbers are printed, and the count
   of objects.
 - The options' names and defaults, and the exit code for a bad one.
-- Finding out that OUT is an input.
+- Finding out that OUT is an input or standard output.
 - That OUT is replaced whole or not at all, even if the power fails.
 - How long a large or hostile file takes.
 

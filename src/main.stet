@@ -84,8 +84,15 @@ fn is_output_an_input(options: Options) -> Bool {
   io.is_same_file(out.path(), options.schema.path()) or io.is_same_file(out.path(), file)
 }
 
+// The file and the verdict can't go to one place, unless both are thrown away.
+fn is_output_stdout(options: Options) -> Bool {
+  out = options.out else return false
+  io.is_same_file(out.path(), "/dev/stdout") and not io.is_same_file(out.path(), "/dev/null")
+}
+
 fn run(options: Options) -> u8 {
   if is_output_an_input(options) { fail Trouble { message: "--out is one of the inputs" } }
+  if is_output_stdout(options) { fail Trouble { message: "--out is standard output" } }
   schema = read_schema(options.schema)
   verdict = check_file(options, schema) catch checker.Rejection(rejection) {
     io.write_stdout("{explain.rejection(schema, rejection)}\n")
