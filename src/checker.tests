@@ -106,12 +106,25 @@ test "an object may be shared as two types that it really has" {
   expect accepted.examined.map(ref => ref.at) == [empty, empty, 16] and accepted.object_count == 2
 }
 
-test "a list that holds itself is refused, though its type changes at each level" {
+test "a list that holds itself is a cycle, though its type changes at each level" {
   var built = Builder {}
-  list = built.list([built.next()])
-  expect measure(`table A = 1 { a: [[[string]]] } root A`, built.with_root(built.table(1, [
-    list,
-  ]))) fails Refused { slots: [0, 0, 0, 0], problem: :defect(:wrong_tag(_)) }
+  file = built.with_root(built.table(1, [built.list([built.next()])]))
+  limits = Limits { ..no_limits, max_depth: each(2, 3, 100) }
+  expect measure(`table A = 1 { a: [[[string]]] } root A`, file, limits) fails Refused {
+    slots: [0, 0],
+    problem: :cycle(1),
+  }
+}
+
+test "a cycle is found where it closes, even if that's at a list of another type" {
+  var built = Builder {}
+  folder = built.table(1, [built.next() + 16, 0])
+  list = built.list([folder])
+  schema = `table Folder = 1 { files: [File]?, folders: [Folder]? } table File = 2 {} root Folder`
+  expect measure(schema, built.with_root(built.table(1, [0, list]))) fails Refused {
+    slots: [1, 0, 0],
+    problem: :cycle(1),
+  }
 }
 
 test "what can't be reached isn't checked or counted" {
