@@ -79,6 +79,11 @@ pub spec fn object_at(schema: Schema, file: [u8], path: [Step], steps: Int) -> R
   if parent.shape == step.shape { safety.child_of(schema, file, parent, step.slot) } else { none }
 }
 
+// One of the path's first few steps starts from the object at this offset, as whatever type.
+pub spec fn goes_through(schema: Schema, file: [u8], path: [Step], steps: Int, at: u32) -> Bool {
+  any level in 0..steps { object_at(schema, file, path, level)?.at == at }
+}
+
 // Going depth first, these are the objects that are finished by the end of those steps.
 pub spec fn finished_before(schema: Schema, file: [u8], path: [Step], steps: Int) -> [Ref] {
   decreases steps
@@ -115,7 +120,8 @@ pub spec fn share_a_byte(file: [u8], a: Int, b: Int) -> Bool {
 }
 
 // The object at the end of the path really has this problem. A limit is passed by that object
-// alone if it's new, and by it and all that it leads to if it has been measured before.
+// alone if it's new, and by it and all that it leads to if it has been measured before. An object
+// that closes a cycle isn't new, so no limit is blamed for that.
 pub spec fn is_there(
   schema: Schema,
   file: [u8],
@@ -125,10 +131,11 @@ pub spec fn is_there(
   problem: Problem,
 ) -> Bool {
   is_measured = finished_before(schema, file, path, path.size).has(target)
+  is_new = not goes_through(schema, file, path, path.size, target.at)
   is_well_formed = safety.is_well_formed(schema, file, target)
   match problem {
     :defect(defect) => has_defect(schema, file, target, defect)
-    :cycle(steps) => steps < path.size and object_at(schema, file, path, steps) == target
+    :cycle(steps) => steps < path.size and object_at(schema, file, path, steps)?.at == target.at
     :overlap(other_at) => is_well_formed
       and share_a_byte(file, target.at, other_at)
       and any other: Ref {
@@ -142,6 +149,7 @@ pub spec fn is_there(
       }
 
       is_well_formed
+        and (is_measured or is_new)
         and limit == limits.max_size
         and size_before(schema, file, limits, path, path.size) + size > limit
     }
@@ -150,20 +158,20 @@ pub spec fn is_there(
       and if is_measured {
         not safety.is_sound(schema, file, target, limit - path.size)
       } else {
-        path.size >= limit
+        is_new and path.size >= limit
       }
   }
 }
 
 // Nothing that's met before the end of the path has a problem. The objects on it are well formed
-// and all different, their earlier slots are sound, the limits are met so far, and nothing
-// overlaps.
+// and all in different places, their earlier slots are sound, the limits are met so far, and
+// nothing overlaps.
 pub spec fn is_clear(schema: Schema, file: [u8], limits: Limits, path: [Step]) -> Bool {
   safety.has_header(file)
     and (every level, step in path {
       object_at(schema, file, path, level) is some(ref)
         and safety.is_well_formed(schema, file, ref)
-        and (every above in 0..level { object_at(schema, file, path, above) != ref })
+        and not goes_through(schema, file, path, level, ref.at)
         and safety.are_slots_sound(schema, file, ref, step.slot, limits.max_depth - level - 1)
     })
     and path.size <= limits.max_depth
