@@ -4,6 +4,8 @@
 // is added up again but not examined again. It keeps its own stack, since the file sets the depth.
 part checker_proof, checker_order_proof, checker_rejection_proof
 
+import bitset { BitSet }
+import ./copies
 import ./footprint { Footprint }
 import ./objects { BadHeader, Defect, Ref }
 import ./order
@@ -70,6 +72,7 @@ type Walk {
   file: [u8],
   limits: Limits,
   stack: List<Visit> = [],
+  on_stack: BitSet = BitSet.new(),  // the offsets of those objects
   statuses: Map<Ref, Status> = Map(),
   examined: List<Ref> = [],
   footprint: Footprint = Footprint.new(),
@@ -224,6 +227,18 @@ fn Walk.enter(edit self, ref: Ref, room: Int) fails Rejection {
   proof safety.within_is_reachable(@schema, @file, ref, @stack.size)
   size = objects.examine(@schema, @file, ref) catch defect { fail @rejection(ref, :defect(defect)) }
 
+  // A list of offsets can lead back to itself as another type, which has no status yet.
+  if @on_stack.has(ref.at) {
+    level = @stack.find_where(visit => visit.ref.at == ref.at) else never
+    proof if @is_file_safe() {
+      spare_levels(@schema, @file, ref, @limits.max_depth - @stack.size, @limits.max_depth)
+      spare_levels(@schema, @file, @stack[level].ref, @limits.max_depth - level, @limits.max_depth)
+      types_expand_alike(@schema, @file, ref, @stack[level].ref, @limits.max_depth)
+    }
+
+    fail @rejection(ref, :cycle(level))
+  }
+
   // This can't wait until the end of the walk. Objects that overlap could each be nearly as large
   // as the file, and examining them all would take quadratic time.
   if @footprint.add(@file, ref.at) is some(other_at) { fail @rejection(ref, :overlap(other_at)) }
@@ -232,6 +247,7 @@ fn Walk.enter(edit self, ref: Ref, room: Int) fails Rejection {
   @check_limits(ref, so_far, room)
 
   @statuses[ref] = :open(@stack.size)
+  @on_stack.add(ref.at)
   slot_count = objects.slot_count(@schema, @file, ref)
   @stack.push(Visit {
     ref,
@@ -258,6 +274,7 @@ fn Walk.leave(edit self) -> Measure {
   visit = @stack.pop() else never
   proof finishing(@schema, @file, @limits, visit, @stack.size)
   @statuses[visit.ref] = :finished(visit.so_far)
+  @on_stack.remove(visit.ref.at)
   @examined.push(visit.ref)
   visit.so_far
 }

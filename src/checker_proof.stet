@@ -270,6 +270,33 @@ proof fn a_child_fits(
   spare_levels(schema, file, visit.ref, levels - level, levels + 1)
 }
 
+// An object has the same expanded size as each type that it's sound as.
+proof fn types_expand_alike(schema: Schema, file: [u8], a: Ref, b: Ref, levels: Int) {
+  require a.at == b.at
+  require safety.is_sound(schema, file, a, levels), safety.is_sound(schema, file, b, levels)
+  decreases levels
+  claim safety.expanded_size(schema, file, a, levels)
+    == safety.expanded_size(schema, file, b, levels)
+
+  copies.the_tag_fixes_the_offsets(schema, file, a, b)
+  prove every slot in 0..safety.slots_in(schema, file, a) {
+    match (safety.child_of(schema, file, a, slot), safety.child_of(schema, file, b, slot)) {
+      (some(first), some(second)) => safety.expanded_size(schema, file, first, levels - 1)
+        == safety.expanded_size(schema, file, second, levels - 1)
+      (none, none) => true
+      else => false
+    }
+  } by {
+    copies.an_offset_names_its_child(schema, file, a, slot)
+    copies.an_offset_names_its_child(schema, file, b, slot)
+    if safety.child_of(schema, file, a, slot) is some(first) {
+      if safety.child_of(schema, file, b, slot) is some(second) {
+        types_expand_alike(schema, file, first, second, levels - 1)
+      }
+    }
+  }
+}
+
 proof fn depth_is_the_least(schema: Schema, file: [u8], ref: Ref, depth: Int, levels: Int) {
   require not safety.is_sound(schema, file, ref, depth - 1)
   claim if safety.is_sound(schema, file, ref, levels) { depth <= levels }

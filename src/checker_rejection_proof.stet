@@ -23,6 +23,8 @@ spec fn Walk.has_true_stack(self) -> Bool {
     visit.room == @room_at(level)
       and @statuses.get(visit.ref) is some(:open(open_at))
       and open_at == level
+      and @on_stack.has(visit.ref.at)
+      and every above in 0..level { @stack[above].ref.at != visit.ref.at }
   }
 }
 
@@ -34,6 +36,11 @@ spec fn Walk.can_explain(self) -> Bool {
   @has_true_stack()
     and (every at: u32 {
       if @footprint.has_object(at) { @has_seen(at) }
+    })
+    and (every at: u32 {
+      if @on_stack.has(at) {
+        any visit in @stack { visit.ref.at == at }
+      }
     })
     and (@has_just_arrived() or @has_room_to_return())
 }
@@ -55,6 +62,7 @@ spec fn Walk.would_add(self, target: Ref, measure: Measure) -> Bool {
     some(:finished(known)) => measure == known
     some(:open(_)) => false
     none => safety.is_well_formed(@schema, @file, target)
+      and not @on_stack.has(target.at)
       and measure.size == safety.size_of(@file, target.at)
       and measure.depth == 1
   }
@@ -64,7 +72,7 @@ spec fn Walk.would_add(self, target: Ref, measure: Measure) -> Bool {
 spec fn Walk.has_found(self, target: Ref, problem: Problem) -> Bool {
   match problem {
     :defect(defect) => rejections.has_defect(@schema, @file, target, defect)
-    :cycle(level) => level < @stack.size and @stack[level].ref == target
+    :cycle(level) => level < @stack.size and @stack[level].ref.at == target.at
     :overlap(other_at) => safety.is_well_formed(@schema, @file, target)
       and @has_seen(other_at)
       and rejections.share_a_byte(@file, target.at, other_at)
