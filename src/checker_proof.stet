@@ -287,8 +287,6 @@ proof fn types_expand_alike(schema: Schema, file: [u8], a: Ref, b: Ref, levels: 
       else => false
     }
   } by {
-    copies.an_offset_names_its_child(schema, file, a, slot)
-    copies.an_offset_names_its_child(schema, file, b, slot)
     if safety.child_of(schema, file, a, slot) is some(first) {
       if safety.child_of(schema, file, b, slot) is some(second) {
         types_expand_alike(schema, file, first, second, levels - 1)

@@ -19,8 +19,6 @@ proof fn a_copy_is_well_formed(schema: Schema, file: [u8], ref: Ref, other: [u8]
   claim safety.is_well_formed(schema, other, moved(moves, ref))
   claim slots_in(schema, other, moved(moves, ref)) == slots_in(schema, file, ref)
 
-  prove every byte in 0..8 { byte_at(other, to + byte) == byte_at(file, ref.at + byte) }
-
   // Fields don't overlap, so changing an offset can't spoil a bool.
   prove if schema.shapes[ref.shape] is :table(table) {
     every field in table.fields {

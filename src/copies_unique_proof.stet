@@ -201,7 +201,6 @@ proof fn the_bytes_match(both: TwoForms, count: Int) {
     the_objects_match(both, listed[count - 1])
   } else {
     the_places_match(both, listed.size)
-    prove both.agree_on(u32_at(both.file, 4))
   }
 }
 
