@@ -30,7 +30,8 @@ README.md defines them. These are the places where the brief can be read in more
   fields and items in order.
 - A rejection for a limit names the place where unpacking in that order would pass the limit. If
   that's inside a shared object that was already measured, the path stops at that object.
-- An object that passes both limits is rejected for its size.
+- An object with several problems is rejected for the first of these: a fault in its own bytes, a
+  cycle, an overlap, the size limit, the depth limit.
 - A path is never shortened, so the verdict on a very deep file can be megabytes long.
 - Every bit pattern of a number is accepted and written unchanged, including a float's NaNs.
 - Standard input counts as an input that OUT can't be, if /dev/stdin leads to that file. Nothing

@@ -63,6 +63,14 @@ test "depth follows the longest path, even if a shorter one got there first" {
   }
 }
 
+test "an object that passes both limits is rejected for its size" {
+  limits = Limits { max_size: 8 + 16, max_depth: 1 }
+  expect measure(pair_schema, doubling_pairs(2), limits) fails Refused {
+    slots: [0],
+    problem: :too_large(24),
+  }
+}
+
 test "a long chain doesn't use up the stack" {
   var built = Builder {}, below = u32(0)
   for _ in 0..200_000 { below = built.table(1, [0, below]) }
@@ -82,6 +90,15 @@ test "a cycle is refused" {
   expect measure(pair_schema, built.with_root(built.table(1, [first, 0]))) fails Refused {
     slots: [0, 1, 0],
     problem: :cycle(1),
+  }
+}
+
+test "an offset back to an object of the wrong kind is rejected for its tag" {
+  var built = Builder {}
+  file = built.with_root(built.table(1, [built.next()]))
+  expect measure(`table A = 1 { name: string } root A`, file) fails Refused {
+    slots: [0],
+    problem: :defect(:wrong_tag(_)),
   }
 }
 
@@ -158,4 +175,8 @@ test "an object that runs one byte into its parent is refused" {
   expect measure(two_strings, file) == (2, 46)
   file[text + 4] += 1
   expect measure(two_strings, file) fails Refused { slots: [0], problem: :overlap(19) }
+
+  // A limit isn't blamed, since raising it wouldn't help.
+  limits = Limits { max_size: 8 + 16, max_depth: 1 }
+  expect measure(two_strings, file, limits) fails Refused { slots: [0], problem: :overlap(19) }
 }
