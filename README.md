@@ -25,6 +25,9 @@ The verdict is one line on standard output. The exit code is 0 for an accepted f
 rejected one. It's 2, with a message on standard error, for a bad option, a bad schema, or a failure
 to read or write.
 
+`-h` and `--help` also exit with 0, and check nothing. So if someone else chose FILE's name, put its
+folder in front, as in `./NAME`, to keep it from being taken for an option or for `-`.
+
 ## What's checked
 A file is accepted if every object that can be reached from its root lies inside the file and has
 the type that's claimed for it, no object leads back to itself, no two objects share a byte, and the
@@ -81,6 +84,7 @@ data). For every file, every parsed schema and any limits:
   the numbers that are given. A cycle's other path leads to the same object, and an overlap's other
   object was met earlier and shares a byte with it.
 - No object that's met earlier, going depth first, has a problem, and no limit is passed earlier.
+  The path never goes around a cycle, whatever types are claimed along it.
 
 **The writer**
 - The output has one copy of each reachable object, changed only in its offsets, which lead to the
@@ -111,6 +115,7 @@ These are only tested:
   that really unpacks them.
 - The verdict's words, including the names in a path and how its numbers are printed, and the count
   of objects.
+- Which problem is named, if one object has several.
 - The options' names and defaults, and the exit code for a bad one.
 - Finding out that OUT is an input or standard output.
 - That OUT is replaced whole or not at all, even if the power fails.
@@ -120,5 +125,7 @@ These are only tested:
 Both grow with the file's size and the number of types claimed for each object, and neither grows
 with the expanded size. The file is read whole. Checking and writing 4 GiB that's one string took
 22 s and 8 GiB of memory. Tiny objects cost the most: a chain of 12-byte tables takes ten times its
-size in memory, and took 4 s at 96 MB and 54 s at 1 GiB. So limit the size of uploads, or lower
-`--max-size`, which also limits how many objects are examined.
+size in memory, and took 4 s at 96 MB and 54 s at 1 GiB. A schema with many types of nested
+list can cost far more: a 24 MB file whose empty lists were each claimed as dozens of types took
+30 s and 5 GiB. So limit the size of uploads, and lower `--max-size`, which also limits how many
+objects are examined.
