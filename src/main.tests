@@ -3,6 +3,7 @@ import server/scenarios {
   CommandResult, check_all_or_nothing, read_file, read_file_bytes, run_command, start_command,
   write_file,
 }
+import ./builder { Builder }
 
 const folders: [u8] = embed "../samples/folders.schema"
 const shared_file: [u8] = embed "../samples/shared.obuf"
@@ -11,12 +12,23 @@ const cycle: [u8] = embed "../samples/cycle.obuf"
 
 const shared_verdict = "accepted: depth 4, expanded size 142 bytes, 6 objects\n"
 
+const nodes = "table Node = 1 \{ next: Node? }\nroot Node\n"
+
+// The root is at byte 8. Each Node takes 12 bytes, and leads to the one after it.
+fn chain(count: Int, last_next: u32) -> List<u8> {
+  var built = Builder {}
+  for _ in 1..count { _ = built.table(1, [built.next() + 12]) }
+  _ = built.table(1, [last_next])
+  built.with_root(8)
+}
+
 fn with_tool(scene: fn()) {
   scenarios.run(main, autostart: false, () => {
     write_file("schema", folders)
     write_file("shared", shared_file)
     write_file("bomb", bomb)
     write_file("cycle", cycle)
+    write_file("nodes", nodes)
     scene()
   })
 }
@@ -72,6 +84,16 @@ test "a mistake of the operator's exits with 2, and gives no verdict" with scena
       result = run_command(arguments)
       expect result.exit_code == 2 and result.stdout == ""
     }
+  })
+}
+
+test "an upload called -h is a bad option, unless it's marked as a file" with scenarios {
+  with_tool(() => {
+    write_file("-h", chain(1, last_next: 8))
+    expect run_command("nodes -h")
+      == trouble("-h or --help has to be the only argument (see --help)")
+    expect run_command(each("nodes -- -h", "nodes ./-h"))
+      == rejected("Node.next: the object at byte 8 contains itself, since it's also Node")
   })
 }
 
