@@ -6,6 +6,7 @@ part main_terms
 import cli
 import io
 import system
+import tasks
 import ./checker { Amount, Limits }
 import ./copies
 import ./explain
@@ -104,6 +105,15 @@ fn run(options: Options) -> u8 {
 }
 
 fn main() -> u8 {
+  // Exit code 0 means that FILE was checked and accepted, unless the only argument asked for help.
+  claim if result == 0 {
+    was_only_asked_for_help()
+      or any cli.read<Options>(_, _, _, _, _) returned options { was_rightly_accepted(options) }
+  }
+
+  // Nothing else ends the program, so these claims cover every exit code.
+  claim tasks.Exit.quit never called
+
   // The exit code and the line that's printed are about the user's file, schema and limits.
   claim cli.read<Options> failed _ or any cli.read<Options>(_, _, _, _, _) returned options {
     (result == 0 and was_rightly_accepted(options))

@@ -31,6 +31,11 @@ spec fn is_safe_for(options: Options, schema: Schema, file: [u8]) -> Bool {
   safety.is_safe(schema, file, limits_in(options).max_size, limits_in(options).max_depth)
 }
 
+spec fn was_only_asked_for_help() -> Bool {
+  (any cli.read<Options>(_, _, _, _, _) failed stop { stop.reason is :help })
+    and any Env.args() returned arguments { arguments.size == 1 }
+}
+
 // The file is safe, OUT was saved if it was asked for, and the line has this file's measures.
 spec fn was_rightly_accepted(options: Options) -> Bool {
   last read_schema returned schema
