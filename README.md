@@ -25,8 +25,9 @@ The verdict is one line on standard output. The exit code is 0 for an accepted f
 rejected one. It's 2, with a message on standard error, for a bad option, a bad schema, or a failure
 to read or write.
 
-`-h` and `--help` also exit with 0, and check nothing. So if someone else chose FILE's name, put its
-folder in front, as in `./NAME`, to keep it from being taken for an option or for `-`.
+`-h` or `--help` prints the help and exits with 0 if it's the only argument, and is a bad option
+otherwise. If someone else chose FILE's name, put its folder in front, as in `./NAME`, to keep it
+from being taken for an option or for `-`.
 
 ## What's checked
 A file is accepted if every object that can be reached from its root lies inside the file and has
@@ -94,7 +95,8 @@ data). For every file, every parsed schema and any limits:
 - Two accepted files that differ only in where they keep their objects, or in bytes that can't be
   reached, give the same output.
 
-**The command,** once its options have been read
+**The command** exits with 0 only if it has checked and accepted FILE, or its only argument asked for
+help. Once its options have been read:
 - It exits with 0 only if the bytes that it read from FILE are safe under the schema that it read
   from SCHEMA and the limits in the options, and OUT was saved if it was asked for.
 - It exits with 1 only if they aren't safe or there were more than 4 GiB, and then it saves nothing.

@@ -104,6 +104,15 @@ fn run(options: Options) -> u8 {
   accepted_code
 }
 
+// Help exits with 0, as an accepted file does, and an upload can be called -h.
+fn report_usage(stop: cli.Error) -> u8 {
+  if stop.reason is :help and Env.args().size != 1 {
+    return cli.report(cli.invalid("obuf", "-h or --help has to be the only argument"))
+  }
+
+  cli.report(stop)
+}
+
 fn main() -> u8 {
   // Exit code 0 means that FILE was checked and accepted, unless the only argument asked for help.
   claim if result == 0 {
@@ -121,7 +130,7 @@ fn main() -> u8 {
       or (result == 2 and was_in_trouble())
   }
 
-  options = cli.read<Options>("obuf") catch e { return cli.report(e) }
+  options = cli.read<Options>("obuf", prints_help: false) catch e { return report_usage(e) }
   run(options) catch e {
     match e {
       Trouble(trouble) =>

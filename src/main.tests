@@ -97,6 +97,23 @@ test "an upload called -h is a bad option, unless it's marked as a file" with sc
   })
 }
 
+test "help is only printed for the sole argument" with scenarios {
+  with_tool(() => {
+    help = each("-h", "--help")
+    alone = run_command(help)
+    expect alone.exit_code == 0 and alone.stdout.starts_with("usage: obuf") and alone.stderr == ""
+
+    for others in ["-h", "''", "schema", "--max-size 9", "schema shared -o out"] {
+      for arguments in ["{help} {others}", "{others} {help}"] {
+        result = run_command(arguments)
+        expect result.exit_code == 2 and result.stdout == "" and result.stderr.contains("--help")
+      }
+    }
+
+    expect read_file("out") is none
+  })
+}
+
 test "a verdict that can't be delivered isn't reported as a success" with scenarios {
   with_tool(() => {
     process = start_command("schema shared")
