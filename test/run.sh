@@ -53,6 +53,11 @@ cat in | expect_exit 0 "$PROGRAM" "$schema" - -o piped
 expect_exit 0 "$PROGRAM" "$schema" in -o closed <&-
 for name in redirected piped closed; do cmp once $name; done
 
+# One stream can't be both the schema and the file.
+cat "$schema" | expect_exit 2 "$PROGRAM" /dev/stdin -
+expect_text err same
+cmp out /dev/null
+
 cat "$samples/bomb.obuf" | expect_exit 1 "$PROGRAM" "$schema" -
 expect_text out 'past the limit of 1073741824 bytes'
 
