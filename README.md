@@ -13,7 +13,8 @@ Build it with `stet build -o tmp/obuf`, and try the samples:
     $ tmp/obuf samples/folders.schema samples/bomb.obuf --max-size 40000000000
     accepted: depth 20, expanded size 37555555555 bytes, 20 objects
 
-The command is `obuf SCHEMA FILE`, where FILE may be `-` for standard input.
+The command is `obuf SCHEMA FILE`, where FILE may be `-` for standard input. SCHEMA may be
+`/dev/stdin`, but the two can't be the same file or stream.
 
 | Option | Meaning |
 |-|-|
@@ -101,8 +102,8 @@ help. Once its options have been read:
   from SCHEMA and the limits in the options, and OUT was saved if it was asked for.
 - It exits with 1 only if they aren't safe or there were more than 4 GiB, and then it saves nothing.
 - Either way, all that it prints on standard output is the verdict made from that check.
-- Otherwise it exits with 2, and only if OUT is an input or standard output, the schema is refused,
-  or a read or a write failed.
+- Otherwise it exits with 2, and only if SCHEMA and FILE are the same, OUT is an input or standard
+  output, the schema is refused, or a read or a write failed.
 - It writes no file but OUT, and only ever the writer's output for a FILE that's safe.
 - No file or schema makes it panic, unless memory runs out.
 - In a parsed schema, the root is a table, no two tables have the same number, and each table's
@@ -119,7 +120,7 @@ These are only tested:
   of objects.
 - Which problem is named, if one object has several.
 - The options' names and defaults, and the exit code for a bad one.
-- Finding out that OUT is an input or standard output.
+- Finding out that SCHEMA and FILE are the same, or that OUT is an input or standard output.
 - That OUT is replaced whole or not at all, even if the power fails.
 - How long a large or hostile file takes.
 

@@ -77,12 +77,14 @@ fn check_file(options: Options, schema: Schema) -> Text {
   explain.acceptance(accepted)
 }
 
+fn is_untrusted_file(options: Options, path: Path) -> Bool {
+  // `io.open_stdin` would miss a file that's open for writing too, or that has been partly read.
+  io.is_same_file(path, options.file.path() else "/dev/stdin")
+}
+
 fn is_output_an_input(options: Options) -> Bool {
   out = options.out else return false
-
-  // `io.open_stdin` would miss a file that's open for writing too, or that has been partly read.
-  file = options.file.path() else "/dev/stdin"
-  io.is_same_file(out.path(), options.schema.path()) or io.is_same_file(out.path(), file)
+  io.is_same_file(out.path(), options.schema.path()) or is_untrusted_file(options, out.path())
 }
 
 // The file and the verdict can't go to one place, unless both are thrown away.
@@ -92,6 +94,10 @@ fn is_output_stdout(options: Options) -> Bool {
 }
 
 fn run(options: Options) -> u8 {
+  if is_untrusted_file(options, options.schema.path()) {
+    fail Trouble { message: "SCHEMA and FILE are the same file or stream" }
+  }
+
   if is_output_an_input(options) { fail Trouble { message: "--out is one of the inputs" } }
   if is_output_stdout(options) { fail Trouble { message: "--out is standard output" } }
   schema = read_schema(options.schema)

@@ -114,6 +114,13 @@ test "help is only printed for the sole argument" with scenarios {
   })
 }
 
+test "the schema can't be the file too" with scenarios {
+  with_tool(() => {
+    expect run_command(each("schema schema", "schema ./schema -o schema", "shared shared"))
+      == trouble("SCHEMA and FILE are the same file or stream")
+  })
+}
+
 test "a verdict that can't be delivered isn't reported as a success" with scenarios {
   with_tool(() => {
     process = start_command("schema shared")

@@ -78,7 +78,7 @@ spec fn was_too_long_to_read() -> Bool {
 
 spec fn is_all_that_was_printed(line: Str) -> Bool { io.printed() == line.bytes + ['\n'] }
 
-// OUT is an input or standard output, the schema is bad, or something couldn't be read or written.
+// Two paths lead to one place, the schema is bad, or something couldn't be read or written.
 spec fn was_in_trouble() -> Bool {
   io.is_same_file returned true
     or schema_parser.parse failed _
