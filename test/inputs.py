@@ -1,12 +1,14 @@
 #!/usr/bin/env python3
 # Runs the built program, $PROGRAM, with each kind of standard input, and each way to name it. It
 # runs in an empty folder. There's only a verdict if SCHEMA and FILE come from different places.
+import fcntl
 import os
 import pty
 import select
 import shutil
 import socket
 import subprocess
+import termios
 import tty
 from pathlib import Path
 
@@ -100,3 +102,25 @@ os.close(writer)
 command = [os.environ["PROGRAM"], f"/dev/fd/{reader}", "-"]
 done = subprocess.run(command, input=FILE.read_bytes(), pass_fds=[reader], capture_output=True)
 assert (done.returncode, done.stdout, done.stderr) == ACCEPTED, done
+
+
+# /dev/tty is a file of its own, but leads to the terminal that the program was started from.
+def run_from_terminal(reader, stdin, *arguments):
+    done = subprocess.run(
+        [os.environ["PROGRAM"], *arguments],
+        stdin=stdin,
+        start_new_session=True,
+        preexec_fn=lambda: fcntl.ioctl(reader, termios.TIOCSCTTY, 0),
+        capture_output=True,
+        timeout=20,
+    )
+    return done.returncode, done.stdout, done.stderr
+
+
+writer, reader = pty.openpty()
+name = os.ttyname(reader)
+for arguments in [("/dev/tty", "-"), ("/dev/stdin", "/dev/tty"), ("/dev/tty", name)]:
+    assert run_from_terminal(reader, reader, *arguments) == REFUSED, arguments
+with open(FILE) as redirected:
+    os.write(writer, SCHEMA.read_bytes() + b"\x04")  # Ctrl-D ends the schema.
+    assert run_from_terminal(reader, redirected, "/dev/tty", "-") == ACCEPTED
