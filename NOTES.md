@@ -44,6 +44,8 @@ These are our own choices:
   cycle, an overlap, the size limit, the depth limit.
 - Every bit pattern of a number is accepted and written unchanged, including a float's NaNs.
 - Standard input counts as an input that OUT can't be, if /dev/stdin leads to that file.
+- When SCHEMA and FILE are compared, /dev/tty counts as standard input if that's a terminal, and
+  otherwise as a file of its own.
 - OUT can't be standard output by any name, as in `-o /dev/stdout` or `-o out > out`, unless both
   are /dev/null.
 - OUT can't be a named pipe or `>(command)`. A path in /dev is written directly, and not replaced.

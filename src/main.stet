@@ -77,14 +77,24 @@ fn check_file(options: Options, schema: Schema) -> Text {
   explain.acceptance(accepted)
 }
 
-fn is_untrusted_file(options: Options, path: Path) -> Bool {
-  // `io.open_stdin` would miss a file that's open for writing too, or that has been partly read.
-  io.is_same_file(path, options.file.path() else "/dev/stdin")
+// `io.open_stdin` would miss a file that's open for writing too, or that has been partly read.
+fn untrusted_path(options: Options) -> Path { options.file.path() else "/dev/stdin" }
+
+// /dev/tty is a file of its own, which stands for the user's terminal.
+fn is_terminal_on_stdin(path: Path) -> Bool {
+  Terminal.is_terminal(:input)
+    and (io.is_same_file(path, "/dev/stdin") or io.is_same_file(path, "/dev/tty"))
+}
+
+fn are_inputs_the_same(options: Options) -> Bool {
+  (schema, file) = (options.schema.path(), untrusted_path(options))
+  io.is_same_file(schema, file) or (is_terminal_on_stdin(schema) and is_terminal_on_stdin(file))
 }
 
 fn is_output_an_input(options: Options) -> Bool {
   out = options.out else return false
-  io.is_same_file(out.path(), options.schema.path()) or is_untrusted_file(options, out.path())
+  io.is_same_file(out.path(), options.schema.path())
+    or io.is_same_file(out.path(), untrusted_path(options))
 }
 
 // The file and the verdict can't go to one place, unless both are thrown away.
@@ -94,7 +104,7 @@ fn is_output_stdout(options: Options) -> Bool {
 }
 
 fn run(options: Options) -> u8 {
-  if is_untrusted_file(options, options.schema.path()) {
+  if are_inputs_the_same(options) {
     fail Trouble { message: "SCHEMA and FILE are the same file or stream" }
   }
 
