@@ -20,11 +20,16 @@ The command is `obuf SCHEMA FILE`, where FILE may be `-` for standard input. SCH
 |-|-|
 | `--max-size N` | The largest expanded size to accept, in bytes, up to 2^63 - 1. The default is 1 GiB. |
 | `--max-depth N` | The greatest depth to accept. By default there's no limit. |
+| `--full-path` | Prints a rejection's paths whole, however long they are. |
 | `-o OUT` | Writes FILE to OUT in the standard order, if it's accepted. OUT can't be an input, or standard output. |
 
 The verdict is one line on standard output. The exit code is 0 for an accepted file and 1 for a
 rejected one. It's 2, with a message on standard error, for a bad option, a bad schema, or a failure
 to read or write.
+
+A path is the root's name, and then a step for each `.field` or `[index]`, including the last one to
+a bad bool. One of more than 40 steps is printed as the root's name, its first 20 steps,
+`(N steps omitted)` and its last 20. A cycle's two paths are each shortened in that way.
 
 `-h` or `--help` prints the help and exits with 0 if it's the only argument, and is a bad option
 otherwise. If someone else chose FILE's name, put its folder in front, as in `./NAME`, to keep it

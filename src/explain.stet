@@ -5,23 +5,29 @@ import ./objects { BadHeader, Defect, Ref, Tag }
 import ./rejections
 import ./schema { Scalar, Schema }
 
+// The file sets a path's length, so only a shortened one is safe to log.
+pub type PathStyle = shortened | full
+
+const steps_at_each_end = 20
+
 pub fn acceptance(accepted: Accepted) -> Text {
   "accepted: depth {accepted.depth}, expanded size {counted(accepted.expanded_size, "byte")}, "
     + counted(accepted.object_count, "object")
 }
 
-pub fn rejection(schema: Schema, rejected: Rejection) -> Text {
+pub fn rejection(schema: Schema, rejected: Rejection, style: PathStyle) -> Text {
   proved require rejections.can_be_worded(schema, rejected)
 
   match rejected {
     :bad_header(problem) => "rejected: {root_name(schema)}: {header_text(problem)}"
     :bad_object(path, target, problem) => {
-      var place = path_text(schema, path)
-      if problem is :defect(:not_bool(slot, _)) {
-        place.add(step_text(schema, Step { shape: target.shape, slot }))
+      place = if problem is :defect(:not_bool(slot, _)) {
+        path_text(schema, path + [Step { shape: target.shape, slot }], style)
+      } else {
+        path_text(schema, path, style)
       }
 
-      "rejected: {place}: {problem_text(schema, path, target, problem)}"
+      "rejected: {place}: {problem_text(schema, path, target, problem, style)}"
     }
   }
 }
@@ -32,12 +38,36 @@ fn root_name(schema: Schema) -> Text {
 }
 
 // Returns a path such as Folder.files[2].name.
-fn path_text(schema: Schema, path: [Step]) -> Text {
+fn path_text(schema: Schema, path: [Step], style: PathStyle) -> Text {
   proved require every step in path { rejections.has_slot(schema, step.shape, step.slot) }
 
+  shown = excerpt(path, style)
   var text = root_name(schema)
-  for step in path { text.add(step_text(schema, step)) }
+  for step in shown.first { text.add(step_text(schema, step)) }
+  if shown.omitted > 0 { text.add("({counted(shown.omitted, "step")} omitted)") }
+  for step in shown.last { text.add(step_text(schema, step)) }
   text
+}
+
+// The steps that are shown of a path, and how many lie between them.
+data Excerpt { first: [Step], omitted: Size, last: [Step] }
+
+fn excerpt(path: [Step], style: PathStyle) -> Excerpt {
+  // Every step that's shown is true, and so is the count of those omitted.
+  claim result.first.size + result.omitted + result.last.size == path.size
+  claim result.first == path[..result.first.size]
+  claim result.last == path[path.size - result.last.size..]
+
+  claim (result.omitted > 0) == (style is :shortened and path.size > 40)
+  claim if result.omitted > 0 { result.first.size == 20 and result.last.size == 20 }
+
+  omitted = path.size - 2 * steps_at_each_end
+  if style is :full or omitted <= 0 { return Excerpt { first: path, omitted: 0, last: [] } }
+  Excerpt {
+    first: path.first_items(steps_at_each_end),
+    omitted,
+    last: path.last_items(steps_at_each_end),
+  }
 }
 
 fn step_text(schema: Schema, step: Step) -> Text {
@@ -56,13 +86,20 @@ table header_text(problem: BadHeader) -> Str {
   :too_long    => "the file is larger than the 4 GiB that the format allows"
 }
 
-fn problem_text(schema: Schema, path: [Step], target: Ref, problem: Problem) -> Text {
+fn problem_text(
+  schema: Schema,
+  path: [Step],
+  target: Ref,
+  problem: Problem,
+  style: PathStyle,
+) -> Text {
   proved require rejections.can_be_worded(schema, :bad_object(path, target, problem))
 
   object = "the object at byte {target.at}"
   match problem {
     :defect(defect) => defect_text(schema, target, defect)
-    :cycle(steps) => "{object} contains itself, since it's also {path_text(schema, path[..steps])}"
+    :cycle(steps) =>
+      "{object} contains itself, since it's also {path_text(schema, path[..steps], style)}"
     :overlap(other_at) => "{object} overlaps the one at byte {other_at}"
     :too_large(limit) =>
       "{object} takes the expanded size past the limit of {counted(limit, "byte")}"

@@ -1,5 +1,6 @@
+import random { Rng }
 import ./builder { Builder, schema_of, words }
-import ./checker { Limits }
+import ./checker { Amount, Limits }
 
 const folders = """
   table Folder = 1 \{ name: string, files: [File]?, next: Folder? }
@@ -11,7 +12,9 @@ const roomy = Limits { max_size: 1000, max_depth: 10 }
 
 fn verdict(file: [u8], limits: Limits = roomy) -> Text {
   schema = schema_of(folders)
-  acceptance(checker.check(schema, file, limits) catch e { return rejection(schema, e) })
+  acceptance(checker.check(schema, file, limits) catch e {
+    return rejection(schema, e, :shortened)
+  })
 }
 
 // The name is at byte 8, the marks at 17, the File at 27, the list at 40 and the root at 56.
@@ -45,7 +48,7 @@ test "a count of one is singular" {
 test "a bad header" {
   expect verdict([]) == "rejected: Folder: the file is too short to have a header"
   expect verdict_with(0, 'X') == "rejected: Folder: the file doesn't begin with OBUF"
-  expect rejection(schema_of(folders), :bad_header(:too_long))
+  expect rejection(schema_of(folders), :bad_header(:too_long), :shortened)
     == "rejected: Folder: the file is larger than the 4 GiB that the format allows"
 }
 
@@ -100,4 +103,70 @@ test "every file that's one byte away from the sample gets a verdict of one line
     expect verdict(sample()[..position]).starts_with("rejected: Folder")
     for byte in 0..256 { expect not verdict_with(position, u8(byte)).has('\n') }
   }
+}
+
+const turns = `table Node = 1 { left: Node?, right: Node?, more: [Node?]?, on: bool } root Node`
+
+// The steps of a path that takes random turns, and each Node on it with the number of steps there.
+data Trail { built: Builder = Builder {}, steps: List<Text> = [], nodes: List<(u32, Int)> = [] }
+
+fn Trail.add_node(edit self, offsets: [u32], on: u8) {
+  at = @built.object('T', 1, concat([words(offsets), [on]]))
+  @nodes.push((at, @steps.size))
+}
+
+// The trail leads to whatever Node is added next.
+fn draw_trail(edit rng: Rng, length: Int) -> Trail {
+  var trail = Trail {}
+  while trail.steps.size < length {
+    next = trail.built.next() + 21
+    turn = rng.below(if trail.steps.size + 1 < length { 3 } else { 2 })
+    trail.add_node(List.filled_by(3, i => if i == turn { next } else { 0 }), 0)
+    trail.steps.push([".left", ".right", ".more"][turn])
+    if turn == 2 {
+      index = rng.below(12)
+      _ = trail.built.list(List.filled(index, u32(0)) + [next + u32(12 + 4 * index)])
+      trail.steps.push("[{index}]")
+    }
+  }
+
+  trail
+}
+
+// This follows README.md.
+fn expected_path(steps: [Text], style: PathStyle) -> Text {
+  if style is :full or steps.size <= 40 { return "Node" + steps.join("") }
+  gap = if steps.size == 41 { "(1 step omitted)" } else { "({steps.size - 40} steps omitted)" }
+  "Node" + steps[..20].join("") + gap + steps[steps.size - 20..].join("")
+}
+
+fn Trail.verdict(self, style: PathStyle, max_depth: Amount = 9999) -> Text {
+  (schema, file) = (schema_of(turns), @built.with_root(8))
+  limits = Limits { max_size: 1 << 30, max_depth }
+  acceptance(checker.check(schema, file, limits) catch e { return rejection(schema, e, style) })
+}
+
+test "a path of any length is shortened by the rule, and a bad bool's last step counts" {
+  (length, style) = (each(each(0..60), 1040), each(PathStyle.all))
+  var rng = random.new(u64(length))
+  var trail = draw_trail(edit rng, length)
+  at = trail.built.next()
+  trail.add_node([0, 0, 0], 2)
+  expect trail.verdict(style)
+    == "rejected: {expected_path(trail.steps + [".on"], style)}: expected 0 or 1 in the object at byte {at}, but found 2"
+
+  trail.built.bytes[Int(at) + 20] = 1
+  expect trail.verdict(style, max_depth: length)
+    == "rejected: {expected_path(trail.steps, style)}: the object at byte {at} takes the depth past the limit of {length}"
+}
+
+test "a cycle's two paths are each shortened" (seed: u64, style: PathStyle) {
+  var rng = random.new(seed)
+  var trail = draw_trail(edit rng, rng.between(1, 90))
+  (at, steps_there) = trail.nodes[rng.below(trail.nodes.size)]
+  trail.add_node([at, 0, 0], 0)
+  around = expected_path(trail.steps + [".left"], style)
+  direct = expected_path(trail.steps[..steps_there], style)
+  expect trail.verdict(style)
+    == "rejected: {around}: the object at byte {at} contains itself, since it's also {direct}"
 }

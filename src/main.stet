@@ -31,6 +31,7 @@ data Options {
   out: cli.File?,              // where to write FILE in the standard order, if it's accepted
   max_size: Amount = 1 << 30,  // the largest expanded size to accept, in bytes
   max_depth: Amount?,          // the most objects to accept on one path from the root
+  full_path: Bool,             // print a rejection's paths whole, however long they are
 }
 
 Options is cli.Cli { schema as "SCHEMA", file as "FILE", out as "-o --out OUT" }
@@ -112,7 +113,8 @@ fn run(options: Options) -> u8 {
   if is_output_stdout(options) { fail Trouble { message: "--out is standard output" } }
   schema = read_schema(options.schema)
   verdict = check_file(options, schema) catch checker.Rejection(rejection) {
-    io.write_stdout("{explain.rejection(schema, rejection)}\n")
+    style: explain.PathStyle = if options.full_path { :full } else { :shortened }
+    io.write_stdout("{explain.rejection(schema, rejection, style)}\n")
     return rejected_code
   }
 

@@ -3,7 +3,7 @@ import server/scenarios {
   CommandResult, check_all_or_nothing, read_file, read_file_bytes, run_command, start_command,
   write_file,
 }
-import ./builder { Builder }
+import ./builder { Builder, words }
 
 const folders: [u8] = embed "../samples/folders.schema"
 const shared_file: [u8] = embed "../samples/shared.obuf"
@@ -14,11 +14,20 @@ const shared_verdict = "accepted: depth 4, expanded size 142 bytes, 6 objects\n"
 
 const nodes = "table Node = 1 \{ next: Node? }\nroot Node\n"
 
-// The root is at byte 8. Each Node takes 12 bytes, and leads to the one after it.
-fn chain(count: Int, last_next: u32) -> List<u8> {
+// Each Node leads to the one after it, and has `rest` for its other fields. There are gaps, so that
+// every byte is ASCII.
+fn chain(count: Int, last_next: u32, rest: [u8] = []) -> List<u8> {
   var built = Builder {}
-  for _ in 1..count { _ = built.table(1, [built.next() + 12]) }
-  _ = built.table(1, [last_next])
+  for number in 1..=count {
+    end = built.next() + 12 + u32(rest.size)
+    next = if end % 256 < 128 { end } else { (end / 256 + 1) * 256 }
+    _ = built.object('T', 1, concat([
+      words([if number == count { last_next } else { next }]),
+      rest,
+    ]))
+    if number < count { built.bytes.grow_to(next, '.') }
+  }
+
   built.with_root(8)
 }
 
@@ -67,6 +76,26 @@ test "the limits can be set, and the size limit is 1 GiB if it isn't" with scena
     expect run_command("schema shared --max-size 142 --max-depth 4").stdout == shared_verdict
     expect run_command("schema shared --max-size 141").exit_code == 1
     expect run_command("schema shared --max-depth 3").exit_code == 1
+  })
+}
+
+fn nexts(count: Size) -> Text { ".next".repeat(count) }
+
+test "a long path is shortened, unless it's asked for whole" with scenarios {
+  with_tool(() => {
+    write_file("long", chain(45, last_next: 864))
+    cycle_text = "the object at byte 864 contains itself, since it's also Node{nexts(40)}"
+    expect run_command("nodes long")
+      == rejected("Node{nexts(20)}(5 steps omitted){nexts(20)}: {cycle_text}")
+    expect run_command("nodes long --full-path") == rejected("Node{nexts(45)}: {cycle_text}")
+
+    write_file("switches", "table Node = 1 \{ next: Node?, on: bool }\nroot Node\n")
+    var switches = chain(41, last_next: 0, rest: [1])
+    switches[switches.size - 1] = 2
+    write_file("bad_bool", switches)
+    expect run_command("switches bad_bool") == rejected(
+      "Node{nexts(20)}(1 step omitted){nexts(19)}.on: expected 0 or 1 in the object at byte 1024, but found 2"
+    )
   })
 }
 

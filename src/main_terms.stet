@@ -55,8 +55,9 @@ spec fn was_rightly_rejected(options: Options) -> Bool {
   last read_schema returned schema
     and is_schema_in(options.schema, schema)
     and io.save never called
-    and any explain.rejection(given, rejection) returned verdict {
+    and any explain.rejection(given, rejection, style) returned verdict {
       identical(given, schema)
+        and (style is :full) == options.full_path
         and is_all_that_was_printed(verdict)
         and (is_right_for(options, schema, rejection)
           or (rejection is :bad_header(:too_long) and was_too_long_to_read()))

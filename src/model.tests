@@ -186,7 +186,7 @@ fn expect_agreement(sketch: Sketch, file: [u8], limits: Limits) -> Text {
       ""
     }
 
-    verdict = explain.rejection(schema, rejection)
+    verdict = explain.rejection(schema, rejection, :full)
     expect verdict.starts_with("rejected: {path_text}{ending}: ")
     if problem is :cycle(steps) {
       (other_text, other_at) = follow(sketch, file, path[..steps])

@@ -54,11 +54,12 @@ count = 2_000_000
 chain = b"".join(node(16 * i - 8, 0) for i in range(1, count))
 last = 16 * count - 8
 expect("a long chain", file_of(node(0, 0) + chain, last), accepted(count, 8 + 16 * count, count))
-expect(
-    "a long cycle",
-    file_of(node(last, 0) + chain, last),
-    f"rejected: Node{'.next' * count}: the object at byte {last} contains itself, since it's also Node",
-)
+
+cycle = file_of(node(last, 0) + chain, last)
+problem = f"the object at byte {last} contains itself, since it's also Node"
+ends = ".next" * 20
+expect("a long cycle", cycle, f"rejected: Node{ends}({count - 40} steps omitted){ends}: {problem}")
+expect("its full path", cycle, f"rejected: Node{'.next' * count}: {problem}", ["--full-path"])
 
 wide = file_of_names(header("S", 0, 0) * count, range(8, 8 + 8 * count, 8))
 expect("many objects", wide, accepted(3, len(wide), count + 2))
