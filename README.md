@@ -20,6 +20,7 @@ The command is `obuf SCHEMA FILE`, where FILE may be `-` for standard input. SCH
 |-|-|
 | `--max-size N` | The largest expanded size to accept, in bytes, up to 2^63 - 1. The default is 1 GiB. |
 | `--max-depth N` | The greatest depth to accept. By default there's no limit. |
+| `--max-file-size N` | The largest FILE to accept, in bytes, up to 2^63 - 1. Reading stops once it's passed, so a larger file is rejected whatever it holds. The format's 4 GiB always applies. |
 | `--full-path` | Prints a rejection's paths whole, however long they are. |
 | `-o OUT` | Writes FILE to OUT in the standard order, if it's accepted. OUT can't be an input, or standard output. |
 

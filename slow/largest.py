@@ -9,9 +9,9 @@ import subprocess
 LARGEST = 2**32
 
 
-def expect(verdict):
+def expect(verdict, *options):
     command = [os.environ["PROGRAM"], "schema", "input", "-o", "output", "--max-size", str(LARGEST)]
-    run = subprocess.run(command, capture_output=True, text=True, timeout=600)
+    run = subprocess.run([*command, *options], capture_output=True, text=True, timeout=600)
     assert run.stdout == verdict + "\n", (run.stdout, run.stderr)
 
 
@@ -28,7 +28,11 @@ with open("input", "wb") as file:
 expect(f"accepted: depth 2, expanded size {LARGEST} bytes, 2 objects")
 assert filecmp.cmp("input", "output", shallow=False)
 
+lower = LARGEST - 1
+expect(f"rejected: Note: the file is larger than the limit of {lower} bytes", f"--max-file-size={lower}")
+
 os.truncate("input", LARGEST + 1)
-expect("rejected: Note: the file is larger than the 4 GiB that the format allows")
+for options in [[], [f"--max-file-size={LARGEST}"], [f"--max-file-size={2**63 - 1}"]]:
+    expect("rejected: Note: the file is larger than the 4 GiB that the format allows", *options)
 for name in ["schema", "input", "output"]:
     os.remove(name)

@@ -50,6 +50,7 @@ pub type Problem =
   | too_deep(limit: Amount)
 
 pub type Rejection =
+  | oversized(limit: Amount)  // Reading stopped at the user's limit, so `check` never saw the file.
   | bad_header(BadHeader)
   | bad_object(path: List<Step>, target: Ref, problem: Problem)
 

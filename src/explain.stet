@@ -19,6 +19,8 @@ pub fn rejection(schema: Schema, rejected: Rejection, style: PathStyle) -> Text 
   proved require rejections.can_be_worded(schema, rejected)
 
   match rejected {
+    :oversized(limit) =>
+      "rejected: {root_name(schema)}: the file is larger than the limit of {counted(limit, "byte")}"
     :bad_header(problem) => "rejected: {root_name(schema)}: {header_text(problem)}"
     :bad_object(path, target, problem) => {
       place = if problem is :defect(:not_bool(slot, _)) {

@@ -31,6 +31,7 @@ data Options {
   out: cli.File?,              // where to write FILE in the standard order, if it's accepted
   max_size: Amount = 1 << 30,  // the largest expanded size to accept, in bytes
   max_depth: Amount?,          // the most objects to accept on one path from the root
+  max_file_size: Amount?,      // the largest FILE to accept, in bytes
   full_path: Bool,             // print a rejection's paths whole, however long they are
 }
 
@@ -62,16 +63,17 @@ fn read_schema(source: cli.File) -> Schema {
   }
 }
 
-fn read_untrusted(source: cli.FileOrDash) -> List<u8> {
-  io.reader_or_stdin(source.path())
-      .read_all(objects.max_file_size) catch io.Error { reason: :too_large, .. } {
+fn read_untrusted(source: cli.FileOrDash, max_file_size: Amount?) -> List<u8> {
+  limit = min(max_file_size else objects.max_file_size, objects.max_file_size)
+  io.reader_or_stdin(source.path()).read_all(limit) catch io.Error { reason: :too_large, .. } {
+    if limit < objects.max_file_size { fail checker.Rejection.oversized(limit) }
     fail checker.Rejection.bad_header(:too_long)
   }
 }
 
 // Returns the verdict on a file that's accepted.
 fn check_file(options: Options, schema: Schema) -> Text {
-  file = read_untrusted(options.file)
+  file = read_untrusted(options.file, options.max_file_size)
   limits = Limits { max_size: options.max_size, max_depth: options.max_depth else Int.max_value() }
   accepted = checker.check(schema, file, limits)
   if options.out is some(out) { io.save(out.path(), writer.in_standard_order(accepted)) }

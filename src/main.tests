@@ -79,6 +79,31 @@ test "the limits can be set, and the size limit is 1 GiB if it isn't" with scena
   })
 }
 
+test "the file's own size can be limited, and unreachable bytes count" with scenarios {
+  with_tool(() => {
+    (good, looped) = (concat([chain(1, 0), "spare"]), concat([chain(1, 8), "spare"]))
+    write_file("good", good)
+    write_file("looped", looped)
+    for limit in [25, 26, (1 << 32) - 1, 1 << 32, Int.max_value()] {
+      expect run_command("nodes good --max-file-size {limit}")
+        == CommandResult { stdout: "accepted: depth 1, expanded size 20 bytes, 1 object\n" }
+      expect run_command("nodes - --max-file-size {limit}", input: looped)
+        == rejected("Node.next: the object at byte 8 contains itself, since it's also Node")
+    }
+
+    for (limit, amount) in [(24, "24 bytes"), (1, "1 byte"), (0, "0 bytes")] {
+      for (name, input) in [("good", good), ("looped", good), ("-", good), ("-", looped)] {
+        expect run_command("nodes {name} --max-file-size {limit} -o out", input)
+          == rejected("Node: the file is larger than the limit of {amount}")
+      }
+    }
+
+    expect read_file("out") is none
+    expect run_command("nodes - --max-file-size 0")
+      == rejected("Node: the file is too short to have a header")
+  })
+}
+
 fn nexts(count: Size) -> Text { ".next".repeat(count) }
 
 test "a long path is shortened, unless it's asked for whole" with scenarios {
@@ -109,6 +134,9 @@ test "a mistake of the operator's exits with 2, and gives no verdict" with scena
       "schema",
       "schema shared --max-size=-1",
       "schema shared --max-size 9223372036854775808",
+      "schema shared --max-file-size=-1",
+      "schema shared --max-file-size 9223372036854775808",
+      "schema shared --max-file-size 1K",
     ] {
       result = run_command(arguments)
       expect result.exit_code == 2 and result.stdout == ""

@@ -29,6 +29,7 @@ spec fn limits_in(options: Options) -> Limits {
 
 spec fn is_safe_for(options: Options, schema: Schema, file: [u8]) -> Bool {
   safety.is_safe(schema, file, limits_in(options).max_size, limits_in(options).max_depth)
+    and if options.max_file_size is some(limit) { file.size <= limit }
 }
 
 spec fn was_only_asked_for_help() -> Bool {
@@ -59,8 +60,7 @@ spec fn was_rightly_rejected(options: Options) -> Bool {
       identical(given, schema)
         and (style is :full) == options.full_path
         and is_all_that_was_printed(verdict)
-        and (is_right_for(options, schema, rejection)
-          or (rejection is :bad_header(:too_long) and was_too_long_to_read()))
+        and (is_right_for(options, schema, rejection) or was_too_long(options, rejection))
     }
 }
 
@@ -71,9 +71,18 @@ spec fn is_right_for(options: Options, schema: Schema, rejection: checker.Reject
     and rejections.is_right(schema, file, limits_in(options), rejection)
 }
 
-spec fn was_too_long_to_read() -> Bool {
+// The user's limit is named if it's below 4 GiB, and otherwise the format's is.
+spec fn was_too_long(options: Options, rejection: checker.Rejection) -> Bool {
+  if options.max_file_size is some(limit) and limit < 1 << 32 {
+    rejection == :oversized(limit) and was_read_past(limit)
+  } else {
+    rejection is :bad_header(:too_long) and was_read_past(1 << 32)
+  }
+}
+
+spec fn was_read_past(limit: Int) -> Bool {
   (any io.Reader.read_all(_, max_bytes) failed error {
-    max_bytes == 1 << 32 and error.reason is :too_large
+    max_bytes == limit and error.reason is :too_large
   }) or any io.reader_or_stdin(_) failed error { error.reason is :too_large }
 }
 

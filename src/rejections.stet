@@ -187,6 +187,7 @@ pub spec fn is_clear(schema: Schema, file: [u8], limits: Limits, path: [Step]) -
 
 pub spec fn is_right(schema: Schema, file: [u8], limits: Limits, rejection: Rejection) -> Bool {
   match rejection {
+    :oversized(_) => false  // This one is never about a file that was read whole.
     :bad_header(problem) => has_bad_header(file, problem)
     :bad_object(path, target, problem) => object_at(schema, file, path, path.size) == target
       and is_there(schema, file, limits, path, target, problem)

@@ -80,3 +80,24 @@ expect(
     "rejected: Node.names[1]: the object at byte 16 overlaps the one at byte 8",
     HIGHEST_LIMIT,
 )
+
+
+def expect_oversized(name, limit, stdin=None):
+    command = [os.environ["PROGRAM"], "schema", name, "--max-file-size", str(limit)]
+    run = subprocess.run(command, stdin=stdin, capture_output=True, text=True, timeout=20)
+    verdict = f"rejected: Node: the file is larger than the limit of {limit} bytes\n"
+    assert (run.returncode, run.stdout) == (1, verdict), run
+
+
+# None of these could be read whole. The pipe stays open, with just one byte too many in it.
+os.truncate("input", 5 << 30)
+reader, writer = os.pipe()
+for limit in [0, 100]:
+    expect_oversized("input", limit)
+    expect_oversized("/dev/zero", limit)
+    for name in ["-", "/dev/stdin"]:
+        os.write(writer, bytes(limit + 1))
+        expect_oversized(name, limit, stdin=reader)
+        for path in ["input", "/dev/zero"]:
+            with open(path, "rb") as file:
+                expect_oversized(name, limit, stdin=file)
