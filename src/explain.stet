@@ -3,20 +3,37 @@
 import ./checker { Accepted, Problem, Rejection, Step }
 import ./objects { BadHeader, Defect, Ref, Tag }
 import ./rejections
-import ./schema { Scalar, Schema }
+import ./schema { Scalar, Schema, Shape }
 
 // The file sets a path's length, so only a shortened one is safe to log.
 pub type PathStyle = shortened | full
 
 const steps_at_each_end = 20
 
+// No verdict with shortened paths has more bytes than this, whatever the file holds. It allows for
+// two paths, each with the root's name and 40 steps.
+pub spec fn longest_verdict(schema: Schema) -> Int { 82 * longest_name(schema) + 250 }
+
+// An index takes no more room than a name of 20 bytes.
+spec fn longest_name(schema: Schema) -> Int {
+  max(schema.shapes.map(shape => longest_name_in(shape)).max() else 0, 20)
+}
+
+spec fn longest_name_in(shape: Shape) -> Int {
+  :table(table) = shape else return 0
+  max(table.fields.map(field => field.name.size).max() else 0, table.name.size)
+}
+
 pub fn acceptance(accepted: Accepted) -> Text {
+  claim result.size <= longest_verdict(accepted.schema)
+
   "accepted: depth {accepted.depth}, expanded size {counted(accepted.expanded_size, "byte")}, "
     + counted(accepted.object_count, "object")
 }
 
 pub fn rejection(schema: Schema, rejected: Rejection, style: PathStyle) -> Text {
   proved require rejections.can_be_worded(schema, rejected)
+  claim if style is :shortened { result.size <= longest_verdict(schema) }
 
   match rejected {
     :oversized(limit) =>
@@ -35,6 +52,8 @@ pub fn rejection(schema: Schema, rejected: Rejection, style: PathStyle) -> Text 
 }
 
 fn root_name(schema: Schema) -> Text {
+  claim result.size <= longest_name(schema)
+
   :table(table) = schema.shapes[schema.root] else never
   table.name
 }
@@ -42,13 +61,11 @@ fn root_name(schema: Schema) -> Text {
 // Returns a path such as Folder.files[2].name.
 fn path_text(schema: Schema, path: [Step], style: PathStyle) -> Text {
   proved require every step in path { rejections.has_slot(schema, step.shape, step.slot) }
+  claim if style is :shortened { result.size <= 41 * longest_name(schema) + 75 }
 
   shown = excerpt(path, style)
-  var text = root_name(schema)
-  for step in shown.first { text.add(step_text(schema, step)) }
-  if shown.omitted > 0 { text.add("({counted(shown.omitted, "step")} omitted)") }
-  for step in shown.last { text.add(step_text(schema, step)) }
-  text
+  gap = if shown.omitted > 0 { "({counted(shown.omitted, "step")} omitted)" } else { "" }
+  root_name(schema) + steps_text(schema, shown.first) + gap + steps_text(schema, shown.last)
 }
 
 // The steps that are shown of a path, and how many lie between them.
@@ -72,8 +89,23 @@ fn excerpt(path: [Step], style: PathStyle) -> Excerpt {
   }
 }
 
+fn steps_text(schema: Schema, steps: [Step]) -> Text {
+  proved require every step in steps { rejections.has_slot(schema, step.shape, step.slot) }
+  claim result.size <= steps.size * (longest_name(schema) + 1)
+
+  var text = ""
+  for done, step in steps {
+    invariant text.size <= done * (longest_name(schema) + 1)
+
+    text.add(step_text(schema, step))
+  }
+
+  text
+}
+
 fn step_text(schema: Schema, step: Step) -> Text {
   proved require rejections.has_slot(schema, step.shape, step.slot)
+  claim result.size <= longest_name(schema) + 1
 
   match schema.shapes[step.shape] {
     :table(table) => ".{table.fields[step.slot].name}"
@@ -129,6 +161,8 @@ fn defect_text(schema: Schema, target: Ref, defect: Defect) -> Text {
 }
 
 fn tag_text(schema: Schema, tag: Tag) -> Text {
+  claim result.size <= longest_name(schema) + 12
+
   if tag == objects.tag_for(:string) { return "a string" }
   if tag.kind == objects.list_kind {
     if tag.detail == objects.offsets_code { return "a list of offsets" }

@@ -48,6 +48,7 @@ spec fn was_rightly_accepted(options: Options) -> Bool {
       identical(accepted.schema, schema)
         and accepted.file == file
         and is_all_that_was_printed(verdict)
+        and verdict.size <= explain.longest_verdict(schema)
     }
 }
 
@@ -60,6 +61,7 @@ spec fn was_rightly_rejected(options: Options) -> Bool {
       identical(given, schema)
         and (style is :full) == options.full_path
         and is_all_that_was_printed(verdict)
+        and (options.full_path or verdict.size <= explain.longest_verdict(schema))
         and (is_right_for(options, schema, rejection) or was_too_long(options, rejection))
     }
 }
