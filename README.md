@@ -94,6 +94,13 @@ data). For every file, every parsed schema and any limits:
 - No object that's met earlier, going depth first, has a problem, and no limit is passed earlier.
   The path never goes around a cycle, whatever types are claimed along it.
 
+**The verdict**
+- Without `--full-path`, it has at most 250 bytes plus 82 times the length of the schema's longest
+  name, taking that as at least 20.
+- The steps that are picked from a long path are its first 20 and its last 20, and the count is of
+  those between them. A path of up to 40 steps loses none, and nor does any with `--full-path`.
+  Putting them into words is only tested.
+
 **The writer**
 - The output has one copy of each reachable object, changed only in its offsets, which lead to the
   copies. They're in the standard order with nothing else, so it's never larger than the input.
@@ -106,7 +113,9 @@ data). For every file, every parsed schema and any limits:
 help. Once its options have been read:
 - It exits with 0 only if the bytes that it read from FILE are safe under the schema that it read
   from SCHEMA and the limits in the options, and OUT was saved if it was asked for.
-- It exits with 1 only if they aren't safe or there were more than 4 GiB, and then it saves nothing.
+- A file that's larger than `--max-file-size` is never accepted or written.
+- It exits with 1 only if the bytes aren't safe, or there were more than `--max-file-size` or 4 GiB,
+  and then it saves nothing.
 - Either way, all that it prints on standard output is the verdict made from that check.
 - Otherwise it exits with 2, and only if SCHEMA and FILE are the same, OUT is an input or standard
   output, the schema is refused, or a read or a write failed.
@@ -115,8 +124,8 @@ help. Once its options have been read:
 - In a parsed schema, the root is a table, no two tables have the same number, and each table's
   fields are packed and share no byte.
 
-The proofs stop at Stet's library. They take its word for what the options are, what a read returns
-and what a save writes.
+The proofs stop at Stet's library. They take its word for what the options are, what a read returns,
+whether a read passed its limit, and what a save writes.
 
 These are only tested:
 - That a valid schema is parsed, and into the types that its text describes, and the scalars' codes
@@ -125,10 +134,10 @@ These are only tested:
 - The verdict's words, including the names in a path and how its numbers are printed, and the count
   of objects.
 - Which problem is named, if one object has several.
-- The options' names and defaults, and the exit code for a bad one.
+- The options' names and defaults, that a bad one exits with 2, and that the help is printed.
 - Finding out that SCHEMA and FILE are the same, or that OUT is an input or standard output.
 - That OUT is replaced whole or not at all, even if the power fails.
-- How long a large or hostile file takes.
+- How long a large or hostile file takes, and that an endless stream is rejected promptly.
 
 ## Time and memory
 Both grow with the file's size and the number of types claimed for each object, and neither grows
@@ -136,5 +145,15 @@ with the expanded size. The file is read whole. Checking and writing 4 GiB that'
 22 s and 8 GiB of memory. Tiny objects cost the most: a chain of 12-byte tables takes ten times its
 size in memory, and took 4 s at 96 MB and 54 s at 1 GiB. A schema with many types of nested
 list can cost far more: a 24 MB file whose empty lists were each claimed as dozens of types took
-30 s and 5 GiB. So limit the size of uploads, and lower `--max-size`, which also limits how many
-objects are examined.
+30 s and 5 GiB.
+
+There's no option for memory. A service bounds it by setting both size limits:
+- `--max-file-size` bounds the bytes that are held: the file, a few bits for each of its bytes, and
+  the copy for OUT. Allow 3 times this limit.
+- `--max-size` bounds what's kept about objects, since each type that's claimed for an object adds
+  to the expanded size. Allow 15 times this limit.
+
+So `--max-file-size 10000000 --max-size 20000000` needs at most about 330 MB of resident memory.
+Neither limit is enough alone: unreachable bytes don't count toward `--max-size`, and a small file
+can claim many types. These factors are measured, with some room to spare, and not proved. They
+leave out the schema, and `--full-path`, whose verdict can be many times the file's size.
