@@ -44,12 +44,13 @@ These are our own choices:
   cycle, an overlap, the size limit, the depth limit.
 - Every bit pattern of a number is accepted and written unchanged, including a float's NaNs.
 - Standard input counts as an input that OUT can't be, if /dev/stdin leads to that file.
-- When SCHEMA and FILE are compared, /dev/tty counts as standard input if that's a terminal, and
-  otherwise as a file of its own.
-- OUT can't be standard output by any name, as in `-o /dev/stdout` or `-o out > out`, unless both
-  are /dev/null.
+- When SCHEMA and FILE are compared, /dev/tty counts as standard input if that's a terminal.
+  Otherwise, and as OUT, it counts as a file of its own.
+- OUT can't be standard output by any other name, as in `-o /dev/stdout` or `-o out > out`, unless
+  both are /dev/null.
 - OUT can't be a named pipe or `>(command)`. A path in /dev is written directly, and not replaced.
 - A run that's killed as it writes may leave a hidden file beside OUT, which the next run removes.
+- A bad schema exits with 2 even if FILE is larger than `--max-file-size`, since it's read first.
 - A schema is UTF-8 with no byte-order mark.
 - If an option is given twice, the last one counts.
 - If the verdict can't be printed, the exit code is 2, though OUT may already have been written.
