@@ -9,18 +9,23 @@ README.md defines them.
    the schema promises me.
 2. An accepted file has no cycle, and no two of its objects overlap.
 3. The depth and the expanded size that I'm told are exact, and a file that would expand past the
-   limit is never accepted, however large its numbers get.
+   limit is never accepted, however large its numbers get and whatever fields it leaves out.
 4. A harmless file is accepted, however much it shares.
 5. No file can crash or hang the checker. An object is examined once for each type claimed for it,
    however many paths lead to it.
 6. A rejection gives me the field path at which the problem was found. If it's shortened, every step
    that's shown is true, and so is the count of those omitted.
-7. Only an accepted file is written. It holds the same data as the input, and its bytes don't depend
-   on where the input kept its objects.
-8. Exit code 0 means that FILE was checked and accepted, unless my only argument asked for help.
+7. Only an accepted file is written. OUT has FILE's data, sharing, depth and expanded size, and is
+   never larger than that size. Its bytes don't depend on where FILE kept its objects, or on whether
+   a field was missing or stored as zeros.
+8. Exit code 0 means that FILE was checked and accepted, unless my only argument asked for help, or
+   my first was `--compare` and the schemas are compatible.
 9. Without `--full-path`, no file can make the verdict longer than a bound that depends on the schema
    alone.
 10. A file that's larger than `--max-file-size` is never accepted or written.
+11. A missing field is never read from the file.
+12. If I'm told `compatible`, NEW accepts every file that OLD accepts, given a large enough
+    `--max-size`, with the same depth and the same values in OLD's fields.
 
 ## Other rules
 The owner has decided these:
@@ -52,5 +57,9 @@ These are our own choices:
 - A run that's killed as it writes may leave a hidden file beside OUT, which the next run removes.
 - A bad schema exits with 2 even if FILE is larger than `--max-file-size`, since it's read first.
 - A schema is UTF-8 with no byte-order mark.
+- A table's length is checked before its bools. One that's too short for the fields that have no `+`
+  gets the words "at least", even if it ends inside one of them.
+- After `--`, `--compare` is a file's name, as `-h` is.
+- OLD and NEW may be the same file. Like SCHEMA, neither can be `-`. OLD is read first.
 - If an option is given twice, the last one counts.
 - If the verdict can't be printed, the exit code is 2, though OUT may already have been written.
