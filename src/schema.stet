@@ -33,6 +33,14 @@ pub fn Slot.width(self) -> Width {
   }
 }
 
+// Zero bytes are a value of this type: 0, false or absent.
+pub fn Slot.can_be_zero(self) -> Bool {
+  match self {
+    :scalar(_) => true
+    :link(link) => link.is_optional
+  }
+}
+
 // The position is counted in bytes from the start of the table's body.
 pub data Field { name: Text, position: Size, slot: Slot }
 
@@ -56,12 +64,25 @@ pub type Table {
   pub readonly name: Text,
   pub readonly number: u16,
   pub readonly fields: List<Field>,
-  pub readonly body_size: Size,
+  pub readonly original_count: Size,  // The fields after these are added, and may be missing.
+  pub readonly body_size: Size,       // with every field
 } where every field in fields { field.position + field.slot.width() <= body_size }
   claim are_packed(@fields) and @body_size == end_of(@fields, @fields.size)
+  claim @original_count <= @fields.size
+  claim every slot in @original_count..@fields.size { @fields[slot].slot.can_be_zero() }
 
-pub fn Table.new(name: Str, number: u16, named_slots: [(Text, Slot)]) -> Table {
-  claim result.name == name and result.number == number
+pub fn Table.new(
+  name: Str,
+  number: u16,
+  named_slots: [(Text, Slot)],
+  original_count: Size,
+) -> Table {
+  proved require original_count <= named_slots.size
+  proved require every slot in original_count..named_slots.size {
+    named_slots[slot].1.can_be_zero()
+  }
+
+  claim result.name == name and result.number == number and result.original_count == original_count
   claim result.fields.map(field => (field.name, field.slot)) == named_slots
 
   var fields = List<Field>(), body_size = 0
@@ -70,7 +91,7 @@ pub fn Table.new(name: Str, number: u16, named_slots: [(Text, Slot)]) -> Table {
     body_size += slot.width()
   }
 
-  Table { name, number, fields, body_size }
+  Table { name, number, fields, original_count, body_size }
 }
 
 // The type of an object.

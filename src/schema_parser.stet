@@ -5,7 +5,7 @@
 //       files: [File]    # a comment
 //       next: Folder?
 //     }
-//     table File = 2 { size: u64, contents: [u8] }
+//     table File = 2 { size: u64, contents: [u8], +owner: string? }
 //     root Folder
 import scan
 import ./schema { Link, Scalar, Schema, Shape, ShapeId, Slot, Table }
@@ -113,23 +113,34 @@ fn Parser.read_table(edit self) {
   @input.expect_token("=")
   number = @read_table_number()
   @input.expect_token("\{")
-  var fields = List<(Text, Slot)>(), field_names = Set<Text>()
+  var fields = List<(Text, Slot)>(), field_names = Set<Text>(), original_count = 0
   spec at_start = self
   while not @input.eat_token("}") {
     invariant @is_consistent() and @has_only_mentioned_since(at_start)
     invariant every field in fields { field.1.links_below(@shapes.size) }
 
+    is_added = @input.eat_token("+")
     (field_name, field_start) = @read_name()
     if not field_names.add(field_name) {
       fail @input.error_at(field_start, "{name} already has a field called {field_name}")
     }
 
+    if not is_added and original_count < fields.size {
+      fail @input.error_at(field_start, "{field_name} follows an added field, so it needs a + too")
+    }
+
     @input.expect_token(":")
-    fields.push((field_name, @read_slot()))
+    slot = @read_slot()
+    if is_added and not slot.can_be_zero() {
+      fail @input.error_at(field_start, "{field_name} has a +, so it has to be optional")
+    }
+
+    fields.push((field_name, slot))
+    if not is_added { original_count += 1 }
     _ = @input.eat_token(",")
   }
 
-  @shapes[shape] = :table(Table(name, number, fields))
+  @shapes[shape] = :table(Table(name, number, fields, original_count))
 }
 
 // Two tables with one number could pass for each other.

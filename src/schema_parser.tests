@@ -66,3 +66,22 @@ test "a mistake is reported with its line and column" {
   expect error_in(`table A = 1 { x: u8? }`)
     == "1:18: only a string, a list or a table can be optional"
 }
+
+test "a + marks a field as added, and doesn't move it" {
+  schema = parse(`table A = 1 { a: B, +b: u16 +c: [u8]?, + d: A? } table B = 2 { +a: bool } root A`)
+  (first, second) = (table_named(schema, "A"), table_named(schema, "B"))
+  expect first.original_count == 1 and first.body_size == 14
+  expect first.fields.map(field => field.name) == ["a", "b", "c", "d"]
+  expect first.fields.map(field => field.position) == [0, 4, 6, 10]
+  expect second.original_count == 0 and second.body_size == 1
+  expect table_named(parse(`table A = 1 { a: u8, b: u8 } root A`), "A").original_count == 2
+}
+
+test "added fields come last, and an added offset is optional" {
+  expect error_in(`table A = 1 { +x: u8, y: u8 }`)
+    == "1:23: y follows an added field, so it needs a + too"
+  expect error_in("table A = 1 \{ +x: {each("string", "A", "[u8]", "[string?]")} }")
+    == "1:16: x has a +, so it has to be optional"
+  expect error_in(`table A = 1 { ++x: u8 }`) == "1:16: expected a name"
+  expect error_in(`table A = 1 { x: u8 + }`) == "1:23: expected a name"
+}
