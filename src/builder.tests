@@ -49,3 +49,6 @@ pub fn doubling_pairs(levels: Int) -> List<u8> {
   for _ in 0..levels { below = built.table(1, [below, below]) }
   built.with_root(below)
 }
+
+pub const grown_schema =
+  `table File = 2 { name: string, +is_hidden: bool, +owner: string? } root File`

@@ -25,7 +25,8 @@ pub type Accepted {
   // The number of objects on the longest path from the root.
   pub readonly depth: Amount,
 
-  // The size that the file would have if each offset led to a copy of its own.
+  // The size that the file would have if each offset led to a copy of its own, and no field were
+  // missing.
   pub readonly expanded_size: Amount,
 
   // A shared object counts once.
@@ -61,7 +62,7 @@ type Status = open(level: Size) | finished(Measure)
 // An object on the path from the root to where the walk is.
 type Visit {
   ref: Ref,
-  slot_count: Size,
+  slot_count: Size,  // without missing fields
   slot: Size,  // The slots before this one are done.
   so_far: Measure,  // of the object and those slots
   room: Amount,  // how much of the size limit was left when the walk came to it

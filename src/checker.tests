@@ -180,3 +180,57 @@ test "an object that runs one byte into its parent is refused" {
   limits = Limits { max_size: 8 + 16, max_depth: 1 }
   expect measure(two_strings, file, limits) fails Refused { slots: [0], problem: :overlap(19) }
 }
+
+const grown_pair = `table Pair = 1 { +left: Pair?, +right: Pair?, +on: bool } root Pair`
+
+test "what follows a short table is no part of it" {
+  var built = Builder {}
+  root = built.table(1, List.filled(each(0..=2), u32(0)))
+  expect measure(grown_pair, built.with_root(root)) == (1, 25)
+
+  // As offsets, these would make a cycle, and the last isn't a bool.
+  for _ in 0..3 { built.bytes.put_le32(root) }
+  expect measure(grown_pair, built.with_root(root)) == (1, 25)
+}
+
+test "each table has its own length, and one may start where a short one ends" {
+  var built = Builder {}
+  empty = built.table(1, [])
+  file = built.with_root(built.table(1, [built.table(1, [empty]), empty]))
+  expect measure(grown_pair, file) == (3, 8 + 4 * 17)
+}
+
+test "missing fields count toward the size limit" {
+  var built = Builder {}
+  empty = built.table(1, [])
+  file = built.with_root(built.table(1, [empty, empty]))
+  expect measure(grown_pair, file, Limits { ..no_limits, max_size: 59 }) == (2, 59)
+  expect measure(grown_pair, file, Limits { ..no_limits, max_size: 58 }) fails Refused {
+    slots: [1],
+    problem: :too_large(58),
+  }
+
+  expect measure(grown_pair, file, Limits { ..no_limits, max_size: 41 }) fails Refused {
+    slots: [0],
+    problem: :too_large(41),
+  }
+
+  expect measure(grown_pair, file, Limits { ..no_limits, max_size: 24 }) fails Refused {
+    slots: [],
+    problem: :too_large(24),
+  }
+}
+
+test "an added field that's stored is checked like any other" {
+  var built = Builder {}
+  expect measure(grown_pair, built.with_root(built.table(1, [built.next()]))) fails Refused {
+    slots: [0],
+    problem: :cycle(0),
+  }
+
+  bad_bool = built.with_root(built.object('T', 1, [0, 0, 0, 0, 0, 0, 0, 0, 2]))
+  expect measure(grown_pair, bad_bool) fails Refused {
+    slots: [],
+    problem: :defect(:not_bool(2, 2)),
+  }
+}

@@ -142,7 +142,7 @@ fn problem_text(
 }
 
 fn defect_text(schema: Schema, target: Ref, defect: Defect) -> Text {
-  proved require target.shape < schema.shapes.size
+  proved require rejections.can_be_worded(schema, :bad_object([], target, :defect(defect)))
 
   at = target.at
   expected = tag_text(schema, objects.tag_for(schema.shapes[target.shape]))
@@ -154,6 +154,11 @@ fn defect_text(schema: Schema, target: Ref, defect: Defect) -> Text {
     :ends_outside(end) => "the object at byte {at} runs to byte {end}, past the end of the file"
     :wrong_table_size(found, needed) =>
       "the table at byte {at} has a body of {counted(found, "byte")}, but its fields take {needed}"
+    :short_table(found, least) => "the table at byte {at} has a body of {counted(found, "byte")}, but its fields take at least {least}"
+    :partial_field(found, slot) => {
+      :table(table) = schema.shapes[target.shape] else never
+      "the table at byte {at} has a body of {counted(found, "byte")}, which ends inside {table.fields[slot].name}"
+    }
     :partial_item(body_size, item_size) => "the list at byte {at} has a body of {counted(body_size, "byte")}, but each item takes {item_size}"
     :not_utf8 => "the string at byte {at} isn't UTF-8"
     :not_bool(_, found) => "expected 0 or 1 in the object at byte {at}, but found {found}"

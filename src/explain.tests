@@ -1,5 +1,5 @@
 import random { Rng }
-import ./builder { Builder, schema_of, words }
+import ./builder { Builder, grown_schema, schema_of, words }
 import ./checker { Amount, Limits }
 
 const folders = """
@@ -82,6 +82,33 @@ test "a bad body" {
     == "rejected: Folder.files[0].is_hidden: expected 0 or 1 in the object at byte 27, but found 2"
   expect verdict_with(26, 3)
     == "rejected: Folder.files[0].marks[1]: expected 0 or 1 in the object at byte 17, but found 3"
+}
+
+// The table is at byte 8, and its name comes straight after it.
+fn verdict_on_length(body_size: Size) -> Text {
+  var built = Builder {}
+  body = concat([words([u32(16 + body_size)]), List.filled(body_size, u8(0))])
+  root = built.object('T', 2, body[..body_size])
+  _ = built.string("a")
+  (schema, file) = (schema_of(grown_schema), built.with_root(root))
+  acceptance(checker.check(schema, file, roomy) catch e { return rejection(schema, e, :shortened) })
+}
+
+test "a table with added fields may only end just before one, or after the last" {
+  for size in [4, 5, 9] {
+    expect verdict_on_length(size) == "accepted: depth 2, expanded size 34 bytes, 2 objects"
+  }
+
+  for (size, ending) in [
+    (0, "0 bytes, but its fields take at least 4"),
+    (1, "1 byte, but its fields take at least 4"),
+    (3, "3 bytes, but its fields take at least 4"),
+    (6, "6 bytes, which ends inside owner"),
+    (8, "8 bytes, which ends inside owner"),
+    (10, "10 bytes, but its fields take 9"),
+  ] {
+    expect verdict_on_length(size) == "rejected: File: the table at byte 8 has a body of {ending}"
+  }
 }
 
 test "a cycle and an overlap" {

@@ -7,7 +7,7 @@
 import ./copies
 import ./rejections
 import ./safety
-import ./schema { Link, Schema, Shape, ShapeId, Slot }
+import ./schema { Link, Schema, Shape, ShapeId, Slot, Table }
 
 pub const magic = "OBUF"
 pub const root_position = 4
@@ -39,6 +39,8 @@ pub type Defect =
   | wrong_tag(found: Tag)
   | ends_outside(end: Int)
   | wrong_table_size(found: Size, expected: Size)
+  | short_table(found: Size, least: Size)  // This and the next are for tables with added fields.
+  | partial_field(body_size: Size, slot: Size)
   | partial_item(body_size: Size, item_size: Size)
   | not_utf8
   | not_bool(slot: Size, found: u8)
@@ -63,11 +65,11 @@ pub fn tag_for(shape: Shape) -> Tag {
   }
 }
 
-// Checks all of an object but what its offsets lead to, and returns its size with its header.
+// Checks all of an object but what its offsets lead to, and returns its full size.
 pub fn examine(schema: Schema, file: [u8], ref: Ref) -> Size fails Defect {
   require ref.shape < schema.shapes.size
   claim succeeds == safety.is_well_formed(schema, file, ref)
-  claim if succeeds { result == safety.size_of(file, ref.at) }
+  claim if succeeds { result == safety.full_size_of(schema, file, ref) }
   claim if fails defect { rejections.has_defect(schema, file, ref, defect) }
 
   at = Int(ref.at)
@@ -82,7 +84,7 @@ pub fn examine(schema: Schema, file: [u8], ref: Ref) -> Size fails Defect {
   size = size_at(file, ref.at)
   if at + size > file.size { fail :ends_outside(at + size) }
   check_body(shape, file[at + object_header_size..at + size])
-  size
+  full_size(schema, file, ref)
 }
 
 fn check_body(shape: Shape, body: [u8]) fails Defect {
@@ -95,14 +97,35 @@ fn check_body(shape: Shape, body: [u8]) fails Defect {
       }
     }
     :table(table) => {
-      if body.size != table.body_size { fail :wrong_table_size(body.size, table.body_size) }
-      for slot, field in table.fields {
+      check_length(table, body.size)
+      for slot, field in table.fields[..stored_count(table, body.size)] {
         if field.slot is :scalar(:bool) and body[field.position] > 1 {
           fail :not_bool(slot, body[field.position])
         }
       }
     }
   }
+}
+
+// A table's body has all of its fields, or ends just before an added one.
+fn check_length(table: Table, body_size: Size) fails Defect {
+  if body_size == table.body_size { return }
+  if body_size > table.body_size or table.original_count == table.fields.size {
+    fail :wrong_table_size(body_size, table.body_size)
+  }
+
+  least = table.fields[table.original_count].position
+  if body_size < least { fail :short_table(body_size, least) }
+  slot = stored_count(table, body_size)
+  if table.fields[slot].position != body_size { fail :partial_field(body_size, slot) }
+}
+
+// How many fields lie wholly inside a body of this size. Nothing loops over the rest, since a tiny
+// table could then take as long to check as the largest in the schema.
+fn stored_count(table: Table, body_size: Size) -> Size {
+  if body_size == table.body_size { return table.fields.size }
+  table.fields.find_where(field => field.position + field.slot.width() > body_size)
+    else table.fields.size
 }
 
 // The functions below are for objects that have passed `examine`.
@@ -115,16 +138,25 @@ pub fn size_at(file: [u8], at: u32) -> Size {
   object_header_size + Int(file.load_le32(Int(at) + 4))
 }
 
-// How many slots have to be searched for offsets: a table's fields, or a list's items if they're
-// offsets.
+// Includes the object's header, and any fields that are missing.
+pub fn full_size(schema: Schema, file: [u8], ref: Ref) -> Size {
+  proved require safety.is_well_formed(schema, file, ref)
+  claim result == safety.full_size_of(schema, file, ref)
+
+  :table(table) = schema.shapes[ref.shape] else return size_at(file, ref.at)
+  object_header_size + table.body_size
+}
+
+// How many slots have to be searched for offsets: a table's fields that aren't missing, or a list's
+// items if they're offsets.
 pub fn slot_count(schema: Schema, file: [u8], ref: Ref) -> Size {
   proved require safety.is_well_formed(schema, file, ref)
-  claim result == safety.slots_in(schema, file, ref)
+  claim safety.has_stored_slots(schema, file, ref, result)
 
   match schema.shapes[ref.shape] {
     :string | :list(:scalar(_)) => 0
     :list(:link(_)) => (size_at(file, ref.at) - object_header_size) / 4
-    :table(table) => table.fields.size
+    :table(table) => stored_count(table, size_at(file, ref.at) - object_header_size)
   }
 }
 
@@ -134,7 +166,9 @@ pub data Child { position: Size, ref: Ref }
 // Returns none if the slot holds a scalar, or an optional offset that's 0.
 pub fn child(schema: Schema, file: [u8], ref: Ref, slot: Size) -> Child? {
   proved require safety.is_well_formed(schema, file, ref)
-  proved require slot < safety.slots_in(schema, file, ref)
+
+  // A missing field is never read.
+  proved require safety.is_stored(schema, file, ref, slot)
   claim result?.ref == safety.child_of(schema, file, ref, slot)
   claim if result is some(found) {
     found.ref.shape < schema.shapes.size and found.position + 4 <= safety.size_of(file, ref.at)

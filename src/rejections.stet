@@ -47,12 +47,21 @@ pub spec fn has_bad_body(shape: Shape, body: [u8], defect: Defect) -> Bool {
     :wrong_table_size(found, expected) => shape is :table(table)
       and found == body.size
       and expected == table.body_size
-      and found != expected
+      and (found > expected or (found < expected and table.original_count == table.fields.size))
+    :short_table(found, least) => shape is :table(table)
+      and found == body.size
+      and table.fields.get(table.original_count)?.position == least
+      and found < least
+    :partial_field(body_size, slot) => shape is :table(table)
+      and body_size == body.size
+      and slot >= table.original_count
+      and table.fields.get(slot) is some(field)
+      and field.position < body_size < field.position + field.slot.width()
     :partial_item(body_size, item_size) => shape is :list(item)
       and body_size == body.size
       and item_size == item.width()
       and body_size % item.width() != 0
-    :not_bool(slot, found) => (if shape is :table(table) { body.size == table.body_size })
+    :not_bool(slot, found) => (if shape is :table(table) { safety.can_end_at(table, body.size) })
       and found > 1
       and bool_in(shape, body, slot) == found
       and every earlier in 0..slot { bool_in(shape, body, earlier) <= 1 }
@@ -145,7 +154,7 @@ pub spec fn is_there(
       size = if is_measured {
         safety.expanded_size(schema, file, target, limits.max_depth)
       } else {
-        size_of(file, target.at)
+        safety.full_size_of(schema, file, target)
       }
 
       is_well_formed
@@ -210,6 +219,8 @@ pub spec fn can_be_worded(schema: Schema, rejection: Rejection) -> Bool {
     and target.shape < schema.shapes.size
     and match problem {
       :defect(:not_bool(slot, _)) => has_slot(schema, target.shape, slot)
+      :defect(:partial_field(_, slot)) =>
+        schema.shapes[target.shape] is :table(table) and slot < table.fields.size
       :cycle(steps) => steps <= path.size
       else => true
     }

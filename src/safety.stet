@@ -1,7 +1,7 @@
 // What it means for a file to be safe, as README.md says it. The checker is proved against these
 // definitions, so they call none of its code. They never run, and their arithmetic is exact.
 import ./objects { Ref }
-import ./schema { Schema, Slot }
+import ./schema { Schema, Slot, Table }
 
 pub spec fn byte_at(file: [u8], at: Int) -> Int {
   if 0 <= at < file.size { file[at] } else { 0 }
@@ -30,6 +30,21 @@ pub spec fn size_of(file: [u8], at: Int) -> Int {
   8 + u32_at(file, at + 4)
 }
 
+// A table counts at its full size, with the fields that are missing.
+pub spec fn full_size_of(schema: Schema, file: [u8], ref: Ref) -> Int {
+  claim result >= 8
+
+  some(:table(table)) = schema.shapes.get(ref.shape) else return size_of(file, ref.at)
+  8 + table.body_size
+}
+
+// A table's body has every field, or ends just before an added one.
+pub spec fn can_end_at(table: Table, body_size: Int) -> Bool {
+  body_size == table.body_size or any slot, field in table.fields {
+    slot >= table.original_count and field.position == body_size
+  }
+}
+
 // The object lies inside the file, has the tag of its type, and has a body that suits that type.
 pub spec fn is_well_formed(schema: Schema, file: [u8], ref: Ref) -> Bool {
   at = Int(ref.at)
@@ -48,7 +63,7 @@ pub spec fn is_well_formed(schema: Schema, file: [u8], ref: Ref) -> Bool {
       and (scalar != :bool or every byte in body { byte <= 1 })
     :table(table) => kind == 'T'
       and detail == table.number
-      and body.size == table.body_size
+      and can_end_at(table, body.size)
       and every field in table.fields {
         if field.slot is :scalar(:bool) { byte_at(body, field.position) <= 1 }
       }
@@ -66,10 +81,25 @@ pub spec fn slots_in(schema: Schema, file: [u8], ref: Ref) -> Int {
   }
 }
 
-// Where one of those leads, if anywhere. An offset of 0 that isn't optional leads to byte 0, where
-// no object is well formed.
+// It's one of those, and isn't a missing field.
+pub spec fn is_stored(schema: Schema, file: [u8], ref: Ref, slot: Int) -> Bool {
+  0 <= slot < slots_in(schema, file, ref)
+    and if schema.shapes.get(ref.shape) is some(:table(table)) {
+      8 + table.fields[slot].position < size_of(file, ref.at)
+    }
+}
+
+// The first few slots are stored, and the rest are missing.
+pub spec fn has_stored_slots(schema: Schema, file: [u8], ref: Ref, count: Int) -> Bool {
+  0 <= count <= slots_in(schema, file, ref) and every slot in 0..slots_in(schema, file, ref) {
+    is_stored(schema, file, ref, slot) == (slot < count)
+  }
+}
+
+// Where a slot leads, if anywhere. An offset of 0 that isn't optional leads to byte 0, where no
+// object is well formed.
 pub spec fn child_of(schema: Schema, file: [u8], ref: Ref, slot: Int) -> Ref? {
-  if not 0 <= slot < slots_in(schema, file, ref) { return none }
+  if not is_stored(schema, file, ref, slot) { return none }
   body = Int(ref.at) + 8
   match schema.shapes.get(ref.shape) {
     some(:table(table)) =>
@@ -112,7 +142,7 @@ pub spec fn expanded_size(schema: Schema, file: [u8], ref: Ref, levels: Int) -> 
   claim result >= 0
 
   if levels <= 0 { return 0 }
-  size_of(file, ref.at) + range_list(0, slots_in(schema, file, ref)).sum(slot => {
+  full_size_of(schema, file, ref) + range_list(0, slots_in(schema, file, ref)).sum(slot => {
     if child_of(schema, file, ref, slot) is some(child) {
       expanded_size(schema, file, child, levels - 1)
     } else {
@@ -133,7 +163,7 @@ spec fn slot_size(schema: Schema, file: [u8], ref: Ref, slot: Int, levels: Int) 
 pub spec fn size_up_to(schema: Schema, file: [u8], ref: Ref, slots: Int, levels: Int) -> Int {
   decreases slots
 
-  if slots <= 0 { return size_of(file, ref.at) }
+  if slots <= 0 { return full_size_of(schema, file, ref) }
   size_up_to(schema, file, ref, slots - 1, levels) + slot_size(schema, file, ref, slots - 1, levels)
 }
 
