@@ -4,7 +4,7 @@ part copies_proof, copies_safety_proof, copies_unique_proof
 
 import ./objects { Ref }
 import ./order
-import ./safety { byte_at, size_of, slots_in, u32_at }
+import ./safety { byte_at, full_size_of, size_of, slots_in, u32_at }
 import ./schema { Schema }
 
 // The place of each object in the second file, by its place in the first.
@@ -40,7 +40,23 @@ pub spec fn is_in_an_offset(schema: Schema, file: [u8], ref: Ref, byte: Int) -> 
   }
 }
 
-// The other file has this object at `to`, byte for byte, except that its offsets follow the moves.
+// A byte of the object at this offset. A missing field stands for zeros.
+pub spec fn byte_in(file: [u8], at: Int, position: Int) -> Int {
+  if position < size_of(file, at) { byte_at(file, at + position) } else { 0 }
+}
+
+pub spec fn offset_in(file: [u8], at: Int, position: Int) -> Int {
+  if position < size_of(file, at) { u32_at(file, at + position) } else { 0 }
+}
+
+// Only a table's copy may have another size, by storing more or fewer of its added fields.
+spec fn can_have_size(schema: Schema, file: [u8], ref: Ref, size: Int) -> Bool {
+  some(:table(table)) = schema.shapes.get(ref.shape) else return size == size_of(file, ref.at)
+  safety.can_end_at(table, size - 8)
+}
+
+// The other file has this object at `to`. Its tag and its body are the same byte for byte, except
+// that its offsets follow the moves.
 pub spec fn is_copied(
   schema: Schema,
   file: [u8],
@@ -50,22 +66,24 @@ pub spec fn is_copied(
   moves: Moves,
 ) -> Bool {
   8 <= to
-    and to + size_of(file, ref.at) <= other.size
-    and (every byte in 0..size_of(file, ref.at) {
+    and to + size_of(other, to) <= other.size
+    and can_have_size(schema, file, ref, size_of(other, to))
+    and (every byte in 0..4 { byte_at(other, to + byte) == byte_at(file, ref.at + byte) })
+    and (every byte in 8..full_size_of(schema, file, ref) {
       is_in_an_offset(schema, file, ref, byte)
-        or byte_at(other, to + byte) == byte_at(file, ref.at + byte)
+        or byte_in(other, to, byte) == byte_in(file, ref.at, byte)
     })
     and every slot in 0..slots_in(schema, file, ref) {
       if is_an_offset(schema, ref, slot) {
-        u32_at(other, to + position_of(schema, ref, slot))
-          == place(moves, u32_at(file, ref.at + position_of(schema, ref, slot)))
+        offset_in(other, to, position_of(schema, ref, slot))
+          == place(moves, offset_in(file, ref.at, position_of(schema, ref, slot)))
       }
     }
 }
 
-pub spec fn are_placed_apart(file: [u8], moves: Moves, a: Int, b: Int) -> Bool {
-  place(moves, a) + size_of(file, a) <= place(moves, b)
-    or place(moves, b) + size_of(file, b) <= place(moves, a)
+pub spec fn are_placed_apart(other: [u8], moves: Moves, a: Int, b: Int) -> Bool {
+  place(moves, a) + size_of(other, place(moves, a)) <= place(moves, b)
+    or place(moves, b) + size_of(other, place(moves, b)) <= place(moves, a)
 }
 
 // The other file has one copy of each reachable object, and its root is the root's. So it has the
@@ -77,7 +95,7 @@ pub spec fn has_same_data(schema: Schema, file: [u8], other: [u8], moves: Moves)
       if safety.is_reachable(schema, file, ref) {
         is_copied(schema, file, ref, other, place(moves, ref.at), moves) and every second: Ref {
           if safety.is_reachable(schema, file, second) and second.at != ref.at {
-            are_placed_apart(file, moves, ref.at, second.at)
+            are_placed_apart(other, moves, ref.at, second.at)
           }
         }
       }
@@ -112,10 +130,16 @@ pub spec fn has_same_measures(schema: Schema, file: [u8], other: [u8]) -> Bool {
 }
 
 // The first few of these objects follow one another from the end of the file's header.
-pub spec fn are_packed(file: [u8], listed: [Ref], count: Int, moves: Moves) -> Bool {
+pub spec fn are_packed(
+  schema: Schema,
+  file: [u8],
+  listed: [Ref],
+  count: Int,
+  moves: Moves,
+) -> Bool {
   every i, ref in listed {
     if i < count and order.is_first(listed, i) {
-      place(moves, ref.at) == order.packed_size(file, listed, i)
+      place(moves, ref.at) == order.packed_size(schema, file, listed, i)
     }
   }
 }
@@ -123,11 +147,14 @@ pub spec fn are_packed(file: [u8], listed: [Ref], count: Int, moves: Moves) -> B
 pub spec fn is_standard_form_by(schema: Schema, file: [u8], other: [u8], moves: Moves) -> Bool {
   listed = order.standard(schema, file)
   has_same_data(schema, file, other, moves)
-    and are_packed(file, listed, listed.size, moves)
-    and other.size == order.packed_size(file, listed, listed.size)
+    and (every ref in listed {
+      size_of(other, place(moves, ref.at)) == full_size_of(schema, file, ref)
+    })
+    and are_packed(schema, file, listed, listed.size, moves)
+    and other.size == order.standard_size(schema, file)
 }
 
-// The other file has the same data, in the standard order, and nothing else.
+// The other file has the same data, with every field, in the standard order, and nothing else.
 pub spec fn is_standard_form(schema: Schema, file: [u8], other: [u8]) -> Bool {
   any moves: Moves { is_standard_form_by(schema, file, other, moves) }
 }

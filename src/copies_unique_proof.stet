@@ -97,7 +97,8 @@ proof fn copies_pack_alike(
   require is_a_move(schema, file, other, moves), lists_copies(schema, file, moves, listed, twins)
   decreases count
   claim order.is_first(twins, count - 1) == order.is_first(listed, count - 1)
-  claim order.packed_size(other, twins, count) == order.packed_size(file, listed, count)
+  claim order.packed_size(schema, other, twins, count)
+    == order.packed_size(schema, file, listed, count)
 
   if listed.get(count - 1) is some(ref) {
     a_copy_is_alike(schema, file, other, moves, ref)
@@ -192,7 +193,7 @@ proof fn the_bytes_match(both: TwoForms, count: Int) {
   require both.are_valid(), 0 <= count <= listed.size
   decreases count
 
-  claim every byte in 0..order.packed_size(both.file, listed, count) {
+  claim every byte in 0..order.packed_size(both.schema, both.file, listed, count) {
     byte_at(both.form, byte) == byte_at(both.other_form, byte)
   }
 

@@ -38,7 +38,8 @@ data Options {
 Options is cli.Cli { schema as "SCHEMA", file as "FILE", out as "-o --out OUT" }
 
 // OUT is the only file that's written, and only if FILE is safe under the user's schema and limits.
-// It gets FILE's data in the standard order, and is safe under them too.
+// It gets FILE's data in the standard order, and is safe under them too, though it may be larger
+// than --max-file-size.
 claim before io.save(path, contents, _) {
   last cli.read<Options>(_, _, _, _, _) returned options
     and last read_schema returned schema
@@ -48,7 +49,7 @@ claim before io.save(path, contents, _) {
     and options.out is some(out)
     and path == out.path()
     and copies.is_standard_form(schema, file, contents)
-    and is_safe_for(options, schema, contents)
+    and is_within_limits(options, schema, contents)
 }
 
 claim never uses files except [files.read, io.save]
@@ -76,7 +77,13 @@ fn check_file(options: Options, schema: Schema) -> Text {
   file = read_untrusted(options.file, options.max_file_size)
   limits = Limits { max_size: options.max_size, max_depth: options.max_depth else Int.max_value() }
   accepted = checker.check(schema, file, limits)
-  if options.out is some(out) { io.save(out.path(), writer.in_standard_order(accepted)) }
+  if options.out is some(out) {
+    contents = writer.in_standard_order(accepted)
+      else fail Trouble { message: "OUT would be larger than the 4 GiB that the format allows" }
+
+    io.save(out.path(), contents)
+  }
+
   explain.acceptance(accepted)
 }
 
@@ -148,6 +155,11 @@ fn main() -> u8 {
     (result == 0 and was_rightly_accepted(options))
       or (result == 1 and was_rightly_rejected(options))
       or (result == 2 and was_in_trouble())
+  }
+
+  // If OUT would be too large, nothing is written and there's no verdict.
+  claim if writer.in_standard_order returned none {
+    result == 2 and io.save never called and io.write_stdout never called
   }
 
   options = cli.read<Options>("obuf", prints_help: false) catch e { return report_usage(e) }

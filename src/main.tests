@@ -220,3 +220,64 @@ test "whatever fails, the output is the old file or the whole new one" with scen
     check_all_or_nothing("schema shared -o out")
   })
 }
+
+const grown_folders = """
+  table Folder = 1 \{ files: [File], +quota: u64 }
+  table File = 2 \{ name: string, +is_hidden: bool, +owner: string? }
+  root Folder
+  """
+
+// A Folder with no quota, and Files of all three lengths. The shortest is listed twice.
+fn older_folder() -> List<u8> {
+  var built = Builder {}
+  root = built.table(1, [20])
+  _ = built.list([44, 56, 69, 44])
+  _ = built.table(2, [86])
+  _ = built.object('T', 2, concat([words([86]), [1]]))
+  _ = built.object('T', 2, concat([words([86]), [0], words([86])]))
+  _ = built.string("a")
+  built.with_root(root)
+}
+
+test "an older file is brought up to date, and may grow past --max-file-size" with scenarios {
+  with_tool(() => {
+    write_file("grown", grown_folders)
+    write_file("strict", grown_folders.replace("+", ""))
+    write_file("older", older_folder())
+    accepted = CommandResult { stdout: "accepted: depth 4, expanded size 165 bytes, 6 objects\n" }
+    expect run_command("grown older -o out --max-size 165 --max-file-size 95") == accepted
+    expect run_command("strict out --max-size 165 --max-file-size 112") == accepted
+    expect read_file_bytes("out")?.size == 112
+    expect run_command("grown older --max-size 164") == rejected(
+      "Folder.files[3]: the object at byte 44 takes the expanded size past the limit of 164 bytes"
+    )
+  })
+}
+
+test "the shared sample is still accepted when File gains a field" with scenarios {
+  with_tool(() => {
+    write_file("grown", folders.replace("contents: [u8]", "contents: [u8], +owner: string?"))
+    expect run_command("grown shared").stdout
+      == "accepted: depth 4, expanded size 150 bytes, 6 objects\n"
+
+    write_file("wrong", "table File = 2 \{ name: string, +owner: string }\nroot File\n")
+    expect run_command("wrong shared")
+      == trouble("wrong:1:33: owner has a +, so it has to be optional")
+  })
+}
+
+test "an output that would pass 4 GiB isn't written, and gives no verdict" with scenarios {
+  with_tool(() => {
+    fields = List.filled_by(1 << 14, i => "+f{i}: u64").join(" ")
+    write_file("wide", "table All = 1 \{ all: [Wide] } table Wide = 2 \{ {fields} } root All")
+    var built = Builder {}, tables = List<u32>()
+    for _ in 0..1 << 15 { tables.push(built.table(2, [])) }
+    write_file("empty", built.with_root(built.table(1, [built.list(tables)])))
+    write_file("old", "kept")
+    expect run_command("wide empty --max-size 5000000000").stdout
+      == "accepted: depth 3, expanded size 4295360540 bytes, 32770 objects\n"
+    expect run_command("wide empty --max-size 5000000000 -o old")
+      == trouble("OUT would be larger than the 4 GiB that the format allows")
+    expect run_command("wide empty -o old").exit_code == 1 and read_file("old") == "kept"
+  })
+}

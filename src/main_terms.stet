@@ -27,8 +27,12 @@ spec fn limits_in(options: Options) -> Limits {
   Limits { max_size: options.max_size, max_depth: options.max_depth else safety.all_levels }
 }
 
-spec fn is_safe_for(options: Options, schema: Schema, file: [u8]) -> Bool {
+spec fn is_within_limits(options: Options, schema: Schema, file: [u8]) -> Bool {
   safety.is_safe(schema, file, limits_in(options).max_size, limits_in(options).max_depth)
+}
+
+spec fn is_safe_for(options: Options, schema: Schema, file: [u8]) -> Bool {
+  is_within_limits(options, schema, file)
     and if options.max_file_size is some(limit) { file.size <= limit }
 }
 
@@ -90,10 +94,12 @@ spec fn was_read_past(limit: Int) -> Bool {
 
 spec fn is_all_that_was_printed(line: Str) -> Bool { io.printed() == line.bytes + ['\n'] }
 
-// Two paths lead to one place, the schema is bad, or something couldn't be read or written.
+// Two paths lead to one place, the schema is bad, OUT would be too large, or something couldn't be
+// read or written.
 spec fn was_in_trouble() -> Bool {
   io.is_same_file returned true
     or schema_parser.parse failed _
+    or writer.in_standard_order returned none
     or io.is_same_file failed _
     or io.read_text failed _
     or io.reader_or_stdin failed _

@@ -204,7 +204,7 @@ fn expect_agreement(sketch: Sketch, file: [u8], limits: Limits) -> Text {
   expect explain.acceptance(accepted)
     == "accepted: depth {model.depth}, expanded size {model.size} bytes, {model.extents.size} {noun}"
 
-  output = writer.in_standard_order(accepted)
+  output = writer.in_standard_order(accepted) else panic("the file is small")
   written = unpack(sketch, output) else panic("the output isn't safe")
   expect written.contents == model.contents and written.extents.size == model.extents.size
   expect written.extents.keys().is_sorted()
@@ -258,6 +258,7 @@ test "the output doesn't depend on where the input kept its objects" (seed: u64)
     drafts = draw_file(edit rng, sketch)
     (first, second) = (place(edit rng, drafts).file, place(edit rng, drafts).file)
     output = writer.in_standard_order(checker.check(schema, first, no_limits))
+      else panic("the file is small")
     expect writer.in_standard_order(checker.check(schema, second, no_limits)) == output
     expect writer.in_standard_order(checker.check(schema, output, no_limits)) == output
   }

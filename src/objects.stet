@@ -12,6 +12,7 @@ import ./schema { Link, Schema, Shape, ShapeId, Slot, Table }
 pub const magic = "OBUF"
 pub const root_position = 4
 pub const file_header_size = 8
+pub const body_size_position = 4
 pub const object_header_size = 8
 
 // Any object of a file this size can be moved anywhere in it, and its offset still fits in a u32.
@@ -135,7 +136,7 @@ pub fn size_at(file: [u8], at: u32) -> Size {
   require Int(at) + object_header_size <= file.size
   claim result == safety.size_of(file, at)
 
-  object_header_size + Int(file.load_le32(Int(at) + 4))
+  object_header_size + Int(file.load_le32(Int(at) + body_size_position))
 }
 
 // Includes the object's header, and any fields that are missing.

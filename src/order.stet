@@ -37,12 +37,17 @@ pub spec fn is_first(listed: [Ref], index: Int) -> Bool {
   listed.get(index) is some(ref) and every earlier in 0..index { listed[earlier].at != ref.at }
 }
 
-// The size of a file that has just the first few of these objects, with no gaps.
-pub spec fn packed_size(file: [u8], listed: [Ref], count: Int) -> Int {
+// The size of a file that has just the first few of these objects, in full and with no gaps.
+pub spec fn packed_size(schema: Schema, file: [u8], listed: [Ref], count: Int) -> Int {
   decreases count
   claim result >= 8
 
   ref = listed.get(count - 1) else return 8
-  packed_size(file, listed, count - 1)
-    + if is_first(listed, count - 1) { safety.size_of(file, ref.at) } else { 0 }
+  packed_size(schema, file, listed, count - 1)
+    + if is_first(listed, count - 1) { safety.full_size_of(schema, file, ref) } else { 0 }
+}
+
+pub spec fn standard_size(schema: Schema, file: [u8]) -> Int {
+  listed = standard(schema, file)
+  packed_size(schema, file, listed, listed.size)
 }

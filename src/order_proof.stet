@@ -135,8 +135,8 @@ proof fn a_range_has_room(file: [u8], listed: [Ref], count: Int, low: Int, high:
 
 pub proof fn packing_never_grows(schema: Schema, file: [u8], listed: [Ref], count: Int) {
   require safety.is_readable(schema, file), has_children_first(schema, file, listed)
-  require 0 <= count <= listed.size
-  claim packed_size(file, listed, count) <= file.size
+  require safety.has_every_field(schema, file), 0 <= count <= listed.size
+  claim packed_size(schema, file, listed, count) <= file.size
 
   a_range_has_room(file, listed, count, 8, file.size)
 }

@@ -199,6 +199,12 @@ pub spec fn has_no_overlap(schema: Schema, file: [u8]) -> Bool {
   }
 }
 
+pub spec fn has_every_field(schema: Schema, file: [u8]) -> Bool {
+  every ref: Ref {
+    if is_reachable(schema, file, ref) { size_of(file, ref.at) == full_size_of(schema, file, ref) }
+  }
+}
+
 pub spec fn is_safe(schema: Schema, file: [u8], max_size: Int, max_depth: Int) -> Bool {
   root = root_of(schema, file)
   has_header(file)

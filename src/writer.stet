@@ -1,8 +1,9 @@
 // Writes an accepted file in the standard order: depth first from the root, through fields and
 // items in order, with each object just after the last new one that it leads to. So every offset
-// points backward, and the root comes last.
+// points backward, and the root comes last. Each table is written at its full size.
 part writer_proof
 
+import bitset { BitSet }
 import ./checker { Accepted, Limits }
 import ./copies { Moves, place }
 import ./objects { Ref }
@@ -12,16 +13,26 @@ import ./schema { Schema }
 
 must only panic explicitly
 
-pub fn in_standard_order(accepted: Accepted) -> List<u8> {
-  // The output has the input's data, in the standard order, and nothing else.
-  claim copies.is_standard_form(accepted.schema, accepted.file, result)
-  claim result.size <= accepted.file.size
+// Returns none if the missing fields would take the output past what the format allows.
+pub fn in_standard_order(accepted: Accepted) -> List<u8>? {
+  claim (result is none) == (order.standard_size(accepted.schema, accepted.file) > 1 << 32)
+
+  // The output has the input's data, with every field, in the standard order, and nothing else.
+  claim if result is some(written) {
+    copies.is_standard_form(accepted.schema, accepted.file, written)
+      and written.size <= accepted.expanded_size
+  }
+
+  claim if safety.has_every_field(accepted.schema, accepted.file) {
+    result is some(written) and written.size <= accepted.file.size
+  }
 
   // It has the same depth and expanded size, and is safe within any limits that the input is.
-  claim copies.has_same_measures(accepted.schema, accepted.file, result)
-  claim every limits: Limits {
-    safety.is_safe(accepted.schema, result, limits.max_size, limits.max_depth)
-      == safety.is_safe(accepted.schema, accepted.file, limits.max_size, limits.max_depth)
+  claim if result is some(written) {
+    copies.has_same_measures(accepted.schema, accepted.file, written) and every limits: Limits {
+      safety.is_safe(accepted.schema, written, limits.max_size, limits.max_depth)
+        == safety.is_safe(accepted.schema, accepted.file, limits.max_size, limits.max_depth)
+    }
   }
 
   claim terminates
@@ -29,7 +40,9 @@ pub fn in_standard_order(accepted: Accepted) -> List<u8> {
 
   (schema, file, listed) = (accepted.schema, accepted.file, accepted.examined)
   proof order.lists_what_is_reachable(schema, file)
+  size = try output_size(accepted)
   var output = copy file[..objects.file_header_size]
+  output.reserve(size - output.size)
   var moves = Moves()
   for done, ref in listed {
     invariant is_written(schema, file, listed, done, output, moves) and output[..4] == file[..4]
@@ -40,7 +53,6 @@ pub fn in_standard_order(accepted: Accepted) -> List<u8> {
       continue
     }
 
-    proof order.packing_never_grows(schema, file, listed, done + 1)
     proof children_are_written(schema, file, listed, done, moves, done)
     spec before = (output, moves)
     start = u32(output.size)
@@ -49,7 +61,6 @@ pub fn in_standard_order(accepted: Accepted) -> List<u8> {
     proof adding_an_object(schema, file, listed, done, before.0, before.1, output, moves)
   }
 
-  proof order.packing_never_grows(schema, file, listed, listed.size)
   spec without_root = output
   output.store_le32(objects.root_position, moves[file.load_le32(objects.root_position)])
   proof setting_the_root(schema, file, without_root, moves, output)
@@ -57,35 +68,51 @@ pub fn in_standard_order(accepted: Accepted) -> List<u8> {
   output
 }
 
-// The output doesn't depend on where the input kept its objects, or on what it can't reach. The
-// output has the same data too, so writing it again changes nothing.
+// A small file can leave out gigabytes, so they're added up before any is allocated.
+fn output_size(accepted: Accepted) -> Size? {
+  spec whole = order.standard_size(accepted.schema, accepted.file)
+  claim if result is some(size) { size == whole and size <= 1 << 32 } else { whole > 1 << 32 }
+
+  var size = objects.file_header_size, counted = BitSet.new()
+  for ref in accepted.examined {
+    if counted.add(ref.at) {
+      size += objects.full_size(accepted.schema, accepted.file, ref)
+    }
+
+    if size > objects.max_file_size { return none }
+  }
+
+  size
+}
+
+// The output doesn't depend on where the input kept its objects, on what it can't reach, or on
+// whether a field was missing or stored as zeros. The output has the same data too, so writing it
+// again changes nothing.
 pub proof fn places_are_ignored(first: Accepted, second: Accepted, moves: Moves) {
   require identical(first.schema, second.schema)
   require copies.has_same_data(first.schema, first.file, second.file, moves)
   claim in_standard_order(first) == in_standard_order(second)
 
-  copies.the_same_data_has_one_form(
-    first.schema,
-    first.file,
-    second.file,
-    moves,
-    in_standard_order(first),
-    in_standard_order(second),
-  )
+  if (in_standard_order(first), in_standard_order(second)) is (some(form), some(other_form)) {
+    copies.the_same_data_has_one_form(
+      first.schema, first.file, second.file, moves, form, other_form,
+    )
+  }
 }
 
 fn add_object(edit output: List<u8>, schema: Schema, file: [u8], ref: Ref, moves: Moves) {
   proved require safety.is_well_formed(schema, file, ref)
-  proved require has_known_offsets(schema, file, ref, moves) and 8 <= output.size < 1 << 32
+  proved require has_known_offsets(schema, file, ref, moves)
+  proved require 8 <= output.size <= (1 << 32) - safety.full_size_of(schema, file, ref)
   claim (old output).is_prefix_of(output)
-  claim output.size == old output.size + safety.size_of(file, ref.at)
+  claim output.size == old output.size + safety.full_size_of(schema, file, ref)
   claim copies.is_copied(schema, file, ref, output, old output.size, moves)
 
   proof copies.offsets_are_apart(schema, file, ref)
   start = output.size
-  output.extend(file[ref.at..ref.at + objects.size_at(file, ref.at)])
+  add_in_full(edit output, schema, file, ref)
   for slot in 0..objects.slot_count(schema, file, ref) {
-    invariant output.size == start + safety.size_of(file, ref.at)
+    invariant output.size == start + safety.full_size_of(schema, file, ref)
     invariant (old output).is_prefix_of(output)
     invariant is_partly_copied(schema, file, ref, output, start, moves, slot)
 
@@ -93,4 +120,15 @@ fn add_object(edit output: List<u8>, schema: Schema, file: [u8], ref: Ref, moves
     child = objects.child(schema, file, ref, slot) else continue
     output.store_le32(start + child.position, moves[child.ref.at])
   }
+}
+
+// Adds an object as it is, but with zeros for its missing fields.
+fn add_in_full(edit output: List<u8>, schema: Schema, file: [u8], ref: Ref) {
+  proved require safety.is_well_formed(schema, file, ref)
+  proved require output.size + safety.full_size_of(schema, file, ref) <= 1 << 32
+
+  (start, size) = (output.size, objects.full_size(schema, file, ref))
+  output.extend(file[ref.at..ref.at + objects.size_at(file, ref.at)])
+  output.grow_to(start + size, 0)
+  output.store_le32(start + objects.body_size_position, u32(size - objects.object_header_size))
 }

@@ -1,7 +1,7 @@
-import ./builder { Builder, doubling_pairs, pair_schema, schema_of, words }
+import ./builder { Builder, doubling_pairs, grown_schema, pair_schema, schema_of, words }
 import ./checker { Limits }
 
-fn reordered(schema_text: Str, file: [u8]) -> List<u8> {
+fn reordered(schema_text: Str, file: [u8]) -> List<u8>? {
   limits = Limits { max_size: Int.max_value(), max_depth: Int.max_value() }
   in_standard_order(checker.check(schema_of(schema_text), file, limits))
 }
@@ -34,4 +34,27 @@ test "an object that's claimed as two types is written once" {
   list = built.list([built.string("a")])
   file = built.with_root(built.table(1, [list, list]))
   expect reordered(`table A = 1 { a: [string], b: [string?] } root A`, file) == file
+}
+
+test "a missing field is written as zeros, whatever follows its table" {
+  var input = Builder {}
+  body = concat([words([input.string("a")]), List.filled(each(0, 1, 5), u8(0))])
+  root = input.object('T', 2, body)
+  input.bytes.extend("trailing")
+
+  var expected = Builder {}
+  whole = concat([words([expected.string("a")]), [0, 0, 0, 0, 0]])
+  expect reordered(grown_schema, input.with_root(root))
+    == expected.with_root(expected.object('T', 2, whole))
+}
+
+test "a short table that's shared grows once, and moves what comes after it" {
+  var input = Builder {}
+  empty = input.table(1, [])
+  root = input.table(1, [empty, input.table(1, [empty])])
+
+  var expected = Builder {}
+  leaf = expected.table(1, [0, 0])
+  expect reordered(`table A = 1 { +a: A?, +b: A? } root A`, input.with_root(root))
+    == expected.with_root(expected.table(1, [leaf, expected.table(1, [leaf, 0])]))
 }

@@ -44,8 +44,8 @@ spec fn is_written(
   moves: Moves,
 ) -> Bool {
   0 <= count <= listed.size
-    and output.size == order.packed_size(file, listed, count)
-    and copies.are_packed(file, listed, count, moves)
+    and output.size == order.packed_size(schema, file, listed, count)
+    and copies.are_packed(schema, file, listed, count, moves)
     and (every at, _ in moves {
       any i in 0..count { listed[i].at == at }
     })
@@ -54,7 +54,7 @@ spec fn is_written(
         and copies.is_copied(schema, file, listed[i], output, place(moves, listed[i].at), moves)
         and every j in 0..count {
           listed[i].at == listed[j].at
-            or copies.are_placed_apart(file, moves, listed[i].at, listed[j].at)
+            or copies.are_placed_apart(output, moves, listed[i].at, listed[j].at)
         }
     }
 }
