@@ -13,6 +13,7 @@ type Unpacked {
   size: Int = 8,
   depth: Int = 0,
   extents: Set<(Int, Int)> = Set(),
+  missing: Map<Int, Int> = Map(),  // how many bytes each object leaves out
   contents: Text = "",
 }
 
@@ -22,7 +23,8 @@ fn Unpacked.add(edit self, sketch: Sketch, file: [u8], at: Int, id: Int, ancesto
     fails Unsafe {
   type = sketch.types[id]
   body_size = file.le32(at + 4) else fail Unsafe {}
-  body = file.slice(at + 8, at + 8 + body_size) else fail Unsafe {}
+  var body = copy (file.slice(at + 8, at + 8 + body_size) else fail Unsafe {})
+  if type.lengths().has(body.size) { body.grow_to(type.lengths().last() else never, 0) }
   slots = type.slots(body.size)
   is_valid = if type is :string {
     body.utf8() is not none
@@ -48,7 +50,8 @@ fn Unpacked.add(edit self, sketch: Sketch, file: [u8], at: Int, id: Int, ancesto
   }
 
   @contents.add(")")
-  @extents.add((at, at + 8 + body.size))  // So they're listed in the standard order.
+  @missing[at] = body.size - body_size
+  @extents.add((at, at + 8 + body_size))  // So they're listed in the standard order.
 }
 
 fn unpack(sketch: Sketch, file: [u8]) -> Unpacked? {
@@ -79,8 +82,9 @@ fn follow(sketch: Sketch, file: [u8], path: [Step]) -> (Text, u32) {
 }
 
 // An object that hasn't been given a place. Its offsets are still 0, and `children` has the earlier
-// Draft that each leads to, if any, by its position in the body. The root is last.
-data Draft { tag: (u8, u16), body: List<u8>, children: Map<Int, Int?> }
+// Draft that each leads to, if any, by its position in the body. The root is last. A table's body
+// may be cut to any of its lengths, since it only has zeros after those.
+data Draft { tag: (u8, u16), body: List<u8>, children: Map<Int, Int?>, lengths: List<Int> }
 
 // A list of offsets may be shared under another type, if its items suit that.
 fn suits(sketch: Sketch, drafts: [Draft], index: Int, id: Int) -> Bool {
@@ -102,13 +106,16 @@ fn draw(edit rng: Rng, sketch: Sketch, edit drafts: List<Draft>, id: Int, levels
   var body = List<u8>(), children = Map<Int, Int?>()
   if type is :string { body.extend(["", "é", "abc"][rng.below(3)]) }
   list_size = if type is :list(item) and levels > 0 { item.width() * rng.below(3) } else { 0 }
+  zeros_from = if type.lengths().size > 1 { rng.choice(type.lengths()) } else { none }
   for (position, slot) in type.slots(list_size) {
+    is_zero = zeros_from is some(start) and position >= start
     match slot {
+      :number(number) if is_zero => body.grow_by(number.width, 0)
       :number(:bool) => body.push(u8(rng.below(2)))
       :number(number) => body.extend(rng.bytes(number.width))
       :offset(child, is_optional) => {
         body.put_le32(0)
-        is_absent = is_optional and (levels <= 0 or rng.chance(0.5))
+        is_absent = is_optional and (is_zero or levels <= 0 or rng.chance(0.5))
         children[position] = if is_absent {
           none
         } else {
@@ -118,7 +125,8 @@ fn draw(edit rng: Rng, sketch: Sketch, edit drafts: List<Draft>, id: Int, levels
     }
   }
 
-  drafts.push(Draft { tag: type.tag(), body, children })
+  lengths = type.lengths().filter(length => length >= (zeros_from else 0))
+  drafts.push(Draft { tag: type.tag(), body, children, lengths })
   drafts.size - 1
 }
 
@@ -130,7 +138,8 @@ fn draw_file(edit rng: Rng, sketch: Sketch) -> List<Draft> {
 
 data Placed { file: List<u8>, starts: List<u32>, offset_positions: List<Int> }
 
-// Lays the objects out in a random order, with random bytes between some of them.
+// Lays the objects out in a random order, with random bytes between some of them, and leaves out
+// some of the fields that may be missing.
 fn place(edit rng: Rng, drafts: [Draft]) -> Placed {
   var order = List.filled_by(drafts.size, i => i)
   rng.shuffle(edit order)
@@ -138,12 +147,14 @@ fn place(edit rng: Rng, drafts: [Draft]) -> Placed {
   for index in order {
     draft = drafts[index]
     if rng.chance(0.2) { built.bytes.extend(rng.bytes(3)) }
-    starts[index] = built.object(draft.tag.0, draft.tag.1, draft.body)
+    length = rng.choice(draft.lengths) else draft.body.size
+    starts[index] = built.object(draft.tag.0, draft.tag.1, draft.body[..length])
   }
 
   var file = built.with_root(starts[drafts.size - 1]), offset_positions: List<Int> = [4]
   for index, draft in drafts {
     for in_body, child in draft.children {
+      if in_body >= file.load_le32(Int(starts[index]) + 4) { continue }
       position = Int(starts[index]) + 8 + in_body
       offset_positions.push(position)
       if child is some(target) { file.store_le32(position, starts[target]) }
@@ -208,16 +219,21 @@ fn expect_agreement(sketch: Sketch, file: [u8], limits: Limits) -> Text {
   written = unpack(sketch, output) else panic("the output isn't safe")
   expect written.contents == model.contents and written.extents.size == model.extents.size
   expect written.extents.keys().is_sorted()
-  expect output.size == 8 + model.extents.keys().sum(((start, end)) => end - start)
+  expect output.size
+    == 8 + model.extents.keys().sum(((start, end)) => end - start) + model.missing.values().sum()
+  expect output.size <= model.size
+
+  strict = schema_of(sketch.source().replace("+", ""))
+  expect explain.acceptance(checker.check(strict, output, limits)) == explain.acceptance(accepted)
   if accepted.examined.size > accepted.object_count { "accepted_as_two_types" } else { "accepted" }
 }
 
 const no_limits = Limits { max_size: Int.max_value(), max_depth: Int.max_value() }
 
-type Schemas = fixed | drawn
+type Schemas = fixed | drawn | grown
 
 fn Schemas.sketch(self, edit rng: Rng) -> Sketch {
-  if self is :fixed { one_table() } else { draw_sketch(edit rng) }
+  if self is :fixed { one_table() } else { draw_sketch(edit rng, can_add: self is :grown) }
 }
 
 fn try_damaged_file(schemas: Schemas, seed: u64) -> Text {
@@ -250,7 +266,9 @@ test "the damaged files meet every kind of verdict" {
   ]
 }
 
-test "the output doesn't depend on where the input kept its objects" (seed: u64) {
+test "the output doesn't depend on where the input kept its objects, or on what it left out" (
+  seed: u64,
+) {
   var rng = random.new(seed)
   for schemas in Schemas.all {
     sketch = schemas.sketch(edit rng)

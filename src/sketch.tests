@@ -18,7 +18,7 @@ pub table Number | code: u16 | width: Int {
 
 // An offset's type is a position in the sketch's types.
 pub type Slot = number(Number) | offset(type: Int, is_optional: Bool)
-pub type Type = string | list(Slot) | table(number: u16, fields: List<Slot>)
+pub type Type = string | list(Slot) | table(number: u16, fields: List<Slot>, first_added: Int)
 
 pub fn Slot.width(self) -> Int {
   if self is :number(number) { number.width } else { 4 }
@@ -29,7 +29,7 @@ pub fn Type.tag(self) -> (u8, u16) {
     :string => ('S', 0)
     :list(:number(number)) => ('L', number.code)
     :list(:offset(_, _)) => ('L', 0)
-    :table(number, _) => ('T', number)
+    :table(number, _, _) => ('T', number)
   }
 }
 
@@ -38,10 +38,18 @@ pub fn Type.slots(self, body_size: Int) -> List<(Int, Slot)> {
   slots: List<Slot> = match self {
     :string => []
     :list(item) => List.filled(body_size / item.width(), item)
-    :table(_, fields) => fields
+    :table(_, fields, _) => fields
   }
 
   List.filled_by(slots.size, i => (slots[..i].sum(slot => slot.width()), slots[i]))
+}
+
+// The sizes that a table's body may have, from the least to the full one. Other types have none.
+pub fn Type.lengths(self) -> List<Int> {
+  :table(_, fields, first_added) = self else return []
+  var lengths = List<Int>()
+  for count in first_added..=fields.size { lengths.push(fields[..count].sum(slot => slot.width())) }
+  lengths
 }
 
 // The first type is the root. A table is called T and its position, and a field f and its own.
@@ -50,9 +58,12 @@ pub data Sketch { types: List<Type> }
 pub fn Sketch.source(self) -> Text {
   var text = "root T0\n"
   for id, type in reverse @types {
-    :table(number, fields) = type else continue
+    :table(number, fields, first_added) = type else continue
     text.add("table T{id} = {number} \{\n")
-    for i, field in fields { text.add("  f{i}: {@spelling(field)}\n") }
+    for i, field in fields {
+      text.add("  {if i >= first_added { "+" } else { "" }}f{i}: {@spelling(field)}\n")
+    }
+
     text.add("}\n")
   }
 
@@ -66,7 +77,7 @@ fn Sketch.spelling(self, slot: Slot) -> Text {
     :offset(id, false) => match @types[id] {
       :string => "string"
       :list(item) => "[{@spelling(item)}]"
-      :table(_, _) => "T{id}"
+      :table(_, _, _) => "T{id}"
     }
   }
 }
@@ -77,7 +88,7 @@ pub fn one_table() -> Sketch {
   optionals = [0, 2, 3, 4, 5].map(id => Slot.offset(id, true))
   Sketch {
     types: [
-      :table(1, [Slot.offset(1, false)] + optionals + [Slot.number(:bool)]),
+      :table(1, [Slot.offset(1, false)] + optionals + [Slot.number(:bool)], 7),
       :string,
       :list(:offset(0, false)),
       :list(:offset(0, true)),
@@ -87,23 +98,25 @@ pub fn one_table() -> Sketch {
   }
 }
 
-pub fn draw_sketch(edit rng: Rng) -> Sketch {
+pub fn draw_sketch(edit rng: Rng, can_add: Bool) -> Sketch {
   // Some of these are also the details of other tags, and 256 has the same low byte as 0.
   var numbers: List<u16> = [0, 1, 4, 256, 65535]
   rng.shuffle(edit numbers)
   table_count = rng.between(1, 4)
-  var types = List.filled(table_count, Type.table(0, [])) + [Type.string]
+  var types = List.filled(table_count, Type.table(0, [], 0)) + [Type.string]
   for id in 0..table_count {
     var fields = List<Slot>()
-    for _ in 0..rng.between(if id == 0 { 2 } else { 0 }, 5) {
+    count = rng.between(if id == 0 { 2 } else { 0 }, 5)
+    first_added = if can_add { rng.between(0, count) } else { count }
+    for i in 0..count {
       // A table that always had to hold itself would have no safe file.
       fields.push(match draw_slot(edit rng, edit types, table_count) {
-        :offset(target, _) if target <= id => Slot.offset(target, true)
+        :offset(target, _) if target <= id or i >= first_added => Slot.offset(target, true)
         slot => slot
       })
     }
 
-    types[id] = :table(numbers[id], fields)
+    types[id] = :table(numbers[id], fields, first_added)
   }
 
   Sketch { types }
