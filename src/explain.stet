@@ -1,6 +1,7 @@
-// Puts the checker's verdict into words. Nothing from the file is shown but numbers, so a hostile
-// file can't put text of its own in a log.
+// Puts a verdict into words. Nothing from the file is shown but numbers, so a hostile file can't
+// put text of its own in a log.
 import ./checker { Accepted, Problem, Rejection, Step }
+import ./comparer { Breakage }
 import ./objects { BadHeader, Defect, Ref, Tag }
 import ./rejections
 import ./schema { Scalar, Schema, Shape }
@@ -51,11 +52,24 @@ pub fn rejection(schema: Schema, rejected: Rejection, style: PathStyle) -> Text 
   }
 }
 
+// Returns a line for each breakage, with no newline after the last.
+pub fn comparison(breakages: [Breakage]) -> Text {
+  if breakages.is_empty() { return "compatible" }
+  breakages.map(breakage => "incompatible: {breakage_text(breakage)}").join("\n")
+}
+
+fn breakage_text(breakage: Breakage) -> Text {
+  match breakage {
+    :root_changed => "root changed"
+    :table_removed(table) => "{table}: removed"
+    :bad_field(table, field, reason) => "{table}.{field}: {reason.text}"
+  }
+}
+
 fn root_name(schema: Schema) -> Text {
   claim result.size <= longest_name(schema)
 
-  :table(table) = schema.shapes[schema.root] else never
-  table.name
+  schema.root_table().name
 }
 
 // Returns a path such as Folder.files[2].name.

@@ -121,6 +121,11 @@ pub fn Schema.new(take shapes: List<Shape>, root: ShapeId) -> Schema {
   Schema { shapes, root }
 }
 
+pub fn Schema.root_table(self) -> read Table {
+  :table(table) = @shapes[@root] else never
+  table
+}
+
 pub fn Shape.links_below(self, shape_count: Size) -> Bool {
   match self {
     :string => true
