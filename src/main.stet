@@ -1,6 +1,7 @@
 // obuf SCHEMA FILE [-o OUT]
+// obuf --compare OLD NEW
 //
-// Checks an untrusted file against a schema, and prints the verdict.
+// Checks an untrusted file against a schema, or one schema against another, and prints the verdict.
 part main_terms
 
 import cli
@@ -8,6 +9,7 @@ import io
 import system
 import tasks
 import ./checker { Amount, Limits }
+import ./comparer
 import ./copies
 import ./explain
 import ./objects
@@ -21,10 +23,13 @@ must not panic
 
 const accepted_code: u8 = 0
 const rejected_code: u8 = 1
+const compatible_code: u8 = 0
+const incompatible_code: u8 = 1
 const no_verdict_code: u8 = 2
 
 // Checks that FILE is safe to read in place, and calculates its depth and its expanded size.
 // Exits with 0 if it's accepted, 1 if it's rejected, and 2 if something else went wrong.
+// `obuf --compare OLD NEW` compares two schemas instead, and exits with 1 if they're incompatible.
 data Options {
   schema: cli.File,            // the types that the file should have
   file: cli.FileOrDash,        // the untrusted file, or - for standard input
@@ -33,6 +38,7 @@ data Options {
   max_depth: Amount?,          // the most objects to accept on one path from the root
   max_file_size: Amount?,      // the largest FILE to accept, in bytes
   full_path: Bool,             // print a rejection's paths whole, however long they are
+  compare: Bool,               // say whether the schema NEW accepts every file that OLD does
 }
 
 Options is cli.Cli { schema as "SCHEMA", file as "FILE", out as "-o --out OUT" }
@@ -131,6 +137,21 @@ fn run(options: Options) -> u8 {
   accepted_code
 }
 
+// The operands are OLD and NEW. Both are needed, so three arguments leave no room for an option.
+fn compare(options: Options) -> u8 {
+  arguments = Env.args()
+  if arguments.size != 3 or arguments[0] != "--compare" {
+    fail Trouble { message: "--compare has to come first, followed by just OLD and NEW" }
+  }
+
+  newer_source = options.file.file() else fail Trouble { message: "NEW can't be -" }
+  older = read_schema(options.schema)
+  newer = read_schema(newer_source)
+  breakages = comparer.breakages(older, newer)
+  io.write_stdout("{explain.comparison(breakages)}\n")
+  if breakages.is_empty() { compatible_code } else { incompatible_code }
+}
+
 // Help exits with 0, as an accepted file does, and an upload can be called -h.
 fn report_usage(stop: cli.Error) -> u8 {
   if stop.reason is :help and Env.args().size != 1 {
@@ -163,7 +184,7 @@ fn main() -> u8 {
   }
 
   options = cli.read<Options>("obuf", prints_help: false) catch e { return report_usage(e) }
-  run(options) catch e {
+  (if options.compare { compare(options) } else { run(options) }) catch e {
     match e {
       Trouble(trouble) =>
         io.report(no_verdict_code, "obuf: {system.unquoted_line(trouble.message)}")

@@ -66,3 +66,13 @@ expect_text err 'no such file or folder'
 
 expect_exit 0 "$PROGRAM" --help
 expect_text out usage
+expect_text out '--compare OLD NEW'
+
+# The limits let --compare read both schemas, and either may be a pipe.
+sed 's/contents: .u8./& +owner: string?/' "$schema" > grown
+expect_exit 0 "$PROGRAM" --compare "$schema" grown
+[ "$(cat out)" = compatible ]
+cat grown | expect_exit 1 "$PROGRAM" --compare /dev/stdin "$schema"
+expect_text out 'incompatible: File.owner: removed'
+cat grown | expect_exit 2 "$PROGRAM" --compare /dev/stdin /dev/stdin
+cmp out /dev/null
