@@ -275,6 +275,8 @@ fn Walk.leave(edit self) -> Measure {
 
   visit = @stack.pop() else never
   proof finishing(@schema, @file, @limits, visit, @stack.size)
+  spec slots = safety.slots_in(@schema, @file, visit.ref)
+  proof missing_slots_list_nothing(@schema, @file, visit, slots, @stack.size)
   @statuses[visit.ref] = :finished(visit.so_far)
   @on_stack.remove(visit.ref.at)
   @examined.push(visit.ref)

@@ -42,3 +42,21 @@ spec fn Walk.is_in_order(self) -> Bool {
     and lists_the_finished(@examined, @statuses)
     and (@has_just_arrived() or @has_just_returned())
 }
+
+proof fn missing_slots_list_nothing(
+  schema: Schema,
+  file: [u8],
+  visit: Visit,
+  slots: Int,
+  level: Int,
+) {
+  require safety.has_stored_slots(schema, file, visit.ref, visit.slot_count),
+    visit.slot_count <= slots
+  decreases slots
+  claim listed_after(schema, file, visit, slots, level)
+    == listed_after(schema, file, visit, visit.slot_count, level)
+
+  if slots > visit.slot_count {
+    missing_slots_list_nothing(schema, file, visit, slots - 1, level)
+  }
+}

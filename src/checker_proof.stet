@@ -2,10 +2,22 @@
 // needs.
 part of checker
 
-proof fn all_slots_make_the_size(schema: Schema, file: [u8], ref: Ref, levels: Int) {
-  require levels >= 0
-  claim size_up_to(schema, file, ref, safety.slots_in(schema, file, ref), levels)
-    == safety.expanded_size(schema, file, ref, levels + 1)
+proof fn missing_slots_add_nothing(
+  schema: Schema,
+  file: [u8],
+  visit: Visit,
+  slots: Int,
+  levels: Int,
+) {
+  require safety.has_stored_slots(schema, file, visit.ref, visit.slot_count),
+    visit.slot_count <= slots
+  decreases slots
+  claim size_up_to(schema, file, visit.ref, slots, levels)
+    == size_up_to(schema, file, visit.ref, visit.slot_count, levels)
+
+  if slots > visit.slot_count {
+    missing_slots_add_nothing(schema, file, visit, slots - 1, levels)
+  }
 }
 
 // Once there are enough levels for an object, more of them change nothing.
@@ -45,7 +57,7 @@ spec fn is_measure_of(
 spec fn is_measured(schema: Schema, file: [u8], limits: Limits, visit: Visit, level: Int) -> Bool {
   safety.is_well_formed(schema, file, visit.ref)
     and visit.slot <= visit.slot_count
-    and visit.slot_count == safety.slots_in(schema, file, visit.ref)
+    and safety.has_stored_slots(schema, file, visit.ref, visit.slot_count)
     and visit.so_far.size == size_up_to(schema, file, visit.ref, visit.slot, limits.max_depth)
     and visit.so_far.size <= visit.room
     and 1 <= visit.so_far.depth <= limits.max_depth - level
@@ -89,7 +101,9 @@ proof fn finishing(schema: Schema, file: [u8], limits: Limits, visit: Visit, lev
   claim is_measure_of(schema, file, limits, visit.ref, visit.so_far)
   claim safety.is_sound(schema, file, visit.ref, limits.max_depth)
 
-  all_slots_make_the_size(schema, file, visit.ref, limits.max_depth)
+  spec slots = safety.slots_in(schema, file, visit.ref)
+  missing_slots_add_nothing(schema, file, visit, slots, limits.max_depth)
+  safety.all_slots_make_the_size(schema, file, visit.ref, limits.max_depth)
   spare_levels(schema, file, visit.ref, visit.so_far.depth, limits.max_depth)
   spare_levels(schema, file, visit.ref, visit.so_far.depth, limits.max_depth + 1)
 }
@@ -263,9 +277,10 @@ proof fn a_child_fits(
   claim full_size(schema, file, limits, child) < full_size(schema, file, limits, visit.ref)
 
   spec levels = limits.max_depth
+  spec slots = safety.slots_in(schema, file, visit.ref)
   later_slots_only_add(schema, file, visit.ref, 0, visit.slot, levels)
-  later_slots_only_add(schema, file, visit.ref, visit.slot + 1, visit.slot_count, levels)
-  all_slots_make_the_size(schema, file, visit.ref, levels)
+  later_slots_only_add(schema, file, visit.ref, visit.slot + 1, slots, levels)
+  safety.all_slots_make_the_size(schema, file, visit.ref, levels)
   spare_levels(schema, file, visit.ref, levels - level, levels)
   spare_levels(schema, file, visit.ref, levels - level, levels + 1)
 }

@@ -63,7 +63,7 @@ spec fn Walk.would_add(self, target: Ref, measure: Measure) -> Bool {
     some(:open(_)) => false
     none => safety.is_well_formed(@schema, @file, target)
       and not @on_stack.has(target.at)
-      and measure.size == safety.size_of(@file, target.at)
+      and measure.size == safety.full_size_of(@schema, @file, target)
       and measure.depth == 1
   }
 }

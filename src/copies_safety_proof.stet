@@ -11,11 +11,10 @@ spec fn is_a_move(schema: Schema, file: [u8], other: [u8], moves: Moves) -> Bool
 
 proof fn a_copy_is_well_formed(schema: Schema, file: [u8], ref: Ref, other: [u8], moves: Moves) {
   spec to = place(moves, ref.at)
-  spec size = size_of(file, ref.at)
 
   require safety.is_well_formed(schema, file, ref), is_copied(schema, file, ref, other, to, moves)
 
-  claim size_of(other, to) == size
+  claim full_size_of(schema, other, moved(moves, ref)) == full_size_of(schema, file, ref)
   claim safety.is_well_formed(schema, other, moved(moves, ref))
   claim slots_in(schema, other, moved(moves, ref)) == slots_in(schema, file, ref)
 
@@ -33,7 +32,7 @@ proof fn a_copy_is_alike(schema: Schema, file: [u8], other: [u8], moves: Moves, 
 
   spec twin = moved(moves, ref)
   claim safety.is_well_formed(schema, file, ref) and safety.is_well_formed(schema, other, twin)
-  claim size_of(other, twin.at) == size_of(file, ref.at)
+  claim full_size_of(schema, other, twin) == full_size_of(schema, file, ref)
   claim slots_in(schema, other, twin) == slots_in(schema, file, ref)
   claim every slot in 0..slots_in(schema, file, ref) {
     match safety.child_of(schema, file, ref, slot) {
@@ -42,6 +41,8 @@ proof fn a_copy_is_alike(schema: Schema, file: [u8], other: [u8], moves: Moves, 
       none => safety.child_of(schema, other, twin, slot) is none
     }
   } by {
+    an_offset_names_its_child(schema, file, ref, slot)
+    an_offset_names_its_child(schema, other, twin, slot)
     if safety.child_of(schema, file, ref, slot) is some(child) {
       safety.a_child_is_reachable(schema, file, ref, slot, child)
     }
@@ -122,12 +123,6 @@ proof fn copies_do_not_overlap(schema: Schema, file: [u8], other: [u8], moves: M
     }
   } by {
     only_copies_are_reached(schema, file, other, moves, steps.count)
-  }
-
-  prove every ref: Ref {
-    if safety.is_reachable(schema, file, ref) {
-      size_of(other, place(moves, ref.at)) == size_of(file, ref.at)
-    }
   }
 }
 

@@ -109,6 +109,15 @@ proof fn copies_pack_alike(
   }
 }
 
+pub proof fn the_same_data_has_one_size(schema: Schema, file: [u8], other: [u8], moves: Moves) {
+  require safety.is_readable(schema, file), has_same_data(schema, file, other, moves)
+  claim order.standard_size(schema, other) == order.standard_size(schema, file)
+
+  spec listed = order.standard(schema, file)
+  the_orders_match(schema, file, other, moves)
+  copies_pack_alike(schema, file, other, moves, listed, order.standard(schema, other), listed.size)
+}
+
 // Two files with the same data, and a standard form of each.
 spec data TwoForms {
   schema: Schema,
@@ -159,7 +168,7 @@ proof fn the_objects_match(both: TwoForms, ref: Ref) {
 
   require both.are_valid(), safety.is_reachable(schema, both.file, ref)
 
-  claim every byte in to..to + size_of(both.file, ref.at) {
+  claim every byte in to..to + full_size_of(schema, both.file, ref) {
     byte_at(both.form, byte) == byte_at(both.other_form, byte)
   }
 
@@ -174,6 +183,10 @@ proof fn the_objects_match(both: TwoForms, ref: Ref) {
   prove is_copied(schema, both.file, ref, both.form, to, both.to_form)
   prove is_copied(schema, both.file, ref, both.other, twin.at, both.moves)
   prove is_copied(schema, both.other, twin, both.other_form, to, both.to_other_form)
+  prove size_of(both.form, to) == full_size_of(schema, both.file, ref)
+  prove size_of(both.other_form, to) == full_size_of(schema, both.file, ref)
+  a_word_fixes_its_bytes(both.form, both.other_form, to + 4)
+  offsets_are_apart(schema, both.file, ref)
   prove every slot in 0..slots_in(schema, both.file, ref) {
     if is_an_offset(schema, ref, slot) {
       every byte in to + position_of(schema, ref, slot)..to + position_of(schema, ref, slot) + 4 {
@@ -182,7 +195,7 @@ proof fn the_objects_match(both: TwoForms, ref: Ref) {
     }
   } by {
     an_offset_names_its_child(schema, both.file, ref, slot)
-    prove both.agree_on(u32_at(both.file, ref.at + position_of(schema, ref, slot)))
+    prove both.agree_on(offset_in(both.file, ref.at, position_of(schema, ref, slot)))
     a_word_fixes_its_bytes(both.form, both.other_form, to + position_of(schema, ref, slot))
   }
 }
@@ -210,16 +223,7 @@ proof fn the_forms_match(both: TwoForms) {
   claim both.form == both.other_form
 
   spec listed = order.standard(both.schema, both.file)
-  the_orders_match(both.schema, both.file, both.other, both.moves)
-  copies_pack_alike(
-    both.schema,
-    both.file,
-    both.other,
-    both.moves,
-    listed,
-    order.standard(both.schema, both.other),
-    listed.size,
-  )
+  the_same_data_has_one_size(both.schema, both.file, both.other, both.moves)
   the_bytes_match(both, listed.size)
 }
 

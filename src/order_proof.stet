@@ -140,3 +140,63 @@ pub proof fn packing_never_grows(schema: Schema, file: [u8], listed: [Ref], coun
 
   a_range_has_room(file, listed, count, 8, file.size)
 }
+
+pub proof fn later_objects_only_add(schema: Schema, file: [u8], listed: [Ref], count: Int) {
+  require 0 <= count <= listed.size
+  decreases listed.size - count
+  claim packed_size(schema, file, listed, count) <= packed_size(schema, file, listed, listed.size)
+
+  if count < listed.size { later_objects_only_add(schema, file, listed, count + 1) }
+}
+
+spec fn total_size(schema: Schema, file: [u8], listed: [Ref]) -> Int {
+  listed.sum(ref => safety.full_size_of(schema, file, ref))
+}
+
+// Each object that's listed is unpacked at least once.
+proof fn listing_is_no_larger_than_unpacking(
+  schema: Schema,
+  file: [u8],
+  listed: [Ref],
+  ref: Ref,
+  slots: Int,
+  levels: Int,
+) {
+  require safety.is_sound(schema, file, ref, levels)
+  decreases (levels, slots)
+  claim total_size(schema, file, after_slots(schema, file, listed, ref, slots, levels))
+      + safety.full_size_of(schema, file, ref)
+    <= total_size(schema, file, listed) + safety.size_up_to(schema, file, ref, slots, levels - 1)
+
+  if slots > 0 {
+    listing_is_no_larger_than_unpacking(schema, file, listed, ref, slots - 1, levels)
+    spec earlier = after_slots(schema, file, listed, ref, slots - 1, levels)
+    if safety.child_of(schema, file, ref, slots - 1) is some(child) {
+      spec count = safety.slots_in(schema, file, child)
+      listing_is_no_larger_than_unpacking(schema, file, earlier, child, count, levels - 1)
+      safety.all_slots_make_the_size(schema, file, child, levels - 2)
+    }
+  }
+}
+
+proof fn packing_is_within_the_total(schema: Schema, file: [u8], listed: [Ref], count: Int) {
+  require 0 <= count <= listed.size
+  decreases count
+  claim packed_size(schema, file, listed, count) <= 8 + total_size(schema, file, listed[..count])
+
+  if count > 0 { packing_is_within_the_total(schema, file, listed, count - 1) }
+}
+
+pub proof fn packing_is_no_larger_than_unpacking(schema: Schema, file: [u8]) {
+  spec root = safety.root_of(schema, file)
+
+  require safety.is_readable(schema, file)
+
+  claim standard_size(schema, file)
+    <= 8 + safety.expanded_size(schema, file, root, safety.all_levels)
+
+  spec count = safety.slots_in(schema, file, root)
+  listing_is_no_larger_than_unpacking(schema, file, [], root, count, safety.all_levels)
+  safety.all_slots_make_the_size(schema, file, root, safety.all_levels - 1)
+  packing_is_within_the_total(schema, file, standard(schema, file), standard(schema, file).size)
+}

@@ -247,3 +247,9 @@ pub proof fn a_child_is_reachable(schema: Schema, file: [u8], parent: Ref, slot:
     within_is_reachable(schema, file, child, steps.count + 1)
   }
 }
+
+pub proof fn all_slots_make_the_size(schema: Schema, file: [u8], ref: Ref, levels: Int) {
+  require levels >= 0
+  claim size_up_to(schema, file, ref, slots_in(schema, file, ref), levels)
+    == expanded_size(schema, file, ref, levels + 1)
+}

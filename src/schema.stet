@@ -68,7 +68,7 @@ pub type Table {
   pub readonly body_size: Size,       // with every field
 } where every field in fields { field.position + field.slot.width() <= body_size }
   claim are_packed(@fields) and @body_size == end_of(@fields, @fields.size)
-  claim @original_count <= @fields.size
+  claim @original_count <= @fields.size and @body_size <= 8 * @fields.size
   claim every slot in @original_count..@fields.size { @fields[slot].slot.can_be_zero() }
 
 pub fn Table.new(

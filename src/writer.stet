@@ -40,6 +40,11 @@ pub fn in_standard_order(accepted: Accepted) -> List<u8>? {
 
   (schema, file, listed) = (accepted.schema, accepted.file, accepted.examined)
   proof order.lists_what_is_reachable(schema, file)
+  proof order.packing_is_no_larger_than_unpacking(schema, file)
+  proof if safety.has_every_field(schema, file) {
+    order.packing_never_grows(schema, file, listed, listed.size)
+  }
+
   size = try output_size(accepted)
   var output = copy file[..objects.file_header_size]
   output.reserve(size - output.size)
@@ -53,6 +58,7 @@ pub fn in_standard_order(accepted: Accepted) -> List<u8>? {
       continue
     }
 
+    proof order.later_objects_only_add(schema, file, listed, done + 1)
     proof children_are_written(schema, file, listed, done, moves, done)
     spec before = (output, moves)
     start = u32(output.size)
@@ -74,10 +80,15 @@ fn output_size(accepted: Accepted) -> Size? {
   claim if result is some(size) { size == whole and size <= 1 << 32 } else { whole > 1 << 32 }
 
   var size = objects.file_header_size, counted = BitSet.new()
-  for ref in accepted.examined {
-    if counted.add(ref.at) {
-      size += objects.full_size(accepted.schema, accepted.file, ref)
+  (schema, file, listed) = (accepted.schema, accepted.file, accepted.examined)
+  for done, ref in listed {
+    invariant size == order.packed_size(schema, file, listed, done) and size <= 1 << 32
+    invariant every at: u32 {
+      counted.has(at) == any i in 0..done { listed[i].at == at }
     }
+
+    proof order.later_objects_only_add(schema, file, listed, done + 1)
+    if counted.add(ref.at) { size += objects.full_size(schema, file, ref) }
 
     if size > objects.max_file_size { return none }
   }
@@ -93,6 +104,7 @@ pub proof fn places_are_ignored(first: Accepted, second: Accepted, moves: Moves)
   require copies.has_same_data(first.schema, first.file, second.file, moves)
   claim in_standard_order(first) == in_standard_order(second)
 
+  copies.the_same_data_has_one_size(first.schema, first.file, second.file, moves)
   if (in_standard_order(first), in_standard_order(second)) is (some(form), some(other_form)) {
     copies.the_same_data_has_one_form(
       first.schema, first.file, second.file, moves, form, other_form,
@@ -106,7 +118,7 @@ fn add_object(edit output: List<u8>, schema: Schema, file: [u8], ref: Ref, moves
   proved require 8 <= output.size <= (1 << 32) - safety.full_size_of(schema, file, ref)
   claim (old output).is_prefix_of(output)
   claim output.size == old output.size + safety.full_size_of(schema, file, ref)
-  claim copies.is_copied(schema, file, ref, output, old output.size, moves)
+  claim is_copied_in_full(schema, file, ref, output, old output.size, moves)
 
   proof copies.offsets_are_apart(schema, file, ref)
   start = output.size
@@ -126,6 +138,13 @@ fn add_object(edit output: List<u8>, schema: Schema, file: [u8], ref: Ref, moves
 fn add_in_full(edit output: List<u8>, schema: Schema, file: [u8], ref: Ref) {
   proved require safety.is_well_formed(schema, file, ref)
   proved require output.size + safety.full_size_of(schema, file, ref) <= 1 << 32
+  claim (old output).is_prefix_of(output)
+  claim output.size == old output.size + safety.full_size_of(schema, file, ref)
+  claim safety.size_of(output, old output.size) == safety.full_size_of(schema, file, ref)
+  claim every byte in 0..safety.full_size_of(schema, file, ref) {
+    4 <= byte < 8
+      or safety.byte_at(output, old output.size + byte) == copies.byte_in(file, ref.at, byte)
+  }
 
   (start, size) = (output.size, objects.full_size(schema, file, ref))
   output.extend(file[ref.at..ref.at + objects.size_at(file, ref.at)])

@@ -10,6 +10,18 @@ spec fn has_known_offsets(schema: Schema, file: [u8], ref: Ref, moves: Moves) ->
   }
 }
 
+spec fn is_copied_in_full(
+  schema: Schema,
+  file: [u8],
+  ref: Ref,
+  output: [u8],
+  to: Int,
+  moves: Moves,
+) -> Bool {
+  safety.size_of(output, to) == safety.full_size_of(schema, file, ref)
+    and copies.is_copied(schema, file, ref, output, to, moves)
+}
+
 // The output has an object at `to`, and the offsets in its first few slots follow the moves.
 spec fn is_partly_copied(
   schema: Schema,
@@ -20,13 +32,17 @@ spec fn is_partly_copied(
   moves: Moves,
   slots: Int,
 ) -> Bool {
-  (every byte in 0..safety.size_of(file, ref.at) {
-    copies.is_in_an_offset(schema, file, ref, byte)
-      or safety.byte_at(output, to + byte) == safety.byte_at(file, ref.at + byte)
-  })
+  safety.size_of(output, to) == safety.full_size_of(schema, file, ref)
+    and (every byte in 0..4 {
+      safety.byte_at(output, to + byte) == safety.byte_at(file, ref.at + byte)
+    })
+    and (every byte in 8..safety.full_size_of(schema, file, ref) {
+      copies.is_in_an_offset(schema, file, ref, byte)
+        or safety.byte_at(output, to + byte) == copies.byte_in(file, ref.at, byte)
+    })
     and every slot in 0..safety.slots_in(schema, file, ref) {
       position = copies.position_of(schema, ref, slot)
-      offset = safety.u32_at(file, ref.at + position)
+      offset = copies.offset_in(file, ref.at, position)
       if copies.is_an_offset(schema, ref, slot) {
         safety.u32_at(output, to + position)
           == if slot < slots { place(moves, offset) } else { offset }
@@ -51,7 +67,7 @@ spec fn is_written(
     })
     and every i in 0..count {
       moves.has(listed[i].at)
-        and copies.is_copied(schema, file, listed[i], output, place(moves, listed[i].at), moves)
+        and is_copied_in_full(schema, file, listed[i], output, place(moves, listed[i].at), moves)
         and every j in 0..count {
           listed[i].at == listed[j].at
             or copies.are_placed_apart(output, moves, listed[i].at, listed[j].at)
@@ -84,11 +100,14 @@ proof fn a_copy_lasts(
   later_moves: Moves,
 ) {
   require safety.is_well_formed(schema, file, ref), has_known_offsets(schema, file, ref, moves)
-  require copies.is_copied(schema, file, ref, output, to, moves)
+  require is_copied_in_full(schema, file, ref, output, to, moves)
   require output.size <= later_output.size
   require every byte in 8..output.size { later_output[byte] == output[byte] }
   require every at, _ in moves { later_moves.get(at) == moves.get(at) }
-  claim copies.is_copied(schema, file, ref, later_output, to, later_moves)
+  claim is_copied_in_full(schema, file, ref, later_output, to, later_moves)
+
+  copies.offsets_are_apart(schema, file, ref)
+  prove safety.size_of(later_output, to) == safety.size_of(output, to)
 }
 
 proof fn skipping_an_object(
@@ -107,7 +126,7 @@ proof fn skipping_an_object(
   spec ref = listed[count]
   prove every i in 0..count {
     if listed[i].at == ref.at {
-      copies.is_copied(schema, file, ref, output, place(moves, ref.at), moves)
+      is_copied_in_full(schema, file, ref, output, place(moves, ref.at), moves)
     }
   } by {
     copies.the_tag_fixes_the_offsets(schema, file, listed[i], ref)
@@ -128,8 +147,8 @@ proof fn adding_an_object(
   require is_written(schema, file, listed, count, output, moves)
   require count < listed.size, not moves.has(listed[count].at)
   require output.is_prefix_of(later_output)
-  require later_output.size == output.size + safety.size_of(file, listed[count].at)
-  require copies.is_copied(schema, file, listed[count], later_output, output.size, moves)
+  require later_output.size == output.size + safety.full_size_of(schema, file, listed[count])
+  require is_copied_in_full(schema, file, listed[count], later_output, output.size, moves)
   require later_moves.get(listed[count].at) is some(to) and to == output.size
   require every at: u32 {
     at == listed[count].at or later_moves.get(at) == moves.get(at)
@@ -149,7 +168,14 @@ proof fn adding_an_object(
     later_moves,
   )
   prove every i in 0..count {
-    copies.is_copied(schema, file, listed[i], later_output, place(moves, listed[i].at), later_moves)
+    is_copied_in_full(
+      schema,
+      file,
+      listed[i],
+      later_output,
+      place(moves, listed[i].at),
+      later_moves,
+    )
   } by {
     children_are_written(schema, file, listed, count, moves, i)
     a_copy_lasts(
@@ -182,7 +208,7 @@ proof fn setting_the_root(schema: Schema, file: [u8], output: [u8], moves: Moves
 
   order.lists_what_is_reachable(schema, file)
   prove every i, ref in listed {
-    copies.is_copied(schema, file, ref, whole, place(moves, ref.at), moves)
+    is_copied_in_full(schema, file, ref, whole, place(moves, ref.at), moves)
   } by {
     children_are_written(schema, file, listed, listed.size, moves, i)
     a_copy_lasts(schema, file, ref, place(moves, ref.at), output, moves, whole, moves)
