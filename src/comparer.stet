@@ -1,6 +1,7 @@
 // Finds what would break if files of an older schema were read with a newer one.
 import graph
-import ./schema { Schema, ShapeId, Slot, Table }
+import ./compatibility
+import ./schema { Schema, Shape, ShapeId, Slot, Table }
 
 pub table Reason | text: Str {
   removed        | "removed"
@@ -17,16 +18,44 @@ pub type Breakage =
 
 // Returns the first problem of each table that's in use, by ascending number.
 pub fn breakages(older: Schema, newer: Schema) -> List<Breakage> {
+  claim result.is_empty() == compatibility.is_compatible(older, newer)
+
+  // If nothing breaks, the newer schema accepts every older file, with the same depth and values.
+  claim if result.is_empty() { compatibility.keeps_every_file(older, newer) }
+
+  proof if compatibility.is_compatible(older, newer) {
+    compatibility.compatible_keeps_every_file(older, newer)
+  }
+
   if older.root_table().number != newer.root_table().number { return [:root_changed] }
 
   newer_tables = tables_by_number(newer)
-  tables_in_use(older).filter_map(before => {
-    after = newer_tables.get(before.number) else return Breakage.table_removed(before.name)
-    first_bad_field(older, newer, before, after)
-  })
+  tables = tables_in_use(older)
+  var found = List<Breakage>()
+  for done, before in tables {
+    invariant found.is_empty()
+      == every i in 0..done { compatibility.has_successor(older, newer, tables[i]) }
+
+    match newer_tables.get(before.number) {
+      none => found.push(:table_removed(before.name))
+      some(after) => if first_bad_field(older, newer, before, after) is some(breakage) {
+        found.push(breakage)
+      }
+    }
+  }
+
+  found
 }
 
 fn tables_by_number(schema: Schema) -> Map<u16, Table> {
+  claim every number, table in result {
+    table.number == number and schema.shapes.has(:table(table))
+  }
+
+  claim every shape in schema.shapes {
+    if shape is :table(table) { result.get(table.number) == table }
+  }
+
   var tables = Map<u16, Table>()
   for shape in schema.shapes {
     if shape is :table(table) { tables[table.number] = table }
@@ -37,15 +66,37 @@ fn tables_by_number(schema: Schema) -> Map<u16, Table> {
 
 // The tables that the root can lead to, by ascending number.
 fn tables_in_use(schema: Schema) -> List<Table> {
+  claim every table in result {
+    any id: ShapeId {
+      compatibility.is_in_use(schema, id) and schema.shapes.get(id) == Shape.table(table)
+    }
+  }
+
+  claim every id: ShapeId {
+    if compatibility.is_in_use(schema, id) and schema.shapes.get(id) is some(:table(table)) {
+      result.has(table)
+    }
+  }
+
   var tables = List<Table>()
-  for id in graph.reachable([schema.root], id => linked_shapes(schema, id)) {
+  for id in shapes_in_use(schema) {
     if schema.shapes.get(id) is some(:table(table)) { tables.push(table) }
   }
 
   tables.sorted_by(table => table.number)
 }
 
+fn shapes_in_use(schema: Schema) -> List<ShapeId> {
+  claim every id: ShapeId { result.has(id) == compatibility.is_in_use(schema, id) }
+
+  ids = graph.reachable([schema.root], id => linked_shapes(schema, id)).keys()
+  proof compatibility.a_search_finds_what_is_in_use(schema, ids)
+  ids
+}
+
 fn linked_shapes(schema: Schema, id: ShapeId) -> List<ShapeId> {
+  claim every to: ShapeId { result.has(to) == compatibility.links_to(schema, id, to) }
+
   match schema.shapes.get(id) {
     some(:list(:link(link))) => [link.shape]
     some(:table(table)) => table.fields.filter_map(field => {
@@ -55,7 +106,14 @@ fn linked_shapes(schema: Schema, id: ShapeId) -> List<ShapeId> {
   }
 }
 
+spec fn has_known_links(schema: Schema, table: Table) -> Bool {
+  every field in table.fields { field.slot.links_below(schema.shapes.size) }
+}
+
 fn first_bad_field(older: Schema, newer: Schema, before: Table, after: Table) -> Breakage? {
+  proved require has_known_links(older, before) and has_known_links(newer, after)
+  claim (result is none) == compatibility.keeps_table(older, newer, before, after)
+
   for index, field in before.fields {
     if problem_with(older, newer, before, after, index) is some(reason) {
       return :bad_field(before.name, field.name, reason)
@@ -69,6 +127,7 @@ fn first_bad_field(older: Schema, newer: Schema, before: Table, after: Table) ->
 
 fn problem_with(older: Schema, newer: Schema, before: Table, after: Table, index: Size) -> Reason? {
   proved require index < before.fields.size
+  proved require has_known_links(older, before) and has_known_links(newer, after)
 
   field = before.fields[index]
   if index >= after.fields.size or after.fields[index].name != field.name {
@@ -82,9 +141,16 @@ fn problem_with(older: Schema, newer: Schema, before: Table, after: Table, index
 // Goes from the outermost list inward, so that deep nesting needs no recursion.
 fn keeps_type(older: Schema, newer: Schema, before: Slot, after: Slot) -> Bool {
   proved require before.links_below(older.shapes.size) and after.links_below(newer.shapes.size)
+  claim result == compatibility.keeps_type(older, newer, before, after)
+  claim terminates
 
   var from = before, to = after
   loop {
+    invariant from.links_below(older.shapes.size) and to.links_below(newer.shapes.size)
+    invariant compatibility.keeps_type(older, newer, from, to)
+      == compatibility.keeps_type(older, newer, before, after)
+    decreases from.height()
+
     (:link(old_link), :link(new_link)) = (from, to) else return from == to
     if old_link.is_optional and not new_link.is_optional { return false }
     match (older.shapes[old_link.shape], newer.shapes[new_link.shape]) {

@@ -54,6 +54,8 @@ pub fn rejection(schema: Schema, rejected: Rejection, style: PathStyle) -> Text 
 
 // Returns a line for each breakage, with no newline after the last.
 pub fn comparison(breakages: [Breakage]) -> Text {
+  claim (result == "compatible") == breakages.is_empty()
+
   if breakages.is_empty() { return "compatible" }
   breakages.map(breakage => "incompatible: {breakage_text(breakage)}").join("\n")
 }

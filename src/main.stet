@@ -10,6 +10,7 @@ import system
 import tasks
 import ./checker { Amount, Limits }
 import ./comparer
+import ./compatibility
 import ./copies
 import ./explain
 import ./objects
@@ -130,15 +131,23 @@ fn run(options: Options) -> u8 {
   verdict = check_file(options, schema) catch checker.Rejection(rejection) {
     style: explain.PathStyle = if options.full_path { :full } else { :shortened }
     io.write_stdout("{explain.rejection(schema, rejection, style)}\n")
+    prove was_rightly_rejected(options)
     return rejected_code
   }
 
   io.write_stdout("{verdict}\n")
+  prove was_rightly_accepted(options)
   accepted_code
 }
 
 // The operands are OLD and NEW. Both are needed, so three arguments leave no room for an option.
 fn compare(options: Options) -> u8 {
+  claim if succeeds {
+    result <= 1 and was_rightly_compared(options, is_compatible: result == 0)
+  }
+
+  claim if fails { was_compare_misused(options) or was_in_trouble() }
+
   arguments = Env.args()
   if arguments.size != 3 or arguments[0] != "--compare" {
     fail Trouble { message: "--compare has to come first, followed by just OLD and NEW" }
@@ -162,10 +171,12 @@ fn report_usage(stop: cli.Error) -> u8 {
 }
 
 fn main() -> u8 {
-  // Exit code 0 means that FILE was checked and accepted, unless the only argument asked for help.
+  // Exit code 0 means that FILE was checked and accepted, unless the only argument asked for help,
+  // or the first was --compare and NEW accepts every file that OLD does.
   claim if result == 0 {
-    was_only_asked_for_help()
-      or any cli.read<Options>(_, _, _, _, _) returned options { was_rightly_accepted(options) }
+    was_only_asked_for_help() or any cli.read<Options>(_, _, _, _, _) returned options {
+      was_rightly_accepted(options) or was_rightly_compared(options, is_compatible: true)
+    }
   }
 
   // Nothing else ends the program, so these claims cover every exit code.
@@ -173,9 +184,14 @@ fn main() -> u8 {
 
   // The exit code and the line that's printed are about the user's file, schema and limits.
   claim cli.read<Options> failed _ or any cli.read<Options>(_, _, _, _, _) returned options {
-    (result == 0 and was_rightly_accepted(options))
-      or (result == 1 and was_rightly_rejected(options))
-      or (result == 2 and was_in_trouble())
+    if options.compare {
+      (result <= 1 and was_rightly_compared(options, is_compatible: result == 0))
+        or (result == 2 and (was_compare_misused(options) or was_in_trouble()))
+    } else {
+      (result == 0 and was_rightly_accepted(options))
+        or (result == 1 and was_rightly_rejected(options))
+        or (result == 2 and was_in_trouble())
+    }
   }
 
   // If OUT would be too large, nothing is written and there's no verdict.

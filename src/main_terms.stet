@@ -92,6 +92,33 @@ spec fn was_read_past(limit: Int) -> Bool {
   }) or any io.reader_or_stdin(_) failed error { error.reason is :too_large }
 }
 
+spec fn was_asked_to_compare() -> Bool {
+  any Env.args() returned arguments { arguments.size == 3 and arguments[0] == "--compare" }
+}
+
+spec fn was_compare_misused(options: Options) -> Bool {
+  options.file.file() is none
+    or any Env.args() returned arguments { arguments.size != 3 or arguments[0] != "--compare" }
+}
+
+// The lines are about the user's two schemas, in that order, and nothing was saved.
+spec fn was_rightly_compared(options: Options, is_compatible: Bool) -> Bool {
+  was_asked_to_compare()
+    and io.save never called
+    and options.file.file() is some(newer_source)
+    and any comparer.breakages(older, newer) returned breakages {
+      is_schema_in(options.schema, older)
+        and is_schema_in(newer_source, newer)
+        and is_compatible == compatibility.is_compatible(older, newer)
+        and (if is_compatible { compatibility.keeps_every_file(older, newer) })
+        and any explain.comparison(given) returned verdict {
+          given == breakages
+            and is_all_that_was_printed(verdict)
+            and is_compatible == (verdict == "compatible")
+        }
+    }
+}
+
 spec fn is_all_that_was_printed(line: Str) -> Bool { io.printed() == line.bytes + ['\n'] }
 
 // Two paths lead to one place, the schema is bad, OUT would be too large, or something couldn't be

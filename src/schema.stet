@@ -110,13 +110,27 @@ pub spec fn have_distinct_numbers(shapes: [Shape]) -> Bool {
   }
 }
 
+// A list comes after the type of its items, so it can only hold itself by way of a table.
+pub spec fn have_items_first(shapes: [Shape]) -> Bool {
+  every id, shape in shapes {
+    if shape is :list(item) { item.height() <= id }
+  }
+}
+
+// This gets smaller from a list to its items.
+pub spec fn Slot.height(self) -> Int {
+  if self is :link(link) { link.shape + 1 } else { 0 }
+}
+
 pub type Schema { pub readonly shapes: List<Shape>, pub readonly root: ShapeId }
   where root < shapes.size and every shape in shapes { shape.links_below(shapes.size) }
   claim have_distinct_numbers(@shapes) and @shapes[@root] is :table(_)
+  claim have_items_first(@shapes)
 
 pub fn Schema.new(take shapes: List<Shape>, root: ShapeId) -> Schema {
   proved require have_distinct_numbers(shapes) and shapes.get(root) is some(:table(_))
   proved require every shape in shapes { shape.links_below(shapes.size) }
+  proved require have_items_first(shapes)
 
   Schema { shapes, root }
 }

@@ -42,7 +42,7 @@ spec fn Parser.has_no_loose_ids(self) -> Bool {
     and (every _, id in @lists { id < @shapes.size })
     and every id, shape in @shapes {
       if shape is some(known) {
-        known.links_below(@shapes.size)
+        known.links_below(@shapes.size) and if known is :list(item) { item.height() <= id }
       } else {
         any _, mention in @tables { mention.shape == id }
       }
