@@ -138,3 +138,30 @@ pub proof fn the_same_data_is_as_safe(schema: Schema, file: [u8], other: [u8], m
     a_copy_measures_the_same(schema, file, other, moves, root, levels)
   }
 }
+
+pub proof fn a_standard_form_has_every_field(
+  schema: Schema,
+  file: [u8],
+  other: [u8],
+  moves: Moves,
+) {
+  require safety.is_readable(schema, file), is_standard_form_by(schema, file, other, moves)
+  claim safety.has_every_field(schema, other)
+
+  order.lists_what_is_reachable(schema, file)
+  prove every steps: safety.Steps {
+    every twin: Ref {
+      if safety.is_within(schema, other, twin, steps.count) { is_a_copy(schema, file, moves, twin) }
+    }
+  } by {
+    only_copies_are_reached(schema, file, other, moves, steps.count)
+  }
+
+  prove every ref: Ref {
+    if safety.is_reachable(schema, file, ref) {
+      size_of(other, place(moves, ref.at)) == full_size_of(schema, other, moved(moves, ref))
+    }
+  } by {
+    a_copy_is_alike(schema, file, other, moves, ref)
+  }
+}

@@ -10,6 +10,7 @@ import ./objects { Ref }
 import ./order
 import ./safety
 import ./schema { Schema }
+import ./strict
 
 must only panic explicitly
 
@@ -34,6 +35,9 @@ pub fn in_standard_order(accepted: Accepted) -> List<u8>? {
         == safety.is_safe(accepted.schema, accepted.file, limits.max_size, limits.max_depth)
     }
   }
+
+  // That's still true with every + taken out of the schema.
+  claim if result is some(written) { strict.needs_no_marks(accepted.schema, written) }
 
   claim terminates
   claim never panics
@@ -71,6 +75,8 @@ pub fn in_standard_order(accepted: Accepted) -> List<u8>? {
   output.store_le32(objects.root_position, moves[file.load_le32(objects.root_position)])
   proof setting_the_root(schema, file, without_root, moves, output)
   proof copies.the_same_data_is_as_safe(schema, file, output, moves)
+  proof copies.a_standard_form_has_every_field(schema, file, output, moves)
+  proof strict.a_whole_file_needs_no_marks(schema, output)
   output
 }
 
