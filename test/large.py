@@ -101,3 +101,48 @@ for limit in [0, 100]:
         for path in ["input", "/dev/zero"]:
             with open(path, "rb") as file:
                 expect_oversized(name, limit, stdin=file)
+
+
+def file_of_tables(count, body_size):
+    size = 8 + body_size
+    table = header("T", 2, body_size) + bytes(body_size)
+    return file_of_names(table * count, range(8, 8 + size * count, size))
+
+
+def run_on(contents, *arguments):
+    with open("input", "wb") as file:
+        file.write(contents)
+    command = [os.environ["PROGRAM"], *arguments]
+    run = subprocess.run(command, capture_output=True, text=True, timeout=60)
+    return run.returncode, run.stdout, run.stderr
+
+
+# Each of these tables leaves out 800 KB. A checker that went through missing fields would time out.
+fields = " ".join(f"+f{i}: u64" for i in range(100_000))
+with open("schema", "w") as file:
+    file.write("table Node = 1 { next: Node?, all: [Wide] } root Node\n")
+    file.write(f"table Wide = 2 {{ {fields} }}")
+os.remove("output")
+empty = file_of_tables(count, 0)
+verdict = accepted(3, len(empty) + 800_000 * count, count + 2) + "\n"
+assert run_on(empty, "schema", "input", *HIGHEST_LIMIT) == (0, verdict, "")
+refusal = "obuf: OUT would be larger than the 4 GiB that the format allows\n"
+assert run_on(empty, "schema", "input", "-o", "output", *HIGHEST_LIMIT) == (2, "", refusal)
+assert not os.path.exists("output")
+
+whole = file_of_tables(100, 800_000)
+verdict = accepted(3, len(whole), 102) + "\n"
+assert run_on(file_of_tables(100, 16), "schema", "input", "-o", "output") == (0, verdict, "")
+with open("output", "rb") as file:
+    assert file.read() == whole
+
+assert run_on(b"", "--compare", "schema", "schema") == (0, "compatible\n", "")
+
+# These schemas use every table number.
+tables = (f"table T{i} = {i} {{ next: [T{(i + 1) % 65536}], n: u8 }}" for i in range(65536))
+older = "root T0 " + " ".join(tables)
+newer = older.replace("u8", "u16").encode()
+with open("schema", "w") as file:
+    file.write(older)
+lines = "".join(f"incompatible: T{i}.n: type changed\n" for i in range(65536))
+assert run_on(newer, "--compare", "schema", "input") == (1, lines, "")
