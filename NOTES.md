@@ -60,6 +60,7 @@ These are our own choices:
 - A table's length is checked before its bools. One that's too short for the fields that have no `+`
   gets the words "at least", even if it ends inside one of them.
 - After `--`, `--compare` is a file's name, as `-h` is.
+- `--max-size` stops at 2^63 - 1, so a file that a compatible NEW expands past that is rejected.
 - OLD and NEW may be the same file. Like SCHEMA, neither can be `-`. OLD is read first.
 - If an option is given twice, the last one counts.
 - If the verdict can't be printed, the exit code is 2, though OUT may already have been written.

@@ -14,19 +14,20 @@ Build it with `stet build -o tmp/obuf`, and try the samples:
     accepted: depth 20, expanded size 37555555555 bytes, 20 objects
 
 The command is `obuf SCHEMA FILE`, where FILE may be `-` for standard input. SCHEMA may be
-`/dev/stdin`, but the two can't be the same file or stream.
+`/dev/stdin`, but the two can't be the same file or stream. `obuf --compare OLD NEW` compares two
+schemas instead, as described below.
 
 | Option | Meaning |
 |-|-|
 | `--max-size N` | The largest expanded size to accept, in bytes, up to 2^63 - 1. The default is 1 GiB. |
 | `--max-depth N` | The greatest depth to accept. By default there's no limit. |
-| `--max-file-size N` | The largest FILE to accept, in bytes, up to 2^63 - 1. Reading stops once it's passed, so a larger file is rejected whatever it holds. The format's 4 GiB always applies. |
+| `--max-file-size N` | The largest FILE to accept, in bytes, up to 2^63 - 1. Reading stops once it's passed, so a larger file is rejected whatever it holds. The format's 4 GiB always applies. It doesn't limit OUT. |
 | `--full-path` | Prints a rejection's paths whole, however long they are. |
-| `-o OUT` | Writes FILE to OUT in the standard order, if it's accepted. OUT can't be an input, or standard output. |
+| `-o OUT` | Writes FILE to OUT in the standard order and with no field missing, if it's accepted. OUT can't be an input, or standard output. |
 
 The verdict is one line on standard output. The exit code is 0 for an accepted file and 1 for a
-rejected one. It's 2, with a message on standard error, for a bad option, a bad schema, or a failure
-to read or write.
+rejected one. It's 2, with a message on standard error, for a bad option, a bad schema, a failure to
+read or write, or an OUT that would pass 4 GiB. Such an OUT isn't written, and there's no verdict.
 
 A path is the root's name, and then a step for each `.field` or `[index]`, including the last one to
 a bad bool. One of more than 40 steps is printed as the root's name, its first 20 steps,
@@ -44,9 +45,11 @@ ignored.
 
 - The **depth** is the number of objects on the longest path, counting the root.
 - The **expanded size** is the size that the file would have if every offset led to a copy of its
-  own, with no gaps. For a file that shares and wastes nothing, that's the file's size.
+  own, with no gaps and no field missing. For a file that shares, wastes and leaves out nothing,
+  that's the file's size.
 - The **standard order** goes depth first from the root, through fields and items in order, and
   writes each object once, after all that it leads to. Sharing is kept, and there are no gaps.
+  Missing fields are written as zeros, so OUT may be larger than FILE.
 
 ## Schemas
     table Folder = 1 {     # The number goes in each Folder's tag. No two tables may have the same one.
@@ -64,6 +67,34 @@ order, and commas between fields are optional.
 | Code | 1 | 2 | 3 | 4 | 5 | 6 | 7 | 8 | 9 | 10 | 11 |
 | Bytes | 1 | 1 | 1 | 2 | 2 | 4 | 4 | 8 | 8 | 4 | 8 |
 
+### Added fields
+    table File = 2 { name: string, +is_hidden: bool, +owner: string? }
+
+A `+` marks a field as added. Every field after an added one has to be added too, and an added
+string, list or table has to be optional. A table's body may end just before any added field, and
+each table in a file may have its own length. The fields from there on are missing, and stand for 0,
+false or absent. Whatever follows the body is no part of it.
+
+### Comparing
+`obuf --compare OLD NEW` takes exactly those three arguments, in that order. It prints `compatible`
+and exits with 0 if NEW follows the rules below. Then NEW accepts every file that OLD does, given a
+large enough `--max-size`, with the same depth and the same values in OLD's fields. Otherwise it
+prints what breaks, and exits with 1. An unreadable or bad schema exits with 2.
+
+If the roots' numbers differ, the only line is `incompatible: root changed`. Otherwise each table
+that OLD's root can lead to, itself included, is matched with NEW's table of that number, whatever
+its name. By ascending number, each that breaks gets one line, with OLD's name for it. That's
+`incompatible: File: removed` if it has no match, or else its first problem, such as
+`incompatible: File.owner: moved`, going through OLD's fields and then NEW's further ones. The
+reason is the first that applies:
+
+| Reason | Meaning |
+|-|-|
+| `removed` | NEW's table has no field of that name. |
+| `moved` | It has a different number of fields before it. |
+| `type changed` | Its type differs, comparing tables by number. It may gain a `?` at any level, but not lose one. |
+| `needs +` | It was added in OLD, or is new, and has no `+` in NEW. |
+
 ## The file format
 Numbers are little-endian, and nothing is aligned or padded. A file has at most 4 GiB. It begins
 with `OBUF` and the offset of the root table. An offset is a u32, counted from the start of the file,
@@ -75,18 +106,21 @@ An object has a tag (a u16 kind and a u16 detail), the u32 size of its body, and
 |-|-|-|-|
 | String | 0x53 (`S`) | 0 | UTF-8 |
 | List | 0x4C (`L`) | Its scalar's code, or 0 for offsets | A whole number of items |
-| Table | 0x54 (`T`) | Its number, from 0 to 65535 | Exactly its fields, in the schema's order |
+| Table | 0x54 (`T`) | Its number, from 0 to 65535 | Its fields in the schema's order: all of them, or those before an added one |
 
 A scalar is stored in place, and a bool is 0 or 1. Any other field or item is an offset.
 
 ## What's proved
-Four files in src/ define the terms, apart from the code that they judge: safety.stet (a safe file),
-rejections.stet (a right rejection), order.stet (the standard order) and copies.stet (the same
-data). For every file, every parsed schema and any limits:
+Six files in src/ define the terms, apart from the code that they judge: safety.stet (a safe file),
+rejections.stet (a right rejection), order.stet (the standard order), copies.stet (the same data),
+strict.stet (a schema without its `+` marks) and compatibility.stet (a compatible schema). For every
+file, every parsed schema and any limits:
 
 **The checker**
 - It accepts every safe file, and no other.
-- An accepted file's depth and expanded size are exact, so no overflow can let a file pass.
+- An accepted file's depth and expanded size are exact, so no overflow can let a file pass. The
+  size counts missing fields, so leaving them out can't either.
+- A missing field is never followed or tested, whatever bytes come after its table.
 - It ends, and never examines an object twice as the same type.
 - A rejection's path leads to the object that it names, and that object really has the problem, with
   the numbers that are given. A cycle's other path leads to the same object, and an overlap's other
@@ -94,7 +128,7 @@ data). For every file, every parsed schema and any limits:
 - No object that's met earlier, going depth first, has a problem, and no limit is passed earlier.
   The path never goes around a cycle, whatever types are claimed along it.
 
-**The verdict**
+**The verdict on a file**
 - Without `--full-path`, it has at most 250 bytes plus 82 times the length of the schema's longest
   name, taking that as at least 20.
 - The steps that are picked from a long path are its first 20 and its last 20, and the count is of
@@ -103,14 +137,25 @@ data). For every file, every parsed schema and any limits:
 
 **The writer**
 - The output has one copy of each reachable object, changed only in its offsets, which lead to the
-  copies. They're in the standard order with nothing else, so it's never larger than the input.
-- It has the input's depth and expanded size, and is safe within any limits that the input is. So a
-  service needn't check OUT again under the same schema.
-- Two accepted files that differ only in where they keep their objects, or in bytes that can't be
-  reached, give the same output.
+  copies, and in having zeros for its missing fields. They're in the standard order with nothing
+  else. It's never larger than the expanded size, nor than the input if no field was missing.
+- It gives no output only if that would pass 4 GiB.
+- The output has the input's depth and expanded size, and is safe within any limits on those that
+  the input is. So a service needn't check OUT again under the same schema, or under that schema
+  with every `+` taken out.
+- Two accepted files give the same output if they differ only in where they keep their objects, in
+  bytes that can't be reached, or in whether fields are missing or stored as zeros.
 
-**The command** exits with 0 only if it has checked and accepted FILE, or its only argument asked for
-help. Once its options have been read:
+**The comparer**
+- It finds nothing if and only if the schemas follow the rules under Comparing.
+- Then every file that's safe under OLD is safe under NEW, apart from its expanded size, and has the
+  same depth. Each of OLD's fields is read from the same bytes as the same type of value, and each
+  new field is missing.
+
+**The command** exits with 0 only if it has checked and accepted FILE, its only argument asked for
+help, or its first was `--compare` and the schemas are compatible. With `--compare`, it saves
+nothing, and only exits with 0 or 1 after printing the comparer's verdict on OLD and NEW, which is
+`compatible` just when the code is 0. Without `--compare`, once its options have been read:
 - It exits with 0 only if the bytes that it read from FILE are safe under the schema that it read
   from SCHEMA and the limits in the options, and OUT was saved if it was asked for.
 - A file that's larger than `--max-file-size` is never accepted or written.
@@ -118,11 +163,12 @@ help. Once its options have been read:
   and then it saves nothing.
 - Either way, all that it prints on standard output is the verdict made from that check.
 - Otherwise it exits with 2, and only if SCHEMA and FILE are the same, OUT is an input or standard
-  output, the schema is refused, or a read or a write failed.
+  output, the schema is refused, OUT would pass 4 GiB, or a read or a write failed.
+- If OUT would pass 4 GiB, it exits with 2, and saves and prints nothing.
 - It writes no file but OUT, and only ever the writer's output for a FILE that's safe.
 - No file or schema makes it panic, unless memory runs out.
 - In a parsed schema, the root is a table, no two tables have the same number, and each table's
-  fields are packed and share no byte.
+  fields are packed and share no byte. Added fields come last, and an added offset is optional.
 
 The proofs stop at Stet's library. They take its word for what the options are, what a read returns,
 whether a read passed its limit, and what a save writes.
@@ -134,6 +180,8 @@ These are only tested:
 - The verdict's words, including the names in a path and how its numbers are printed, and the count
   of objects.
 - Which problem is named, if one object has several.
+- Which lines `--compare` prints for incompatible schemas, and their order. Random edits of
+  generated schemas are compared with a model.
 - The options' names and defaults, that a bad one exits with 2, and that the help is printed.
 - Finding out that SCHEMA and FILE are the same, or that OUT is an input or standard output.
 - That OUT is replaced whole or not at all, even if the power fails.
@@ -141,19 +189,22 @@ These are only tested:
 
 ## Time and memory
 Both grow with the file's size and the number of types claimed for each object, and neither grows
-with the expanded size. The file is read whole. Checking and writing 4 GiB that's one string took
-22 s and 8 GiB of memory. Tiny objects cost the most: a chain of 12-byte tables takes ten times its
-size in memory, and took 4 s at 96 MB and 54 s at 1 GiB. A schema with many types of nested
-list can cost far more: a 24 MB file whose empty lists were each claimed as dozens of types took
-30 s and 5 GiB.
+with the expanded size, except that OUT holds the missing fields. The file is read whole, and OUT is
+built whole before it's saved. Checking and writing 4 GiB that's one string took 22 s and 8 GiB of
+memory. Tiny objects cost the most: a chain of 12-byte tables takes ten times its size in memory,
+and took 4 s at 96 MB and 54 s at 1 GiB. A schema with many types of nested list can cost far more:
+a 24 MB file whose empty lists were each claimed as dozens of types took 30 s and 5 GiB.
 
 There's no option for memory. A service bounds it by setting both size limits:
-- `--max-file-size` bounds the bytes that are held: the file, a few bits for each of its bytes, and
-  the copy for OUT. Allow 3 times this limit.
+- `--max-file-size` bounds the bytes that are held: the file, and a few bits for each of its bytes.
+  It doesn't bound OUT: a file of 120 KB that left out large tables took 800 MB to write. Allow 3
+  times this limit.
 - `--max-size` bounds what's kept about objects, since each type that's claimed for an object adds
-  to the expanded size. Allow 15 times this limit.
+  to the expanded size. It also bounds OUT, which is never larger than the expanded size or 4 GiB.
+  Allow 15 times this limit, which includes OUT.
 
 So `--max-file-size 10000000 --max-size 20000000` needs at most about 330 MB of resident memory.
 Neither limit is enough alone: unreachable bytes don't count toward `--max-size`, and a small file
-can claim many types. These factors are measured, with some room to spare, and not proved. They
-leave out the schema, and `--full-path`, whose verdict can be many times the file's size.
+can claim many types or leave out many fields. These factors are measured, with some room to spare,
+and not proved. They leave out the schema, and `--full-path`, whose verdict can be many times the
+file's size.
