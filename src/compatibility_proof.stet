@@ -6,11 +6,7 @@ proof fn within_is_in_use(schema: Schema, id: ShapeId, count: Int) {
   claim is_in_use(schema, id)
 }
 
-pub proof fn the_root_is_in_use(schema: Schema) {
-  claim is_in_use(schema, schema.root)
-
-  within_is_in_use(schema, schema.root, 0)
-}
+pub proof fn the_root_is_in_use(schema: Schema) { claim is_in_use(schema, schema.root) }
 
 pub proof fn a_link_is_in_use(schema: Schema, from: ShapeId, to: ShapeId) {
   require is_in_use(schema, from), links_to(schema, from, to)
@@ -56,7 +52,6 @@ proof fn none_is_extra(schema: Schema, ids: [ShapeId], count: Int) {
 
   if count > 0 {
     spec last = ids[count - 1]
-    the_root_is_in_use(schema)
     none_is_extra(schema, ids, count - 1)
     prove every earlier in 0..count - 1 {
       if links_to(schema, ids[earlier], last) { is_in_use(schema, last) }
@@ -113,11 +108,6 @@ proof fn a_length_is_kept(
   }
 
   fields_keep_their_places(older, newer, before, after, before.fields.size)
-  prove if after.fields.get(before.fields.size) is some(field) {
-    field.position == before.body_size
-  } else {
-    after.body_size == before.body_size
-  }
 }
 
 // A file that the older schema accepts.
@@ -196,7 +186,6 @@ proof fn twins_agree(upgrade: Upgrade, ref: Ref, twin: Ref, levels: Int) {
 
   if levels > 0 {
     a_twin_is_well_formed(upgrade, ref, twin)
-    prove slots_in(upgrade.older, upgrade.file, ref) <= slots_in(upgrade.newer, upgrade.file, twin)
     prove every slot in 0..slots_in(upgrade.newer, upgrade.file, twin) {
       match (
         child_of(upgrade.older, upgrade.file, ref, slot),
@@ -217,17 +206,6 @@ proof fn twins_agree(upgrade: Upgrade, ref: Ref, twin: Ref, levels: Int) {
   }
 }
 
-proof fn the_roots_are_twins(upgrade: Upgrade) {
-  require upgrade.is_valid()
-  claim upgrade.are_twins(
-    root_of(upgrade.older, upgrade.file),
-    root_of(upgrade.newer, upgrade.file),
-  )
-
-  the_root_is_in_use(upgrade.older)
-  safety.within_is_reachable(upgrade.older, upgrade.file, root_of(upgrade.older, upgrade.file), 0)
-}
-
 spec fn Upgrade.is_a_twin(self, twin: Ref) -> Bool {
   any ref: Ref { @are_twins(ref, twin) }
 }
@@ -239,7 +217,6 @@ proof fn only_twins_are_reached(upgrade: Upgrade, steps: Int) {
     if safety.is_within(upgrade.newer, upgrade.file, twin, steps) { upgrade.is_a_twin(twin) }
   }
 
-  the_roots_are_twins(upgrade)
   if steps > 0 {
     only_twins_are_reached(upgrade, steps - 1)
     prove every ref: Ref {
@@ -278,7 +255,6 @@ proof fn a_file_is_kept(upgrade: Upgrade) {
 
   spec root = root_of(upgrade.older, upgrade.file)
   spec twin = root_of(upgrade.newer, upgrade.file)
-  the_roots_are_twins(upgrade)
   twins_do_not_overlap(upgrade)
   prove every levels: Int { upgrade.agree_on(root, twin, levels) } by {
     twins_agree(upgrade, root, twin, levels)

@@ -161,7 +161,5 @@ pub proof fn a_standard_form_has_every_field(
     if safety.is_reachable(schema, file, ref) {
       size_of(other, place(moves, ref.at)) == full_size_of(schema, other, moved(moves, ref))
     }
-  } by {
-    a_copy_is_alike(schema, file, other, moves, ref)
   }
 }

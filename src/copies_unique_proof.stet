@@ -101,7 +101,6 @@ proof fn copies_pack_alike(
     == order.packed_size(schema, file, listed, count)
 
   if listed.get(count - 1) is some(ref) {
-    a_copy_is_alike(schema, file, other, moves, ref)
     copies_pack_alike(schema, file, other, moves, listed, twins, count - 1)
     prove every i in 0..count {
       (twins[i].at == twins[count - 1].at) == (listed[i].at == ref.at)

@@ -85,8 +85,6 @@ proof fn no_more_is_reached(schema: Schema, strict: Schema, file: [u8], steps: I
         and every slot in 0..slots_in(schema, file, ref) {
           child_of(strict, file, ref, slot) == child_of(schema, file, ref, slot)
         }
-    } by {
-      slots_are_alike(schema, strict, file, ref)
     }
   }
 }

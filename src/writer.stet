@@ -93,7 +93,6 @@ fn output_size(accepted: Accepted) -> Size? {
       counted.has(at) == any i in 0..done { listed[i].at == at }
     }
 
-    proof order.later_objects_only_add(schema, file, listed, done + 1)
     if counted.add(ref.at) { size += objects.full_size(schema, file, ref) }
 
     if size > objects.max_file_size { return none }
