@@ -164,7 +164,7 @@ nothing, and only exits with 0 or 1 after printing the comparer's verdict on OLD
 - Either way, all that it prints on standard output is the verdict made from that check.
 - Otherwise it exits with 2, and only if SCHEMA and FILE are the same, OUT is an input or standard
   output, the schema is refused, OUT would pass 4 GiB, or a read or a write failed.
-- If OUT would pass 4 GiB, it exits with 2, and saves and prints nothing.
+- If OUT would pass 4 GiB, it exits with 2, saves nothing and prints no verdict.
 - It writes no file but OUT, and only ever the writer's output for a FILE that's safe.
 - No file or schema makes it panic, unless memory runs out.
 - In a parsed schema, the root is a table, no two tables have the same number, and each table's
