@@ -6,8 +6,6 @@ proof fn within_is_in_use(schema: Schema, id: ShapeId, count: Int) {
   claim is_in_use(schema, id)
 }
 
-pub proof fn the_root_is_in_use(schema: Schema) { claim is_in_use(schema, schema.root) }
-
 pub proof fn a_link_is_in_use(schema: Schema, from: ShapeId, to: ShapeId) {
   require is_in_use(schema, from), links_to(schema, from, to)
   claim is_in_use(schema, to)

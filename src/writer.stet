@@ -94,7 +94,6 @@ fn output_size(accepted: Accepted) -> Size? {
     }
 
     if counted.add(ref.at) { size += objects.full_size(schema, file, ref) }
-
     if size > objects.max_file_size { return none }
   }
 
