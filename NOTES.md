@@ -1,7 +1,11 @@
 # Notes
 
 ## Open questions about the spec
-None. SPEC.md is a brief, so the file format, the schema language and the command line are ours, and
+- Should `--compare` allow a changed default? The ticket for defaults doesn't say. A file that leaves
+  the field out would get another value, which rule 12 forbids, so it's `default changed` and exits
+  with 1. That includes going from `+retries: u8` to `+retries: u8 = 3`.
+
+SPEC.md is a brief, so the file format, the schema language and the command line are ours, and
 README.md defines them.
 
 ## Rules that must always hold
@@ -17,7 +21,7 @@ README.md defines them.
    that's shown is true, and so is the count of those omitted.
 7. Only an accepted file is written. OUT has FILE's data, sharing, depth and expanded size, and is
    never larger than that size. Its bytes don't depend on where FILE kept its objects, or on whether
-   a field was missing or stored as zeros.
+   a field was missing or stored as its default.
 8. Exit code 0 means that FILE was checked and accepted, unless my only argument asked for help, or
    my first was `--compare` and the schemas are compatible.
 9. Without `--full-path`, no file can make the verdict longer than a bound that depends on the schema
@@ -25,7 +29,11 @@ README.md defines them.
 10. A file that's larger than `--max-file-size` is never accepted or written.
 11. A missing field is never read from the file.
 12. If I'm told `compatible`, NEW accepts every file that OLD accepts, given a large enough
-    `--max-size`, with the same depth and the same values in OLD's fields.
+    `--max-size`, with the same depth and the same values in OLD's fields. A missing field's value
+    is its default.
+13. In OUT, every missing field holds its default, and every stored number or bool holds what FILE
+    stored.
+14. A default never changes the verdict on a file.
 
 ## Other rules
 The owner has decided these:
@@ -57,6 +65,8 @@ These are our own choices:
 - A run that's killed as it writes may leave a hidden file beside OUT, which the next run removes.
 - A bad schema exits with 2 even if FILE is larger than `--max-file-size`, since it's read first.
 - A schema is UTF-8 with no byte-order mark.
+- A default may have leading zeros, and `-0` is 0, even for an unsigned type. `= 0` or `= false`
+  means the same as no default, but is refused wherever any other default would be.
 - A table's length is checked before its bools. One that's too short for the fields that have no `+`
   gets the words "at least", even if it ends inside one of them.
 - After `--`, `--compare` is a file's name, as `-h` is.
