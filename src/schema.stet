@@ -17,6 +17,20 @@ pub table Scalar | width: Width | code: u16 {
 
 pub type Width = Int where 1 <= it <= 8
 
+// The least and the greatest value of a bool or a whole number. False is 0, and true is 1.
+pub table range_of(scalar: Scalar) -> (i128, i128)? {
+  :bool        => (0, 1)
+  :u8          => (0, (1 << 8) - 1)
+  :i8          => (-(1 << 7), (1 << 7) - 1)
+  :u16         => (0, (1 << 16) - 1)
+  :i16         => (-(1 << 15), (1 << 15) - 1)
+  :u32         => (0, (1 << 32) - 1)
+  :i32         => (-(1 << 31), (1 << 31) - 1)
+  :u64         => (0, (1 << 64) - 1)
+  :i64         => (-(1 << 63), (1 << 63) - 1)
+  :f32 or :f64 => none
+}
+
 // A position in a Schema's shapes. Types that are written alike have the same one.
 pub type ShapeId = u32
 
@@ -41,8 +55,12 @@ pub fn Slot.can_be_zero(self) -> Bool {
   }
 }
 
+// A field as the schema's text gives it. Its default is what it stands for when it's missing, and
+// is 0 if the text gives none.
+pub data Declaration { name: Text, slot: Slot, default: i128 }
+
 // The position is counted in bytes from the start of the table's body.
-pub data Field { name: Text, position: Size, slot: Slot }
+pub data Field { name: Text, position: Size, slot: Slot, default: i128 }
 
 spec fn Field.end(self) -> Int { @position + @slot.width() }
 
@@ -71,23 +89,17 @@ pub type Table {
   claim @original_count <= @fields.size and @body_size <= 8 * @fields.size
   claim every slot in @original_count..@fields.size { @fields[slot].slot.can_be_zero() }
 
-pub fn Table.new(
-  name: Str,
-  number: u16,
-  named_slots: [(Text, Slot)],
-  original_count: Size,
-) -> Table {
-  proved require original_count <= named_slots.size
-  proved require every slot in original_count..named_slots.size {
-    named_slots[slot].1.can_be_zero()
-  }
+pub fn Table.new(name: Str, number: u16, declared: [Declaration], original_count: Size) -> Table {
+  proved require original_count <= declared.size
+  proved require every slot in original_count..declared.size { declared[slot].slot.can_be_zero() }
 
   claim result.name == name and result.number == number and result.original_count == original_count
-  claim result.fields.map(field => (field.name, field.slot)) == named_slots
+  claim result.fields.map(field => (field.name, field.slot, field.default))
+    == declared.map(field => (field.name, field.slot, field.default))
 
   var fields = List<Field>(), body_size = 0
-  for (field_name, slot) in named_slots {
-    fields.push(Field { name: field_name, position: body_size, slot })
+  for Declaration { name: field_name, slot, default } in declared {
+    fields.push(Field { name: field_name, position: body_size, slot, default })
     body_size += slot.width()
   }
 

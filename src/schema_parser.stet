@@ -5,12 +5,13 @@
 //       files: [File]    # a comment
 //       next: Folder?
 //     }
-//     table File = 2 { size: u64, contents: [u8], +owner: string? }
+//     table File = 2 { size: u64, contents: [u8], +owner: string?, +copies: u8 = 1 }
 //     root Folder
 import scan
-import ./schema { Link, Scalar, Schema, Shape, ShapeId, Slot, Table }
+import ./schema { Declaration, Link, Scalar, Schema, Shape, ShapeId, Slot, Table, range_of }
 
 const name_bytes = ascii_set_where(c => c is 'a'..='z' | 'A'..='Z' | '0'..='9' | '_')
+const default_ends = ascii_set_where(c => c.is_space() or c is ',' | '+' | '}' | '#')
 const string_shape: ShapeId = 0
 
 // A table may be used before it's declared, so it gets its id where it's first mentioned.
@@ -113,11 +114,11 @@ fn Parser.read_table(edit self) {
   @input.expect_token("=")
   number = @read_table_number()
   @input.expect_token("\{")
-  var fields = List<(Text, Slot)>(), field_names = Set<Text>(), original_count = 0
+  var fields = List<Declaration>(), field_names = Set<Text>(), original_count = 0
   spec at_start = self
   while not @input.eat_token("}") {
     invariant @is_consistent() and @has_only_mentioned_since(at_start)
-    invariant every field in fields { field.1.links_below(@shapes.size) }
+    invariant every field in fields { field.slot.links_below(@shapes.size) }
 
     is_added = @input.eat_token("+")
     (field_name, field_start) = @read_name()
@@ -126,21 +127,53 @@ fn Parser.read_table(edit self) {
     }
 
     if not is_added and original_count < fields.size {
-      fail @input.error_at(field_start, "{field_name} follows an added field, so it needs a + too")
+      problem = "{field_name} follows an added field, so it needs a + too"
+      ending = if @skip_to_default() { ", and can't have a default without one" } else { "" }
+      fail @input.error_at(field_start, problem + ending)
     }
 
     @input.expect_token(":")
     slot = @read_slot()
+    has_default = @input.eat_token("=")
+    if has_default and not is_added {
+      fail @input.error_at(field_start, "{field_name} has no +, so it can't have a default")
+    }
+
+    default: i128 = if has_default { @read_default(slot) } else { 0 }
     if is_added and not slot.can_be_zero() {
       fail @input.error_at(field_start, "{field_name} has a +, so it has to be optional")
     }
 
-    fields.push((field_name, slot))
+    fields.push(Declaration { name: field_name, slot, default })
     if not is_added { original_count += 1 }
     _ = @input.eat_token(",")
   }
 
   @shapes[shape] = :table(Table(name, number, fields, original_count))
+}
+
+// Skips the type of a field that's being refused, and returns whether a default follows it.
+fn Parser.skip_to_default(edit self) -> Bool {
+  if not @input.eat_token(":") { return false }
+  _ = @read_slot() catch _ { return false }
+  @input.eat_token("=")
+}
+
+// The value runs to the end of the field, so that 1.5 is a bad default, and not 1 and a bad name.
+fn Parser.read_default(edit self, slot: Slot) -> i128 {
+  _ = @input.skip_to_token()
+  start = @input.offset()
+  range = if slot is :scalar(scalar) { range_of(scalar) } else { none }
+  (least, most) =
+    range else fail @input.error_at(start, "only a bool or a whole number can have a default")
+
+  text = @input.eat_until_one_of(default_ends)
+  if slot is :scalar(:bool) {
+    return parse_bool(text) else fail @input.error_at(start, "expected a default of true or false")
+  }
+
+  if parse_whole_number(text) is some(value) and least <= value <= most { return value }
+  fail @input.error_at(start, "expected a default from {least} to {most}")
 }
 
 // Two tables with one number could pass for each other.
@@ -232,3 +265,14 @@ fn Parser.add_shape(edit self, take shape: Shape?) -> ShapeId {
 fn is_built_in(name: Str) -> Bool { name == "string" or Scalar.from_name(name) is not none }
 
 fn parse_u16(digits: Str) -> u16? { u16.of(try digits.parse_digits(10)) }
+
+table parse_bool(text: Str) -> i128? {
+  "false" => 0
+  "true"  => 1
+  else    => none
+}
+
+fn parse_whole_number(text: Str) -> i128? {
+  digits = text.strip_prefix("-") else return i128(try text.to_u64())
+  -i128(try digits.to_u64())
+}

@@ -85,3 +85,58 @@ test "added fields come last, and an added offset is optional" {
   expect error_in(`table A = 1 { ++x: u8 }`) == "1:16: expected a name"
   expect error_in(`table A = 1 { x: u8 + }`) == "1:23: expected a name"
 }
+
+fn defaults_in(fields: Str) -> List<i128> {
+  schema = parse("table A = 1 \{ {fields}} root A") catch e { panic("the schema is wrong: {e}") }
+  schema.root_table().fields.map(field => field.default)
+}
+
+fn error_in_fields(fields: Str) -> Text { error_in("table A = 1 \{ {fields} } root A") }
+
+test "an added bool or whole number may have a default" {
+  expect defaults_in("name: string, +retries: u8 = 3, +is_on: bool = true, +nice: i16 = -5")
+    == [0, 3, 1, -5]
+  expect defaults_in("+a:u8=1+b:bool=false+c:i8=# a comment\n-2# another\n+d:u8=007\r\n+e:A?")
+    == [1, 0, -2, 7, 0]
+  expect defaults_in("+a: u8 = -0\t+b: i8 = -0") == [0, 0]
+}
+
+test "a default may be any value that its type holds, and no other" {
+  for bits in [8, 16, 32, 64] {
+    half = i128(u64(1) << (bits - 1))
+    for (type, least, most) in [("u{bits}", i128(0), 2 * half - 1), ("i{bits}", -half, half - 1)] {
+      expect defaults_in("+a: {type} = {least}, +b: {type} = {most}") == [least, most]
+      for value in ["{least - 1}", "{most + 1}", "9".repeat(50), "-" + "9".repeat(50)] {
+        expect error_in_fields("+a: {type} =\n{value}")
+          == "2:1: expected a default from {least} to {most}"
+      }
+    }
+  }
+}
+
+test "a default can't be left out, or be of the wrong kind" {
+  for value in ["", ",", "+b: u8", "b: u8", "-", "- 1", "--1", "+1", "1.0", "1?", `"1"`, "1é"] {
+    expect error_in_fields("+a: i8 =\n{value}").ends_with("expected a default from -128 to 127")
+    expect error_in_fields("+a: bool =\n{value}").ends_with("expected a default of true or false")
+  }
+
+  expect error_in_fields("+a: i8 = {each("true", "0x1", "1_0", "1e1", "1-1")}")
+    == "1:24: expected a default from -128 to 127"
+  expect error_in_fields("+a: bool = {each("0", "1", "True", "-true", "true.", "falsely")}")
+    == "1:26: expected a default of true or false"
+  expect error_in(`table A = 1 { +a: u8 =`) == "1:23: expected a default from 0 to 255"
+}
+
+test "no other field can have a default" {
+  for type in ["f32", "f64", "string", "string?", "[u8]", "[u8]?", "A", "A?"] {
+    expect error_in_fields("+a: {type} =\n0")
+      == "2:1: only a bool or a whole number can have a default"
+  }
+
+  expect error_in_fields("a: {each("u8 = 3", "u8 = 0", "u8 =", "string = 0")}")
+    == "1:15: a has no +, so it can't have a default"
+
+  misplaced = "1:23: b follows an added field, so it needs a + too"
+  expect error_in_fields("+a: u8, b: u8 = 3") == "{misplaced}, and can't have a default without one"
+  expect error_in_fields("+a: u8, b{each("", ": [u8", ": u8?")}") == misplaced
+}
