@@ -5,7 +5,7 @@ part copies_proof, copies_safety_proof, copies_unique_proof
 import ./objects { Ref }
 import ./order
 import ./safety { byte_at, full_size_of, size_of, slots_in, u32_at }
-import ./schema { Schema }
+import ./schema { Schema, ShapeId }
 
 // The place of each object in the second file, by its place in the first.
 pub type Moves = Map<u32, u32>
@@ -40,9 +40,11 @@ pub spec fn is_in_an_offset(schema: Schema, file: [u8], ref: Ref, byte: Int) -> 
   }
 }
 
-// A byte of the object at this offset. A missing field stands for zeros.
-pub spec fn byte_in(file: [u8], at: Int, position: Int) -> Int {
-  if position < size_of(file, at) { byte_at(file, at + position) } else { 0 }
+// A byte of the object at this offset. A missing field stands for its default.
+pub spec fn byte_in(schema: Schema, shape: ShapeId, file: [u8], at: Int, position: Int) -> Int {
+  if position < size_of(file, at) { return byte_at(file, at + position) }
+  some(:table(table)) = schema.shapes.get(shape) else return 0
+  byte_at(table.default_body, position - 8)
 }
 
 pub spec fn offset_in(file: [u8], at: Int, position: Int) -> Int {
@@ -71,7 +73,8 @@ pub spec fn is_copied(
     and (every byte in 0..4 { byte_at(other, to + byte) == byte_at(file, ref.at + byte) })
     and (every byte in 8..full_size_of(schema, file, ref) {
       is_in_an_offset(schema, file, ref, byte)
-        or byte_in(other, to, byte) == byte_in(file, ref.at, byte)
+        or byte_in(schema, ref.shape, other, to, byte)
+          == byte_in(schema, ref.shape, file, ref.at, byte)
     })
     and every slot in 0..slots_in(schema, file, ref) {
       if is_an_offset(schema, ref, slot) {

@@ -266,6 +266,49 @@ test "the shared sample is still accepted when File gains a field" with scenario
   })
 }
 
+fn write_job(fields: Str, body: [u8]) {
+  var built = Builder {}
+  write_file("jobs", "table Job = 1 \{ {fields} }\nroot Job\n")
+  write_file("job", built.with_root(built.object('T', 1, body)))
+}
+
+fn accepted_job(size: Int) -> CommandResult {
+  CommandResult { stdout: "accepted: depth 1, expanded size {size} bytes, 1 object\n" }
+}
+
+test "OUT stores the defaults, so a schema without them finds them there" with scenarios {
+  with_tool(() => {
+    write_file("as_bools", `table Job = 1 { a: bool, b: bool, c: bool } root Job`)
+    for (fields, body, problem) in [
+      ("+is_on: bool = true, +tries: u8, +retries: u8 = 3", "", 3),
+      ("+retries: u8 = 3, +nice: i16 = -512", "\0", 254),
+    ] {
+      write_job(fields, body)
+      expect run_command("jobs job -o out") == accepted_job(19)
+      expect run_command("as_bools out")
+        == rejected("Job.c: expected 0 or 1 in the object at byte 8, but found {problem}")
+    }
+
+    write_job(
+      "+most: u64 = 18446744073709551615, +least: i64 = -9223372036854775808, +is_on: bool = false",
+      [],
+    )
+    write_file("strict", `table Job = 1 { most: u64, least: i64, is_on: bool } root Job`)
+    expect run_command("jobs job -o out") == accepted_job(33)
+    expect run_command("strict out") == accepted_job(33)
+  })
+}
+
+test "a bad default exits with 2" with scenarios {
+  with_tool(() => {
+    write_job("+retries: u8 = 256", [])
+    expect run_command("jobs job") == trouble("jobs:1:32: expected a default from 0 to 255")
+    write_job("retries: u8 = 3", [1])
+    expect run_command("jobs job")
+      == trouble("jobs:1:17: retries has no +, so it can't have a default")
+  })
+}
+
 test "an output that would pass 4 GiB isn't written, and gives no verdict" with scenarios {
   with_tool(() => {
     fields = List.filled_by(1 << 14, i => "+f{i}: u64").join(" ")

@@ -82,9 +82,12 @@ pub type Table {
   pub readonly name: Text,
   pub readonly number: u16,
   pub readonly fields: List<Field>,
-  pub readonly original_count: Size,  // The fields after these are added, and may be missing.
-  pub readonly body_size: Size,       // with every field
-} where every field in fields { field.position + field.slot.width() <= body_size }
+  pub readonly original_count: Size,    // The fields after these are added, and may be missing.
+  pub readonly body_size: Size,         // with every field
+  pub readonly default_body: List<u8>,  // the body that stores each field as its default
+}
+  where default_body.size == body_size
+    and every field in fields { field.position + field.slot.width() <= body_size }
   claim are_packed(@fields) and @body_size == end_of(@fields, @fields.size)
   claim @original_count <= @fields.size and @body_size <= 8 * @fields.size
   claim every slot in @original_count..@fields.size { @fields[slot].slot.can_be_zero() }
@@ -97,13 +100,13 @@ pub fn Table.new(name: Str, number: u16, declared: [Declaration], original_count
   claim result.fields.map(field => (field.name, field.slot, field.default))
     == declared.map(field => (field.name, field.slot, field.default))
 
-  var fields = List<Field>(), body_size = 0
+  var fields = List<Field>(), default_body = List<u8>()
   for Declaration { name: field_name, slot, default } in declared {
-    fields.push(Field { name: field_name, position: body_size, slot, default })
-    body_size += slot.width()
+    fields.push(Field { name: field_name, position: default_body.size, slot, default })
+    default_body.extend(u64.wrap(default).le_bytes()[..slot.width()])
   }
 
-  Table { name, number, fields, original_count, body_size }
+  Table { name, number, fields, original_count, body_size: default_body.size, default_body }
 }
 
 // The type of an object.

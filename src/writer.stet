@@ -101,8 +101,8 @@ fn output_size(accepted: Accepted) -> Size? {
 }
 
 // The output doesn't depend on where the input kept its objects, on what it can't reach, or on
-// whether a field was missing or stored as zeros. The output has the same data too, so writing it
-// again changes nothing.
+// whether a field was missing or stored as its default. The output has the same data too, so
+// writing it again changes nothing.
 pub proof fn places_are_ignored(first: Accepted, second: Accepted, moves: Moves) {
   require identical(first.schema, second.schema)
   require copies.has_same_data(first.schema, first.file, second.file, moves)
@@ -138,7 +138,7 @@ fn add_object(edit output: List<u8>, schema: Schema, file: [u8], ref: Ref, moves
   }
 }
 
-// Adds an object as it is, but with zeros for its missing fields.
+// Adds an object as it is, but with the defaults for its missing fields.
 fn add_in_full(edit output: List<u8>, schema: Schema, file: [u8], ref: Ref) {
   proved require safety.is_well_formed(schema, file, ref)
   proved require output.size + safety.full_size_of(schema, file, ref) <= 1 << 32
@@ -147,11 +147,16 @@ fn add_in_full(edit output: List<u8>, schema: Schema, file: [u8], ref: Ref) {
   claim safety.size_of(output, old output.size) == safety.full_size_of(schema, file, ref)
   claim every byte in 0..safety.full_size_of(schema, file, ref) {
     4 <= byte < 8
-      or safety.byte_at(output, old output.size + byte) == copies.byte_in(file, ref.at, byte)
+      or safety.byte_at(output, old output.size + byte)
+        == copies.byte_in(schema, ref.shape, file, ref.at, byte)
   }
 
   (start, size) = (output.size, objects.full_size(schema, file, ref))
-  output.extend(file[ref.at..ref.at + objects.size_at(file, ref.at)])
-  output.grow_to(start + size, 0)
+  stored_size = objects.size_at(file, ref.at)
+  output.extend(file[ref.at..ref.at + stored_size])
+  if stored_size == size { return }
+
+  :table(table) = schema.shapes[ref.shape] else never
+  output.extend(table.default_body[stored_size - objects.object_header_size..])
   output.store_le32(start + objects.body_size_position, u32(size - objects.object_header_size))
 }

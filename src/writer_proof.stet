@@ -38,7 +38,8 @@ spec fn is_partly_copied(
     })
     and (every byte in 8..safety.full_size_of(schema, file, ref) {
       copies.is_in_an_offset(schema, file, ref, byte)
-        or safety.byte_at(output, to + byte) == copies.byte_in(file, ref.at, byte)
+        or safety.byte_at(output, to + byte)
+          == copies.byte_in(schema, ref.shape, file, ref.at, byte)
     })
     and every slot in 0..safety.slots_in(schema, file, ref) {
       position = copies.position_of(schema, ref, slot)
