@@ -5,6 +5,7 @@ import random { Rng }
 import ./builder { Builder, schema_of }
 import ./checker { Limits, Problem, Step }
 import ./explain
+import ./schema { Schema }
 import ./sketch { Sketch, Type, draw_sketch, one_table }
 import ./writer
 
@@ -24,7 +25,7 @@ fn Unpacked.add(edit self, sketch: Sketch, file: [u8], at: Int, id: Int, ancesto
   type = sketch.types[id]
   body_size = file.le32(at + 4) else fail Unsafe {}
   var body = copy (file.slice(at + 8, at + 8 + body_size) else fail Unsafe {})
-  if type.lengths().has(body.size) { body.grow_to(type.lengths().last() else never, 0) }
+  if type.lengths().has(body.size) { body.extend(type.default_body()[body_size..]) }
   slots = type.slots(body.size)
   is_valid = if type is :string {
     body.utf8() is not none
@@ -83,7 +84,7 @@ fn follow(sketch: Sketch, file: [u8], path: [Step]) -> (Text, u32) {
 
 // An object that hasn't been given a place. Its offsets are still 0, and `children` has the earlier
 // Draft that each leads to, if any, by its position in the body. The root is last. A table's body
-// may be cut to any of its lengths, since it only has zeros after those.
+// may be cut to any of its lengths, since it only has defaults after those.
 data Draft { tag: (u8, u16), body: List<u8>, children: Map<Int, Int?>, lengths: List<Int> }
 
 // A list of offsets may be shared under another type, if its items suit that.
@@ -106,16 +107,16 @@ fn draw(edit rng: Rng, sketch: Sketch, edit drafts: List<Draft>, id: Int, levels
   var body = List<u8>(), children = Map<Int, Int?>()
   if type is :string { body.extend(["", "é", "abc"][rng.below(3)]) }
   list_size = if type is :list(item) and levels > 0 { item.width() * rng.below(3) } else { 0 }
-  zeros_from = if type.lengths().size > 1 { rng.choice(type.lengths()) } else { none }
+  defaults_from = if type.lengths().size > 1 { rng.choice(type.lengths()) } else { none }
   for (position, slot) in type.slots(list_size) {
-    is_zero = zeros_from is some(start) and position >= start
+    is_default = defaults_from is some(start) and position >= start
     match slot {
-      :number(number) if is_zero => body.grow_by(number.width, 0)
-      :number(:bool) => body.push(u8(rng.below(2)))
-      :number(number) => body.extend(rng.bytes(number.width))
+      :number(number) if is_default =>
+        body.extend(type.default_body()[position..position + number.width])
+      :number(number) => body.extend(number.draw(edit rng))
       :offset(child, is_optional) => {
         body.put_le32(0)
-        is_absent = is_optional and (is_zero or levels <= 0 or rng.chance(0.5))
+        is_absent = is_optional and (is_default or levels <= 0 or rng.chance(0.5))
         children[position] = if is_absent {
           none
         } else {
@@ -125,7 +126,7 @@ fn draw(edit rng: Rng, sketch: Sketch, edit drafts: List<Draft>, id: Int, levels
     }
   }
 
-  lengths = type.lengths().filter(length => length >= (zeros_from else 0))
+  lengths = type.lengths().filter(length => length >= (defaults_from else 0))
   drafts.push(Draft { tag: type.tag(), body, children, lengths })
   drafts.size - 1
 }
@@ -179,9 +180,18 @@ fn damage(edit rng: Rng, placed: Placed) -> List<u8> {
   file
 }
 
+fn verdict_on(schema: Schema, file: [u8], limits: Limits) -> Text {
+  explain.acceptance(checker.check(schema, file, limits)) catch rejection {
+    explain.rejection(schema, rejection, :full)
+  }
+}
+
 // Returns the name of the verdict.
 fn expect_agreement(sketch: Sketch, file: [u8], limits: Limits) -> Text {
   schema = schema_of(sketch.source())
+  plain_source = sketch.source(has_defaults: false)
+  expect verdict_on(schema, file, limits) == verdict_on(schema_of(plain_source), file, limits)
+
   unpacked = unpack(sketch, file)
   is_safe = unpacked is some(it) and it.size <= limits.max_size and it.depth <= limits.max_depth
   accepted = checker.check(schema, file, limits) catch rejection {
@@ -223,7 +233,7 @@ fn expect_agreement(sketch: Sketch, file: [u8], limits: Limits) -> Text {
     == 8 + model.extents.keys().sum(((start, end)) => end - start) + model.missing.values().sum()
   expect output.size <= model.size
 
-  strict = schema_of(sketch.source().replace("+", ""))
+  strict = schema_of(plain_source.replace("+", ""))
   expect explain.acceptance(checker.check(strict, output, limits)) == explain.acceptance(accepted)
   if accepted.examined.size > accepted.object_count { "accepted_as_two_types" } else { "accepted" }
 }
