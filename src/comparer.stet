@@ -3,11 +3,12 @@ import graph
 import ./compatibility
 import ./schema { Schema, Shape, ShapeId, Slot, Table }
 
-pub table Reason | text: Str {
-  removed        | "removed"
-  moved          | "moved"
-  type_changed   | "type changed"
-  needs_plus     | "needs +"
+pub table Reason  | text: Str {
+  removed         | "removed"
+  moved           | "moved"
+  type_changed    | "type changed"
+  needs_plus      | "needs +"
+  default_changed | "default changed"
 }
 
 // A table goes by its older name.
@@ -135,7 +136,11 @@ fn problem_with(older: Schema, newer: Schema, before: Table, after: Table, index
   }
 
   if not keeps_type(older, newer, field.slot, after.fields[index].slot) { return :type_changed }
-  if before.original_count <= index < after.original_count { :needs_plus } else { none }
+
+  // Every older file stores a field that had no +, so that one may gain any default.
+  if index < before.original_count { return none }
+  if index < after.original_count { return :needs_plus }
+  if after.fields[index].default != field.default { :default_changed } else { none }
 }
 
 // Goes from the outermost list inward, so that deep nesting needs no recursion.

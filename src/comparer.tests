@@ -33,6 +33,27 @@ test "fields may be added, and gain a + or a ?" {
   }
 }
 
+test "a field that no older file leaves out may have any default, and the rest keep theirs" {
+  for (before, after) in [
+    ("name: string", "name: string, +retries: u8 = 3, +is_on: bool = true"),
+    ("a: u8", "+a: u8 = 3"),
+    ("+a: i8 = -3", "+a: i8 = -03, +b: u8 = 1"),
+    ("+a: u8, +b: bool = false", "+a: u8 = 0, +b: bool"),
+  ] {
+    expect with_fields(before, after) == "compatible"
+  }
+
+  for (before, after) in [
+    ("u8 = 3", "u8 = 5"),
+    ("u8", "u8 = 3"),
+    ("u8 = 3", "u8"),
+    ("bool = true", "bool = false"),
+    ("i64", "i64 = -9223372036854775808"),
+  ] {
+    expect with_fields("+a: {before}", "+a: {after}") == "incompatible: A.a: default changed"
+  }
+}
+
 test "a type can't change, or lose a ? at any level" {
   for (before, after) in [
     ("u8", "i8"),
@@ -66,6 +87,9 @@ test "a table's first problem is given, with the first reason that applies" {
     ("+a: u8, +b: u8", "a: u8, +b: u16", "a: needs +"),
     ("a: u8", "a: u8, b: u8, c: u8", "b: needs +"),
     ("a: u8", "a: u16, b: u8", "a: type changed"),
+    ("+a: u8 = 3", "+a: u16 = 4", "a: type changed"),
+    ("+a: u8 = 3", "a: u8", "a: needs +"),
+    ("+a: u8 = 3, +b: u8", "+a: u8", "a: default changed"),
   ] {
     expect with_fields(before, after) == "incompatible: A.{problem}"
   }

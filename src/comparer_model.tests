@@ -8,7 +8,7 @@ import ./explain
 type Base = number(Text) | string | table(Int)
 
 // A type is its base inside some lists. `optional` has a mark for the base, and one for each list.
-data Field { name: Text, base: Base, optional: List<Bool>, is_added: Bool = false }
+data Field { name: Text, base: Base, optional: List<Bool>, is_added: Bool, default: Int? }
 
 // A table is called by the prefix and its number.
 data Version { prefix: Text, root: Int, tables: Map<Int, List<Field>> }
@@ -35,7 +35,8 @@ fn Version.spelling(self, field: Field) -> Text {
   }
 
   marks = field.optional.map(is_optional => if is_optional { "?" } else { "" })
-  "[".repeat(marks.size - 1) + base + marks.join("]")
+  default = field.default.map(value => " = {value}") else ""
+  "[".repeat(marks.size - 1) + base + marks.join("]") + default
 }
 
 // Makes the schema valid, by adding each + and ? that's needed and dropping what isn't allowed.
@@ -51,6 +52,8 @@ fn Version.mend(edit self) {
       if fields.any(other => other.is_added) { field.is_added = true }
       if field.is_added { field.optional[field.optional.size - 1] = true }
       if field.base is :number(_) { field.optional[0] = false }
+      is_number = field.base is :number(_) and field.optional.size == 1
+      if not (is_number and field.is_added) { field.default = none }
       fields.push(field)
     }
 
@@ -67,7 +70,17 @@ fn draw_field(edit rng: Rng) -> Field {
   }
 
   optional = List.filled_by(rng.between(1, 3), _ => rng.chance(0.5))
-  Field { name: "f{rng.below(8)}", base, optional, is_added: rng.chance(0.3) }
+  Field {
+    name: "f{rng.below(8)}",
+    base,
+    optional,
+    is_added: rng.chance(0.3),
+    default: draw_default(edit rng),
+  }
+}
+
+fn draw_default(edit rng: Rng) -> Int? {
+  if rng.chance(0.7) { rng.below(3) } else { none }
 }
 
 fn Version.edit_at_random(edit self, edit rng: Rng) {
@@ -75,7 +88,7 @@ fn Version.edit_at_random(edit self, edit rng: Rng) {
   count = @tables[number].size
   if count == 0 or rng.chance(0.3) { return @tables[number].push(draw_field(edit rng)) }
   index = rng.below(count)
-  match rng.below(8) {
+  match rng.below(9) {
     0 => @root = number
     1 => _ = @tables.swap_remove(number)
     2 => _ = @tables[number].remove(index)
@@ -85,6 +98,7 @@ fn Version.edit_at_random(edit self, edit rng: Rng) {
       name: @tables[number][index].name,
     }
     5 => @tables[number][index].is_added = rng.chance(0.5)
+    6 => for edit field in @tables[number] { field.default = draw_default(edit rng) }
     else => for edit mark in @tables[number][index].optional { mark = rng.chance(0.7) }
   }
 }
@@ -104,6 +118,9 @@ fn first_problem(before: [Field], after: [Field]) -> Text? {
     }
 
     if field.is_added and not other.is_added { return "{field.name}: needs +" }
+    if field.is_added and (field.default else 0) != (other.default else 0) {
+      return "{field.name}: default changed"
+    }
   }
 
   after[before.size..]
@@ -154,6 +171,7 @@ test "the edited schemas meet every kind of line" {
     .flat_map(some_lines => copy some_lines)
   for ending in [
     "root changed", "Old9: removed", "f0: removed", ": moved", "type changed", "needs +",
+    "default changed",
   ] {
     expect lines.any(line => line.ends_with(ending))
   }

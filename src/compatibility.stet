@@ -46,13 +46,15 @@ pub spec fn keeps_type(older: Schema, newer: Schema, before: Slot, after: Slot) 
   }
 }
 
-// No field is removed, moved or changed, and none that's new or was added lacks a +.
+// No field is removed, moved or changed, none that's new or was added lacks a +, and none that was
+// added has another default.
 pub spec fn keeps_table(older: Schema, newer: Schema, before: Table, after: Table) -> Bool {
   before.fields.size <= after.fields.size
     and after.original_count <= before.original_count
     and every index, field in before.fields {
       after.fields[index].name == field.name
         and keeps_type(older, newer, field.slot, after.fields[index].slot)
+        and (index < before.original_count or after.fields[index].default == field.default)
     }
 }
 
@@ -80,7 +82,8 @@ spec fn are_stored_alike(before: Slot, after: Slot) -> Bool {
   before == after or (before is :link(_) and after is :link(_))
 }
 
-// Both schemas take the same bytes for the same string, items or fields. Any new field is missing.
+// Both schemas take the same bytes for the same string, items or fields, and a missing field for
+// the same value. Any new field is missing.
 spec fn is_read_alike(older: Schema, newer: Schema, file: [u8], ref: Ref, twin: Ref) -> Bool {
   ref.at == twin.at and match (older.shapes.get(ref.shape), newer.shapes.get(twin.shape)) {
     (some(:string), some(:string)) => true
@@ -91,6 +94,7 @@ spec fn is_read_alike(older: Schema, newer: Schema, file: [u8], ref: Ref, twin: 
           field.name == old_field.name
             and field.position == old_field.position
             and are_stored_alike(old_field.slot, field.slot)
+            and (safety.is_stored(older, file, ref, slot) or field.default == old_field.default)
         } else {
           not safety.is_stored(newer, file, twin, slot)
         }

@@ -396,6 +396,18 @@ test "an incompatible schema exits with 1, and gets a line for each table that b
   })
 }
 
+test "adding a field with a default is compatible, but changing that default isn't" with scenarios {
+  with_tool(() => {
+    new = `table Job = 1 { name: string, +retries: u8 = 3, +is_on: bool = true } root Job`
+    write_file("old", `table Job = 1 { name: string } root Job`)
+    write_file("new", new)
+    write_file("newer", new.replace("= 3", "= 5"))
+    expect run_command("--compare old new") == CommandResult { stdout: "compatible\n" }
+    expect run_command("--compare new newer")
+      == CommandResult { exit_code: 1, stdout: "incompatible: Job.retries: default changed\n" }
+  })
+}
+
 test "--compare comes first, and takes just two schemas that can be read" with scenarios {
   with_tool(() => {
     write_file("typo", "root A")
