@@ -15,6 +15,26 @@ pub spec fn u32_at(file: [u8], at: Int) -> Int {
   u16_at(file, at) + 65536 * u16_at(file, at + 2)
 }
 
+spec fn u64_at(file: [u8], at: Int) -> Int { u32_at(file, at) + (1 << 32) * u32_at(file, at + 4) }
+
+spec fn signed(bits: Int, top_bit: Int) -> Int {
+  if bits < top_bit { bits } else { bits - 2 * top_bit }
+}
+
+// The value of a field that's stored here. A bool's is 0 or 1, and a float's is its bits.
+pub spec fn value_at(file: [u8], at: Int, slot: Slot) -> Int {
+  match slot {
+    :scalar(:bool | :u8) => byte_at(file, at)
+    :scalar(:u16) => u16_at(file, at)
+    :scalar(:u32 | :f32) | :link(_) => u32_at(file, at)
+    :scalar(:u64 | :f64) => u64_at(file, at)
+    :scalar(:i8) => signed(byte_at(file, at), 1 << 7)
+    :scalar(:i16) => signed(u16_at(file, at), 1 << 15)
+    :scalar(:i32) => signed(u32_at(file, at), 1 << 31)
+    :scalar(:i64) => signed(u64_at(file, at), 1 << 63)
+  }
+}
+
 pub spec fn has_header(file: [u8]) -> Bool {
   8 <= file.size <= 1 << 32 and file[..4] == ['O', 'B', 'U', 'F']
 }

@@ -1,4 +1,5 @@
 // The types that a file's objects may have. schema_parser reads them from a schema's text.
+import ./safety
 
 // A value that's stored in place. A list's tag has the code of its items.
 pub table Scalar | width: Width | code: u16 {
@@ -55,6 +56,14 @@ pub fn Slot.can_be_zero(self) -> Bool {
   }
 }
 
+// Only a bool or a whole number can have a default other than 0.
+pub spec fn Slot.can_default_to(self, value: Int) -> Bool {
+  value == 0
+    or (self is :scalar(scalar)
+      and range_of(scalar) is some((least, most))
+      and least <= value <= most)
+}
+
 // A field as the schema's text gives it. Its default is what it stands for when it's missing, and
 // is 0 if the text gives none.
 pub data Declaration { name: Text, slot: Slot, default: i128 }
@@ -78,6 +87,14 @@ spec fn are_packed(fields: [Field]) -> Bool {
   }
 }
 
+// Each field's default is one that it can have, and is what this body stores for it.
+spec fn stores_defaults(body: [u8], fields: [Field]) -> Bool {
+  every field in fields {
+    field.slot.can_default_to(field.default)
+      and safety.value_at(body, field.position, field.slot) == field.default
+  }
+}
+
 pub type Table {
   pub readonly name: Text,
   pub readonly number: u16,
@@ -91,10 +108,12 @@ pub type Table {
   claim are_packed(@fields) and @body_size == end_of(@fields, @fields.size)
   claim @original_count <= @fields.size and @body_size <= 8 * @fields.size
   claim every slot in @original_count..@fields.size { @fields[slot].slot.can_be_zero() }
+  claim stores_defaults(@default_body, @fields)
 
 pub fn Table.new(name: Str, number: u16, declared: [Declaration], original_count: Size) -> Table {
   proved require original_count <= declared.size
   proved require every slot in original_count..declared.size { declared[slot].slot.can_be_zero() }
+  proved require every field in declared { field.slot.can_default_to(field.default) }
 
   claim result.name == name and result.number == number and result.original_count == original_count
   claim result.fields.map(field => (field.name, field.slot, field.default))
@@ -103,10 +122,19 @@ pub fn Table.new(name: Str, number: u16, declared: [Declaration], original_count
   var fields = List<Field>(), default_body = List<u8>()
   for Declaration { name: field_name, slot, default } in declared {
     fields.push(Field { name: field_name, position: default_body.size, slot, default })
-    default_body.extend(u64.wrap(default).le_bytes()[..slot.width()])
+    add_default(edit default_body, slot, default)
   }
 
   Table { name, number, fields, original_count, body_size: default_body.size, default_body }
+}
+
+// A negative number is stored in two's complement.
+fn add_default(edit body: List<u8>, slot: Slot, default: i128) {
+  proved require slot.can_default_to(default)
+  claim (old body).is_prefix_of(body) and body.size == old body.size + slot.width()
+  claim safety.value_at(body, old body.size, slot) == default
+
+  body.extend(u64.wrap(default).le_bytes()[..slot.width()])
 }
 
 // The type of an object.

@@ -119,6 +119,7 @@ fn Parser.read_table(edit self) {
   while not @input.eat_token("}") {
     invariant @is_consistent() and @has_only_mentioned_since(at_start)
     invariant every field in fields { field.slot.links_below(@shapes.size) }
+    invariant every field in fields { field.slot.can_default_to(field.default) }
 
     is_added = @input.eat_token("+")
     (field_name, field_start) = @read_name()
@@ -154,6 +155,8 @@ fn Parser.read_table(edit self) {
 
 // Skips the type of a field that's being refused, and returns whether a default follows it.
 fn Parser.skip_to_default(edit self) -> Bool {
+  proved require @is_consistent()
+
   if not @input.eat_token(":") { return false }
   _ = @read_slot() catch _ { return false }
   @input.eat_token("=")

@@ -1,18 +1,26 @@
-// Why a file with no missing field doesn't need its schema's + marks. This never runs.
+// Why a file with no missing field doesn't need its schema's + marks or defaults. This never runs.
 import ./objects { Ref }
 import ./order
 import ./safety { child_of, expanded_size, is_reachable, is_sound, is_within, slots_in }
-import ./schema { Schema }
+import ./schema { Schema, Table }
 
-// The second schema is the first with every + taken out.
+// The tables differ in nothing but their names, their + marks and their defaults.
+spec fn have_same_fields(table: Table, other: Table) -> Bool {
+  other.number == table.number
+    and other.fields.size == table.fields.size
+    and every slot, field in table.fields {
+      other.fields[slot].position == field.position and other.fields[slot].slot == field.slot
+    }
+}
+
+// The second schema is the first with every + and default taken out.
 pub spec fn is_strict_form(schema: Schema, strict: Schema) -> Bool {
   strict.root == schema.root
     and strict.shapes.size == schema.shapes.size
     and every id, shape in schema.shapes {
       if shape is :table(table) {
         strict.shapes[id] is :table(other)
-          and other.number == table.number
-          and other.fields == table.fields
+          and have_same_fields(table, other)
           and other.original_count == other.fields.size
       } else {
         strict.shapes[id] == shape
