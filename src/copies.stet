@@ -1,11 +1,11 @@
 // What it means for one file to hold the same data as another, and to be its standard form. The
 // writer is proved against these definitions, so they call none of its code. They never run.
-part copies_proof, copies_safety_proof, copies_unique_proof
+part copies_proof, copies_safety_proof, copies_unique_proof, copies_value_proof
 
 import ./objects { Ref }
 import ./order
 import ./safety { byte_at, full_size_of, size_of, slots_in, u32_at }
-import ./schema { Schema, ShapeId }
+import ./schema { Field, Schema, ShapeId, Slot }
 
 // The place of each object in the second file, by its place in the first.
 pub type Moves = Map<u32, u32>
@@ -160,4 +160,34 @@ pub spec fn is_standard_form_by(schema: Schema, file: [u8], other: [u8], moves: 
 // The other file has the same data, with every field, in the standard order, and nothing else.
 pub spec fn is_standard_form(schema: Schema, file: [u8], other: [u8]) -> Bool {
   any moves: Moves { is_standard_form_by(schema, file, other, moves) }
+}
+
+// The rest is in terms of values, and not of bytes.
+
+// What a field of the table at this offset stands for.
+spec fn value_in(file: [u8], at: Int, field: Field) -> Int {
+  if 8 + field.position >= size_of(file, at) { return field.default }
+  safety.value_at(file, at + 8 + field.position, field.slot)
+}
+
+// If this is a table, the one at `to` stores each of its numbers and bools, missing or not.
+spec fn stores_values_of(schema: Schema, file: [u8], ref: Ref, other: [u8], to: Int) -> Bool {
+  some(:table(table)) = schema.shapes.get(ref.shape) else return true
+  size_of(other, to) == 8 + table.body_size and every field in table.fields {
+    if field.slot is :scalar(_) {
+      safety.value_at(other, to + 8 + field.position, field.slot) == value_in(file, ref.at, field)
+    }
+  }
+}
+
+// In each table's copy, every missing field holds its default, and every stored number or bool
+// holds what was stored.
+pub spec fn stores_every_value(schema: Schema, file: [u8], other: [u8]) -> Bool {
+  any moves: Moves {
+    has_same_data(schema, file, other, moves) and every ref: Ref {
+      if safety.is_reachable(schema, file, ref) {
+        stores_values_of(schema, file, ref, other, place(moves, ref.at))
+      }
+    }
+  }
 }

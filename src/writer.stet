@@ -24,6 +24,11 @@ pub fn in_standard_order(accepted: Accepted) -> List<u8>? {
       and written.size <= accepted.expanded_size
   }
 
+  // Every missing field holds its default, and every stored number or bool holds what was stored.
+  claim if result is some(written) {
+    copies.stores_every_value(accepted.schema, accepted.file, written)
+  }
+
   claim if safety.has_every_field(accepted.schema, accepted.file) {
     result is some(written) and written.size <= accepted.file.size
   }
@@ -36,7 +41,7 @@ pub fn in_standard_order(accepted: Accepted) -> List<u8>? {
     }
   }
 
-  // That's still true with every + taken out of the schema.
+  // That's still true with every + and default taken out of the schema.
   claim if result is some(written) { strict.needs_no_marks(accepted.schema, written) }
 
   claim terminates
@@ -76,6 +81,7 @@ pub fn in_standard_order(accepted: Accepted) -> List<u8>? {
   proof setting_the_root(schema, file, without_root, moves, output)
   proof copies.the_same_data_is_as_safe(schema, file, output, moves)
   proof copies.a_standard_form_has_every_field(schema, file, output, moves)
+  proof copies.a_standard_form_stores_every_value(schema, file, output, moves)
   proof strict.a_whole_file_needs_no_marks(schema, output)
   output
 }
