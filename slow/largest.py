@@ -4,6 +4,7 @@
 # It needs about 8 GiB of memory, and 8 GiB of disk in the working folder.
 import filecmp
 import os
+import re
 import struct
 import subprocess
 
@@ -51,7 +52,8 @@ def write_short_tables(full_size):
         file.write(struct.pack("<HHIII", ord("T"), 1, 8, list_at, text_at))
 
 
-fields = " ".join(f"+f{i}: u64" for i in range(8192))
+# Every other field has a default.
+fields = " ".join(f"+f{i}: u64 = {i}" if i % 2 else f"+f{i}: u64" for i in range(8192))
 grown = f"table Note = 1 {{ all: [Wide], text: string }} table Wide = 2 {{ {fields} }} root Note"
 with open("schema", "w") as file:
     file.write(grown)
@@ -67,10 +69,14 @@ verdict = f"accepted: depth 3, expanded size {LARGEST} bytes, 65003 objects"
 write_short_tables(LARGEST)
 expect(verdict)
 assert os.path.getsize("output") == LARGEST
+wide = struct.pack("<HHI8192Q", ord("T"), 2, 65536, *(i if i % 2 else 0 for i in range(8192)))
+with open("output", "rb") as file:
+    file.seek(8)
+    assert all(file.read(len(wide)) == wide for _ in range(65000))
 
 os.replace("output", "input")
 with open("schema", "w") as file:
-    file.write(grown.replace("+", ""))
+    file.write(re.sub(r"\+|(?<=u64) = \d+", "", grown))
 expect(verdict)
 assert filecmp.cmp("input", "output", shallow=False)
 for name in ["schema", "input", "output"]:

@@ -138,6 +138,23 @@ with open("output", "rb") as file:
 
 assert run_on(b"", "--compare", "schema", "schema") == (0, "compatible\n", "")
 
+# Now each of those fields has a default of its own, and the first two are stored as zeros.
+defaults = [2**64 - 1 - i for i in range(100_000)]
+fields = " ".join(f"+f{i}: u64 = {default}" for i, default in enumerate(defaults))
+with open("with_defaults", "w") as file:
+    file.write("table Node = 1 { next: Node?, all: [Wide] } root Node\n")
+    file.write(f"table Wide = 2 {{ {fields} }}")
+assert run_on(file_of_tables(100, 16), "with_defaults", "input", "-o", "output") == (0, verdict, "")
+table = header("T", 2, 800_000) + struct.pack("<100000Q", 0, 0, *defaults[2:])
+with open("output", "rb") as file:
+    assert file.read() == file_of_names(table * 100, range(8, 100 * len(table), len(table)))
+
+verdict = accepted(3, len(empty) + 800_000 * count, count + 2) + "\n"
+assert run_on(empty, "with_defaults", "input", *HIGHEST_LIMIT) == (0, verdict, "")
+assert run_on(b"", "--compare", "with_defaults", "with_defaults") == (0, "compatible\n", "")
+line = "incompatible: Wide.f0: default changed\n"
+assert run_on(b"", "--compare", "schema", "with_defaults") == (1, line, "")
+
 # These schemas use every table number.
 tables = (f"table T{i} = {i} {{ next: [T{(i + 1) % 65536}], n: u8 }}" for i in range(65536))
 older = "root T0 " + " ".join(tables)
