@@ -49,7 +49,7 @@ ignored.
   that's the file's size.
 - The **standard order** goes depth first from the root, through fields and items in order, and
   writes each object once, after all that it leads to. Sharing is kept, and there are no gaps.
-  Missing fields are written as zeros, so OUT may be larger than FILE.
+  Missing fields are written as their defaults, so OUT may be larger than FILE.
 
 ## Schemas
     table Folder = 1 {     # The number goes in each Folder's tag. No two tables may have the same one.
@@ -72,8 +72,18 @@ order, and commas between fields are optional.
 
 A `+` marks a field as added. Every field after an added one has to be added too, and an added
 string, list or table has to be optional. A table's body may end just before any added field, and
-each table in a file may have its own length. The fields from there on are missing, and stand for 0,
-false or absent. Whatever follows the body is no part of it.
+each table in a file may have its own length. The fields from there on are missing, and stand for
+their defaults. Whatever follows the body is no part of it.
+
+### Defaults
+    table Job = 1 { name: string, +retries: u8 = 3, +is_on: bool = true, +nice: i16 = -5 }
+
+An added bool or whole number may have `=` and a default after its type, and no other field may. A
+bool's is `true` or `false`. A number's is any value that its type holds, in decimal digits, with a
+`-` directly in front if it's negative. If none is given, the default is 0, false or absent.
+
+`-o` writes a missing field as its default, and a stored one as it is, even if it's zero. A default
+doesn't change a field's type or size, or the verdict on any file.
 
 ### Comparing
 `obuf --compare OLD NEW` takes exactly those three arguments, in that order. It prints `compatible`
@@ -94,6 +104,7 @@ reason is the first that applies:
 | `moved` | It has a different number of fields before it. |
 | `type changed` | Its type differs, comparing tables by number. It may gain a `?` at any level, but not lose one. |
 | `needs +` | It was added in OLD, or is new, and has no `+` in NEW. |
+| `default changed` | It was added in OLD, and has another default in NEW, so a file that leaves it out would change its value. Giving no default is the same as giving 0 or `false`. |
 
 ## The file format
 Numbers are little-endian, and nothing is aligned or padded. A file has at most 4 GiB. It begins
@@ -111,9 +122,10 @@ An object has a tag (a u16 kind and a u16 detail), the u32 size of its body, and
 A scalar is stored in place, and a bool is 0 or 1. Any other field or item is an offset.
 
 ## What's proved
-Six files in src/ define the terms, apart from the code that they judge: safety.stet (a safe file),
+Eight files in src/ define the terms, apart from the code that they judge: safety.stet (a safe file),
 rejections.stet (a right rejection), order.stet (the standard order), copies.stet (the same data),
-strict.stet (a schema without its `+` marks) and compatibility.stet (a compatible schema). For every
+layout.stet (schemas with the same fields), strict.stet (a schema without its `+` marks),
+defaults.stet (a schema with other defaults) and compatibility.stet (a compatible schema). For every
 file, every parsed schema and any limits:
 
 **The checker**
@@ -127,6 +139,8 @@ file, every parsed schema and any limits:
   object was met earlier and shares a byte with it.
 - No object that's met earlier, going depth first, has a problem, and no limit is passed earlier.
   The path never goes around a cycle, whatever types are claimed along it.
+- Schemas that differ only in their defaults accept the same files, with the same depth, expanded
+  size and objects, and the same rejections are right under both.
 
 **The verdict on a file**
 - Without `--full-path`, it has at most 250 bytes plus 82 times the length of the schema's longest
@@ -137,20 +151,22 @@ file, every parsed schema and any limits:
 
 **The writer**
 - The output has one copy of each reachable object, changed only in its offsets, which lead to the
-  copies, and in having zeros for its missing fields. They're in the standard order with nothing
-  else. It's never larger than the expanded size, nor than the input if no field was missing.
+  copies, and in storing its missing fields. They're in the standard order with nothing else. It's
+  never larger than the expanded size, nor than the input if no field was missing.
+- In the output, every missing field holds its default, and every stored number or bool holds what
+  the input stored.
 - It gives no output only if that would pass 4 GiB.
 - The output has the input's depth and expanded size, and is safe within any limits on those that
   the input is. So a service needn't check OUT again under the same schema, or under that schema
-  with every `+` taken out.
+  with every `+` and default taken out.
 - Two accepted files give the same output if they differ only in where they keep their objects, in
-  bytes that can't be reached, or in whether fields are missing or stored as zeros.
+  bytes that can't be reached, or in whether fields are missing or stored as their defaults.
 
 **The comparer**
 - It finds nothing if and only if the schemas follow the rules under Comparing.
 - Then every file that's safe under OLD is safe under NEW, apart from its expanded size, and has the
-  same depth. Each of OLD's fields is read from the same bytes as the same type of value, and each
-  new field is missing.
+  same depth. Each of OLD's fields is read from the same bytes as the same type of value, or is
+  missing and has the same default. Each new field is missing.
 
 **The command** exits with 0 only if it has checked and accepted FILE, its only argument asked for
 help, or its first was `--compare` and the schemas are compatible. With `--compare`, it saves
@@ -169,17 +185,19 @@ nothing, and only exits with 0 or 1 after printing the comparer's verdict on OLD
 - No file or schema makes it panic, unless memory runs out.
 - In a parsed schema, the root is a table, no two tables have the same number, and each table's
   fields are packed and share no byte. Added fields come last, and an added offset is optional.
+  Each default is a value that its field's type holds.
 
 The proofs stop at Stet's library. They take its word for what the options are, what a read returns,
 whether a read passed its limit, and what a save writes.
 
 These are only tested:
-- That a valid schema is parsed, and into the types that its text describes, and the scalars' codes
-  and sizes. The proofs take those as given. Files of generated schemas are compared with a model
-  that really unpacks them.
+- That a valid schema is parsed, and into the types and defaults that its text describes, and the
+  scalars' codes and sizes. The proofs take those as given. Files of generated schemas are compared
+  with a model that really unpacks them.
+- That a bad default is refused, and with what message.
 - The verdict's words, including the names in a path and how its numbers are printed, and the count
   of objects.
-- Which problem is named, if one object has several.
+- Which problem is named, if one object has several. Neither that nor the words depend on a default.
 - Which lines `--compare` prints for incompatible schemas, and their order. Random edits of
   generated schemas are compared with a model.
 - The options' names and defaults, that a bad one exits with 2, and that the help is printed.
