@@ -29,8 +29,6 @@ pub proof fn never_change_the_verdict(schema: Schema, other: Schema, file: [u8],
   // It has the same depth, the same expanded size and the same objects.
   claim every levels: Int {
     layout.measure_alike(schema, other, file, safety.root_of(schema, file), levels)
-  } by {
-    measures_are_alike(schema, other, file, safety.root_of(schema, file), levels)
   }
 
   claim order.standard(other, file) == order.standard(schema, file)
@@ -45,8 +43,10 @@ pub proof fn never_change_the_verdict(schema: Schema, other: Schema, file: [u8],
 
   spec root = safety.root_of(schema, file)
   measures_are_alike(schema, other, file, root, limits.max_depth)
+
+  // If nothing overlaps under one schema, nothing does under the other.
   if safety.has_no_overlap(schema, file) { layout.nothing_overlaps(schema, other, file) }
   if safety.has_no_overlap(other, file) { layout.nothing_overlaps(other, schema, file) }
-  layout.slots_are_alike(schema, other, file, root)
+
   orders_are_alike(schema, other, file, [], root, slots_in(schema, file, root), safety.all_levels)
 }

@@ -70,12 +70,10 @@ proof fn orders_are_alike(
     == order.after_slots(schema, file, listed, ref, slots, levels)
 
   if levels > 0 and slots > 0 {
-    layout.slots_are_alike(schema, other, file, ref)
     orders_are_alike(schema, other, file, listed, ref, slots - 1, levels)
     if child_of(schema, file, ref, slots - 1) is some(child) {
       spec earlier = order.after_slots(schema, file, listed, ref, slots - 1, levels)
       spec count = slots_in(schema, file, child)
-      layout.slots_are_alike(schema, other, file, child)
       orders_are_alike(schema, other, file, earlier, child, count, levels - 1)
     }
   }
@@ -104,7 +102,6 @@ proof fn paths_are_alike(
     if object_at(schema, file, path, steps - 1) is some(parent) {
       spec slot = path[steps - 1].slot
       spec earlier = finished_before(schema, file, path, steps - 1)
-      layout.slots_are_alike(schema, other, file, parent)
       first_slots_are_alike(schema, other, file, parent, slot, limits.max_depth)
       orders_are_alike(schema, other, file, earlier, parent, slot, safety.all_levels - (steps - 1))
     }

@@ -110,11 +110,7 @@ fn steps_text(schema: Schema, steps: [Step]) -> Text {
   claim result.size <= steps.size * (longest_name(schema) + 1)
 
   var text = ""
-  for done, step in steps {
-    invariant text.size <= done * (longest_name(schema) + 1)
-
-    text.add(step_text(schema, step))
-  }
+  for step in steps { text.add(step_text(schema, step)) }
 
   text
 }
