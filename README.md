@@ -122,11 +122,9 @@ An object has a tag (a u16 kind and a u16 detail), the u32 size of its body, and
 A scalar is stored in place, and a bool is 0 or 1. Any other field or item is an offset.
 
 ## What's proved
-Eight files in src/ define the terms, apart from the code that they judge: safety.stet (a safe file),
-rejections.stet (a right rejection), order.stet (the standard order), copies.stet (the same data),
-layout.stet (schemas with the same fields), strict.stet (a schema without its `+` marks),
-defaults.stet (a schema with other defaults) and compatibility.stet (a compatible schema). For every
-file, every parsed schema and any limits:
+A file is **safe** if it meets the rules under What's checked. The following is proved for every
+file, every schema and any limits. A schema here is what the parser made of its text, and the parser
+is mostly only tested, as the last list says.
 
 **The checker**
 - It accepts every safe file, and no other.
@@ -139,15 +137,15 @@ file, every parsed schema and any limits:
   object was met earlier and shares a byte with it.
 - No object that's met earlier, going depth first, has a problem, and no limit is passed earlier.
   The path never goes around a cycle, whatever types are claimed along it.
-- Schemas that differ only in their defaults accept the same files, with the same depth, expanded
-  size and objects, and the same rejections are right under both.
+- A default never changes whether a file is accepted, or its depth or expanded size. A reason for
+  rejecting it that's true with one default is true with any other.
 
 **The verdict on a file**
 - Without `--full-path`, it has at most 250 bytes plus 82 times the length of the schema's longest
   name, taking that as at least 20.
-- The steps that are picked from a long path are its first 20 and its last 20, and the count is of
-  those between them. A path of up to 40 steps loses none, and nor does any with `--full-path`.
-  Putting them into words is only tested.
+- A shortened path keeps its first 20 steps and its last 20, and rightly counts those between them.
+  A path of up to 40 steps loses none, and nor does any with `--full-path`. Putting the steps into
+  words is only tested.
 
 **The writer**
 - The output has one copy of each reachable object, changed only in its offsets, which lead to the
@@ -156,9 +154,9 @@ file, every parsed schema and any limits:
 - In the output, every missing field holds its default, and every stored number or bool holds what
   the input stored.
 - It gives no output only if that would pass 4 GiB.
-- The output has the input's depth and expanded size, and is safe within any limits on those that
-  the input is. So a service needn't check OUT again under the same schema, or under that schema
-  with every `+` and default taken out.
+- The output is safe, and has the input's depth and expanded size. So a service needn't check OUT
+  again under the same schema, or under that schema with every `+` and default taken out. OUT may
+  be larger than `--max-file-size`, though.
 - Two accepted files give the same output if they differ only in where they keep their objects, in
   bytes that can't be reached, or in whether fields are missing or stored as their defaults.
 
@@ -169,40 +167,54 @@ file, every parsed schema and any limits:
   missing and has the same default. Each new field is missing.
 
 **The command** exits with 0 only if it has checked and accepted FILE, its only argument asked for
-help, or its first was `--compare` and the schemas are compatible. With `--compare`, it saves
-nothing, and only exits with 0 or 1 after printing the comparer's verdict on OLD and NEW, which is
-`compatible` just when the code is 0. Without `--compare`, once its options have been read:
+help, or its first was `--compare` and the schemas are compatible. No file or schema makes it panic,
+unless memory runs out.
+
+With `--compare`, if it exits with 0 or 1, it has saved nothing, and has printed the comparer's
+verdict on OLD and NEW. That's `compatible` just when the code is 0.
+
+Without `--compare`, once its options have been read:
 - It exits with 0 only if the bytes that it read from FILE are safe under the schema that it read
   from SCHEMA and the limits in the options, and OUT was saved if it was asked for.
 - A file that's larger than `--max-file-size` is never accepted or written.
 - It exits with 1 only if the bytes aren't safe, or there were more than `--max-file-size` or 4 GiB,
   and then it saves nothing.
-- Either way, all that it prints on standard output is the verdict made from that check.
-- Otherwise it exits with 2, and only if SCHEMA and FILE are the same, OUT is an input or standard
-  output, the schema is refused, OUT would pass 4 GiB, or a read or a write failed.
+- If it exits with 0 or 1, all that it prints on standard output is the verdict from that check.
+- Otherwise it exits with 2, and only if it found two paths to be the same file, the schema is
+  refused, OUT would pass 4 GiB, or a read or a write failed. If it's the verdict that couldn't be
+  printed, OUT may already have been saved.
 - If OUT would pass 4 GiB, it exits with 2, saves nothing and prints no verdict.
 - It writes no file but OUT, and only ever the writer's output for a FILE that's safe.
-- No file or schema makes it panic, unless memory runs out.
-- In a parsed schema, the root is a table, no two tables have the same number, and each table's
-  fields are packed and share no byte. Added fields come last, and an added offset is optional.
-  Each default is a value that its field's type holds.
+
+**In a parsed schema,** the root is a table, no two tables have the same number, and each table's
+fields are packed and share no byte. An added string, list or table is optional, and each default
+is a value that its field's type holds.
 
 The proofs stop at Stet's library. They take its word for what the options are, what a read returns,
 whether a read passed its limit, and what a save writes.
 
+The proofs' terms are defined in src/, separately from the code that they judge: safety.stet (a safe
+file), rejections.stet (a true rejection), order.stet (the standard order), copies.stet (the same
+data), layout.stet (schemas with the same fields), strict.stet (a schema without its `+` marks),
+defaults.stet (a schema with other defaults), compatibility.stet (a compatible schema) and
+main_terms.stet (what the command read, printed and saved).
+
 These are only tested:
-- That a valid schema is parsed, and into the types and defaults that its text describes, and the
-  scalars' codes and sizes. The proofs take those as given. Files of generated schemas are compared
-  with a model that really unpacks them.
-- That a bad default is refused, and with what message.
-- The verdict's words, including the names in a path and how its numbers are printed, and the count
-  of objects.
+- That a valid schema is parsed into the types, `+` marks and defaults that its text gives, and that
+  the scalars have the codes and sizes above. Files of generated schemas are compared with a model
+  that really unpacks them.
+- That a bad schema is refused, and with what message. That includes a bad default, and a field with
+  no `+` after an added one.
+- That the verdict's line says what the checker found: its words, its numbers and the names in a
+  path. The count of objects is only tested too.
 - Which problem is named, if one object has several. Neither that nor the words depend on a default.
 - Which lines `--compare` prints for incompatible schemas, and their order. Random edits of
   generated schemas are compared with a model.
 - The options' names and defaults, that a bad one exits with 2, and that the help is printed.
-- Finding out that SCHEMA and FILE are the same, or that OUT is an input or standard output.
-- That OUT is replaced whole or not at all, even if the power fails.
+- Telling whether SCHEMA and FILE are the same, and whether OUT is an input or standard output.
+  That's done once, before anything is read.
+- That OUT is replaced whole or not at all, even if the power fails. That doesn't hold for a path
+  such as `/dev/fd/5`, which is written directly.
 - How long a large or hostile file takes, and that an endless stream is rejected promptly.
 
 ## Time and memory
