@@ -1,7 +1,8 @@
 // These tests run the real main on a simulated machine.
+import file_details
 import server/scenarios {
-  CommandResult, check_all_or_nothing, read_file, read_file_bytes, run_command, start_command,
-  write_file,
+  CommandResult, check_all_or_nothing, main_host, read_file, read_file_bytes, run_command,
+  start_command, write_file,
 }
 import ./builder { Builder, words }
 
@@ -218,6 +219,36 @@ test "whatever fails, the output is the old file or the whole new one" with scen
   with_tool(() => {
     write_file("out", "old")
     check_all_or_nothing("schema shared -o out")
+  })
+}
+
+const not_ordinary = "--out has to be an ordinary file or /dev/null"
+
+fn make_link(target: Path, at: Path) {
+  main_host().run_function(() => file_details.make_symlink(target, at) catch e { panic("{e}") })
+}
+
+test "a link at OUT is refused before FILE is read" with scenarios {
+  with_tool(() => {
+    targets: List<Path> = ["nodes", "missing", "out", ".", "/dev/null"]
+    make_link(targets[each(0..targets.size)], at: "out")
+    process = start_command("schema - -o out")
+    expect process.wait_for_exit(1m) == 2 and process.stdout() == ""
+    expect process.stderr() == trouble(not_ordinary).stderr
+    expect read_file("nodes") == nodes and read_file("missing") is none
+  })
+}
+
+test "a link that's put at OUT while FILE arrives doesn't overwrite the schema" with scenarios {
+  with_tool(() => {
+    process = start_command("schema - -o out")
+    expect process.wait_for_exit(1m) is none
+    make_link("schema", at: "out")
+    process.type_bytes(shared_file)
+    process.close_input()
+    expect process.wait_for_exit(1m) == 2 and process.stdout() == ""
+    expect process.stderr() == trouble(not_ordinary).stderr
+    expect read_file_bytes("schema") == folders
   })
 }
 
