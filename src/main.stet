@@ -5,6 +5,7 @@
 part main_terms
 
 import cli
+import file_details
 import io
 import system
 import tasks
@@ -59,7 +60,8 @@ claim before io.save(path, contents, _) {
     and is_within_limits(options, schema, contents)
 }
 
-claim never uses files except [files.read, io.save]
+// Files only change by a save in an open folder, which follows no link and never writes in place.
+claim never uses files except [files.read, file_details.with_parent, io.Folder.save]
 
 // A failure that isn't the untrusted file's fault.
 type Trouble { message: Text }

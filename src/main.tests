@@ -1,5 +1,6 @@
 // These tests run the real main on a simulated machine.
 import file_details
+import sim
 import server/scenarios {
   CommandResult, check_all_or_nothing, main_host, read_file, read_file_bytes, run_command,
   start_command, write_file,
@@ -224,8 +225,12 @@ test "whatever fails, the output is the old file or the whole new one" with scen
 
 const not_ordinary = "--out has to be an ordinary file or /dev/null"
 
+// Replaces whatever has that name.
 fn make_link(target: Path, at: Path) {
-  main_host().run_function(() => file_details.make_symlink(target, at) catch e { panic("{e}") })
+  main_host().run_function(() => {
+    io.remove(at) catch e { panic("{e}") }
+    file_details.make_symlink(target, at) catch e { panic("{e}") }
+  })
 }
 
 test "a link at OUT is refused before FILE is read" with scenarios {
@@ -249,6 +254,48 @@ test "a link that's put at OUT while FILE arrives doesn't overwrite the schema" 
     expect process.wait_for_exit(1m) == 2 and process.stdout() == ""
     expect process.stderr() == trouble(not_ordinary).stderr
     expect read_file_bytes("schema") == folders
+  })
+}
+
+const most_file_operations = 80
+
+// Runs the command, and calls `meddle` just before one of its file operations, trying each in turn.
+fn run_with_meddler(arguments: Str, meddle: concurrent fn()) -> CommandResult {
+  operation = each(1..=most_file_operations)
+  (result, meddled) =
+    sim.pause_at_file_operation(operation, 1m, () => run_command(arguments), _ => meddle())
+
+  if operation == most_file_operations { expect meddled is none }  // So none was left out.
+  result
+}
+
+fn expect_others_unchanged() {
+  expect read_file_bytes("schema") == folders and read_file_bytes("shared") == shared_file
+  expect read_file("nodes") == nodes and read_file("missing") is none
+}
+
+test "however late a link is put at OUT, no other file changes" with scenarios {
+  with_tool(() => {
+    if each(false, true) { write_file("out", "old") }
+    targets: List<Path> = ["schema", "shared", "nodes", "missing"]
+    target = each(0..targets.size)
+    result = run_with_meddler("schema shared -o out", () => make_link(targets[target], at: "out"))
+    expect_others_unchanged()
+    expect result == CommandResult { stdout: shared_verdict }
+      or result == trouble(not_ordinary)
+      or (target < 2 and result == trouble("--out is one of the inputs"))
+  })
+}
+
+test "however late OUT's folder is made a link to the inputs', they don't change" with scenarios {
+  with_tool(() => {
+    write_file("elsewhere/other", "")
+    make_link("elsewhere", at: "folder")
+    arguments = "schema shared -o folder/{each("schema", "shared")}"
+    result = run_with_meddler(arguments, () => make_link(".", at: "folder"))
+    expect_others_unchanged()
+    expect result == CommandResult { stdout: shared_verdict }
+      or result == trouble("--out is one of the inputs")
   })
 }
 
