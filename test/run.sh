@@ -46,7 +46,16 @@ expect_exit 2 "$PROGRAM" "$schema" in -o /dev/stdout
 expect_text err '--out is standard output'
 cmp out /dev/null
 
-# Any other OUT is written, whether standard input is a file, a pipe or closed.
+# Nor another descriptor, whose file would be overwritten in place.
+echo kept > log
+expect_exit 2 "$PROGRAM" "$schema" in -o /dev/fd/5 5>> log
+expect_text err 'ordinary file'
+[ "$(cat log)" = kept ]
+expect_exit 2 "$PROGRAM" "$schema" in -o /dev/stderr
+expect_text err 'ordinary file'
+cmp out /dev/null
+
+# An ordinary OUT is written, whether standard input is a file, a pipe or closed.
 for name in redirected piped closed; do echo old > $name; done
 expect_exit 0 "$PROGRAM" "$schema" - -o redirected < in
 cat in | expect_exit 0 "$PROGRAM" "$schema" - -o piped
