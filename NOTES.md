@@ -34,6 +34,9 @@ README.md defines them.
 13. In OUT, every missing field holds its default, and every stored number or bool holds what FILE
     stored.
 14. A default never changes the verdict on a file.
+15. A run never writes through a link at OUT, and never changes or removes the file that SCHEMA or
+    FILE names.
+16. OUT is replaced whole or not at all.
 
 ## Other rules
 The owner has decided these:
@@ -59,9 +62,12 @@ These are our own choices:
 - Standard input counts as an input that OUT can't be, if /dev/stdin leads to that file.
 - When SCHEMA and FILE are compared, /dev/tty counts as standard input if that's a terminal.
   Otherwise, and as OUT, it counts as a file of its own.
-- OUT can't be standard output by any other name, as in `-o /dev/stdout` or `-o out > out`, unless
-  both are /dev/null.
-- OUT can't be a named pipe or `>(command)`. A path in /dev is written directly, and not replaced.
+- OUT can't be standard output by any other name, as in `-o /dev/stdout` or `-o out > out`.
+  `-o /dev/null > /dev/null` is fine, but `-o /dev/stdout > /dev/null` is refused as a descriptor.
+- Nothing in /proc, /sys or /dev counts as an ordinary file, except in /dev/shm. Nor does a name that
+  ends in a slash, or one in a folder that's given by its descriptor, as in `/dev/fd/5/out`, which
+  Stet can't replace whole.
+- A missing folder above OUT is only noticed once FILE has been accepted.
 - A run that's killed as it writes may leave a hidden file beside OUT, which the next run removes.
 - A bad schema exits with 2 even if FILE is larger than `--max-file-size`, since it's read first.
 - A schema is UTF-8 with no byte-order mark.

@@ -23,7 +23,7 @@ schemas instead, as described below.
 | `--max-depth N` | The greatest depth to accept. By default there's no limit. |
 | `--max-file-size N` | The largest FILE to accept, in bytes, up to 2^63 - 1. Reading stops once it's passed, so a larger file is rejected whatever it holds. The format's 4 GiB always applies. It doesn't limit OUT. |
 | `--full-path` | Prints a rejection's paths whole, however long they are. |
-| `-o OUT` | Writes FILE to OUT in the standard order and with no field missing, if it's accepted. OUT can't be an input, or standard output. |
+| `-o OUT` | Writes FILE to OUT in the standard order and with no field missing, if it's accepted. See Writing OUT, below. |
 
 The verdict is one line on standard output. The exit code is 0 for an accepted file and 1 for a
 rejected one. It's 2, with a message on standard error, for a bad option, a bad schema, a failure to
@@ -36,6 +36,13 @@ a bad bool. One of more than 40 steps is printed as the root's name, its first 2
 `-h` or `--help` prints the help and exits with 0 if it's the only argument, and is a bad option
 otherwise. If someone else chose FILE's name, put its folder in front, as in `./NAME`, to keep it
 from being taken for an option or for `-`.
+
+## Writing OUT
+OUT has to be `/dev/null` itself, or an ordinary file, which is created or replaced whole. It can't
+be an input or standard output, a symbolic link (even a dangling one), a descriptor such as
+`/dev/fd/5` or `/dev/stderr`, any other device, a pipe or a folder. Those are refused before FILE is
+read, with exit code 2, no verdict and no file changed. A link that appears at OUT during the run is
+refused or is itself replaced, and is never followed. Links among OUT's folders are followed.
 
 ## What's checked
 A file is accepted if every object that can be reached from its root lies inside the file and has
@@ -175,23 +182,24 @@ verdict on OLD and NEW. That's `compatible` just when the code is 0.
 
 Without `--compare`, once its options have been read:
 - It exits with 0 only if the bytes that it read from FILE are safe under the schema that it read
-  from SCHEMA and the limits in the options, and OUT was saved if it was asked for.
+  from SCHEMA and the limits in the options, and any OUT but `/dev/null` was saved.
 - A file that's larger than `--max-file-size` is never accepted or written.
 - It exits with 1 only if the bytes aren't safe, or there were more than `--max-file-size` or 4 GiB,
   and then it saves nothing.
 - If it exits with 0 or 1, all that it prints on standard output is the verdict from that check.
-- Otherwise it exits with 2, and only if it found two paths to be the same file, the schema is
-  refused, OUT would pass 4 GiB, or a read or a write failed. If it's the verdict that couldn't be
+- Otherwise it exits with 2, and only if it found two paths to be the same file, OUT or the schema
+  is refused, OUT would pass 4 GiB, or a read or a write failed. If it's the verdict that couldn't be
   printed, OUT may already have been saved.
 - If OUT would pass 4 GiB, it exits with 2, saves nothing and prints no verdict.
-- It writes no file but OUT, and only ever the writer's output for a FILE that's safe.
+- It writes no file but OUT, and only ever the writer's output for a FILE that's safe. It only does
+  that by the library's save in an open folder, which follows no link and replaces a file whole.
 
 **In a parsed schema,** the root is a table, no two tables have the same number, and each table's
 fields are packed and share no byte. An added string, list or table is optional, and each default
 is a value that its field's type holds.
 
 The proofs stop at Stet's library. They take its word for what the options are, what a read returns,
-whether a read passed its limit, and what a save writes.
+whether a read passed its limit, which folder and name a path has, and what a save does.
 
 The proofs' terms are defined in src/, separately from the code that they judge: safety.stet (a safe
 file), rejections.stet (a true rejection), order.stet (the standard order), copies.stet (the same
@@ -211,10 +219,9 @@ These are only tested:
 - Which lines `--compare` prints for incompatible schemas, and their order. Random edits of
   generated schemas are compared with a model.
 - The options' names and defaults, that a bad one exits with 2, and that the help is printed.
-- Telling whether SCHEMA and FILE are the same, and whether OUT is an input or standard output.
-  That's done once, before anything is read.
-- That OUT is replaced whole or not at all, even if the power fails. That doesn't hold for a path
-  such as `/dev/fd/5`, which is written directly.
+- Telling whether SCHEMA and FILE are the same, and which OUT is refused, and when.
+- That no other file changes, whenever a link appears at OUT or among its folders.
+- That OUT is replaced whole or not at all, even if the power fails.
 - How long a large or hostile file takes, and that an endless stream is rejected promptly.
 
 ## Time and memory

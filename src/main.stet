@@ -13,6 +13,7 @@ import ./checker { Amount, Limits }
 import ./comparer
 import ./compatibility
 import ./copies
+import ./destination
 import ./explain
 import ./objects
 import ./rejections
@@ -48,7 +49,7 @@ Options is cli.Cli { schema as "SCHEMA", file as "FILE", out as "-o --out OUT" }
 // OUT is the only file that's written, and only if FILE is safe under the user's schema and limits.
 // It gets FILE's data in the standard order, and is safe under them too, though it may be larger
 // than --max-file-size.
-claim before io.save(path, contents, _) {
+claim before destination.save(path, contents, _) {
   last cli.read<Options>(_, _, _, _, _) returned options
     and last read_schema returned schema
     and last read_untrusted returned file
@@ -62,6 +63,7 @@ claim before io.save(path, contents, _) {
 
 // Files only change by a save in an open folder, which follows no link and never writes in place.
 claim never uses files except [files.read, file_details.with_parent, io.Folder.save]
+claim never uses files except [files.read, destination.save]
 
 // A failure that isn't the untrusted file's fault.
 type Trouble { message: Text }
@@ -90,7 +92,7 @@ fn check_file(options: Options, schema: Schema) -> Text {
     contents = writer.in_standard_order(accepted)
       else fail Trouble { message: "OUT would be larger than the 4 GiB that the format allows" }
 
-    io.save(out.path(), contents)
+    destination.save(out.path(), contents, inputs_in(options))
   }
 
   explain.acceptance(accepted)
@@ -98,6 +100,10 @@ fn check_file(options: Options, schema: Schema) -> Text {
 
 // `io.open_stdin` would miss a file that's open for writing too, or that has been partly read.
 fn untrusted_path(options: Options) -> Path { options.file.path() else "/dev/stdin" }
+
+fn inputs_in(options: Options) -> destination.Inputs {
+  destination.Inputs { schema: options.schema.path(), file: untrusted_path(options) }
+}
 
 // /dev/tty is a file of its own, which stands for the user's terminal.
 fn is_terminal_on_stdin(path: Path) -> Bool {
@@ -110,25 +116,21 @@ fn are_inputs_the_same(options: Options) -> Bool {
   io.is_same_file(schema, file) or (is_terminal_on_stdin(schema) and is_terminal_on_stdin(file))
 }
 
-fn is_output_an_input(options: Options) -> Bool {
-  out = options.out else return false
-  io.is_same_file(out.path(), options.schema.path())
-    or io.is_same_file(out.path(), untrusted_path(options))
-}
-
-// The file and the verdict can't go to one place, unless both are thrown away.
-fn is_output_stdout(options: Options) -> Bool {
-  out = options.out else return false
-  io.is_same_file(out.path(), "/dev/stdout") and not io.is_same_file(out.path(), "/dev/null")
+fn check_out(options: Options) {
+  if options.out is some(out) { destination.check(out.path(), inputs_in(options)) }
 }
 
 fn run(options: Options) -> u8 {
-  if are_inputs_the_same(options) {
+  are_the_same = are_inputs_the_same(options) catch e {
+    check_out(options)  // A link from OUT to / makes Stet deny access to /dev/stdin.
+    fail e
+  }
+
+  if are_the_same {
     fail Trouble { message: "SCHEMA and FILE are the same file or stream" }
   }
 
-  if is_output_an_input(options) { fail Trouble { message: "--out is one of the inputs" } }
-  if is_output_stdout(options) { fail Trouble { message: "--out is standard output" } }
+  check_out(options)
   schema = read_schema(options.schema)
   verdict = check_file(options, schema) catch checker.Rejection(rejection) {
     style: explain.PathStyle = if options.full_path { :full } else { :shortened }
@@ -198,7 +200,7 @@ fn main() -> u8 {
 
   // If OUT would be too large, nothing is written and there's no verdict.
   claim if writer.in_standard_order returned none {
-    result == 2 and io.save never called and io.write_stdout never called
+    result == 2 and io.Folder.save never called and io.write_stdout never called
   }
 
   options = cli.read<Options>("obuf", prints_help: false) catch e { return report_usage(e) }
@@ -206,6 +208,7 @@ fn main() -> u8 {
     match e {
       Trouble(trouble) =>
         io.report(no_verdict_code, "obuf: {system.unquoted_line(trouble.message)}")
+      destination.Refusal(refusal) => io.report(no_verdict_code, "obuf: {refusal.message}")
       io.Error(failure) => io.report(no_verdict_code, "obuf: {failure}")
     }
   }

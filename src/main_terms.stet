@@ -47,7 +47,7 @@ spec fn was_rightly_accepted(options: Options) -> Bool {
     and last read_untrusted returned file
     and are_inputs(options, schema, file)
     and is_safe_for(options, schema, file)
-    and (options.out is none or io.save returned _)
+    and (options.out is none or destination.save returned _)
     and any explain.acceptance(accepted) returned verdict {
       identical(accepted.schema, schema)
         and accepted.file == file
@@ -60,7 +60,7 @@ spec fn was_rightly_accepted(options: Options) -> Bool {
 spec fn was_rightly_rejected(options: Options) -> Bool {
   last read_schema returned schema
     and is_schema_in(options.schema, schema)
-    and io.save never called
+    and io.Folder.save never called
     and any explain.rejection(given, rejection, style) returned verdict {
       identical(given, schema)
         and (style is :full) == options.full_path
@@ -104,7 +104,7 @@ spec fn was_compare_misused(options: Options) -> Bool {
 // The lines are about the user's two schemas, in that order, and nothing was saved.
 spec fn was_rightly_compared(options: Options, is_compatible: Bool) -> Bool {
   was_asked_to_compare()
-    and io.save never called
+    and io.Folder.save never called
     and options.file.file() is some(newer_source)
     and any comparer.breakages(older, newer) returned breakages {
       is_schema_in(options.schema, older)
@@ -121,16 +121,18 @@ spec fn was_rightly_compared(options: Options, is_compatible: Bool) -> Bool {
 
 spec fn is_all_that_was_printed(line: Str) -> Bool { io.printed() == line.bytes + ['\n'] }
 
-// Two paths lead to one place, the schema is bad, OUT would be too large, or something couldn't be
-// read or written.
+// Two paths lead to one place, OUT is refused, the schema is bad, OUT would be too large, or
+// something couldn't be read or written.
 spec fn was_in_trouble() -> Bool {
   io.is_same_file returned true
+    or destination.is_unfit returned true
     or schema_parser.parse failed _
     or writer.in_standard_order returned none
     or io.is_same_file failed _
+    or destination.is_unfit failed _
     or io.read_text failed _
     or io.reader_or_stdin failed _
     or io.Reader.read_all failed _
-    or io.save failed _
+    or destination.save failed _
     or io.write_stdout failed _
 }

@@ -3,6 +3,7 @@
 # An ordinary file is replaced whole, /dev/null is left alone, and all else is refused at once.
 import os
 import pty
+import re
 import socket
 import subprocess
 import tempfile
@@ -41,6 +42,10 @@ def run(file, out):
         done = subprocess.run([*COMMAND, file, "-o", out], timeout=20, **streams)
     except subprocess.TimeoutExpired:
         return "it waited for FILE"
+
+    # Stet adds a line of its own when it won't look through a link to a folder above.
+    if os.path.islink(out) and os.readlink(out) in [".", "..", "/"]:
+        done.stderr = re.sub(rb"(?m)^Limits: denied a read .*\n", b"", done.stderr)
     return done.returncode, done.stdout, done.stderr
 
 

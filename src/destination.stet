@@ -1,0 +1,96 @@
+// Decides whether OUT may be written, and writes it so that no other file is harmed.
+import file_details
+import io
+import system
+import unix { FileInfo }
+
+pub data Inputs { schema: Path, file: Path }
+
+pub table Refusal | message: LogLine {
+  an_input        | "--out is one of the inputs"
+  standard_output | "--out is standard output"
+  not_ordinary    | "--out has to be an ordinary file or /dev/null"
+}
+
+// Refuses what's at OUT now, so that FILE needn't be read in vain.
+pub fn check(out: Path, inputs: Inputs) {
+  // This follows a link, which may lead nowhere that can be examined, as in a loop.
+  refuse_if_in_use(out, inputs) catch io.Error(e) {
+    if not is_unfit(out) { fail e }
+  }
+
+  if is_unfit(out) { fail Refusal.not_ordinary }
+}
+
+// Whatever `check` saw may have changed. So this looks again, in the very folder that it then saves
+// in. A link that comes later still makes the save fail, or is replaced.
+pub fn save(out: Path, contents: [u8], inputs: Inputs) {
+  claim before file_details.with_parent(path, _) { path == out }
+  claim if succeeds {
+    is_null_device(out) returned true or io.Folder.save returned _
+  }
+
+  if is_null_device(out) { return }
+  file_details.with_parent(out, (folder, name) => {
+    claim before io.Folder.save(place, saved_name, saved, _, _) {
+      place.name == folder.name and saved_name == name and saved == contents
+    }
+
+    if folder.stat(name) is some(found) {
+      if found.kind is not :file { fail Refusal.not_ordinary }
+      if is_an_input(found, inputs) { fail Refusal.an_input }
+    }
+
+    folder.save(name, contents)
+  }) catch io.Error(e) {
+    if e.reason is :link or is_unfit(out) { fail Refusal.not_ordinary }
+    fail e
+  }
+}
+
+fn refuse_if_in_use(out: Path, inputs: Inputs) {
+  if io.is_same_file(out, inputs.schema) or io.is_same_file(out, inputs.file) {
+    fail Refusal.an_input
+  }
+
+  // The file and the verdict can't go to one place, unless both are thrown away.
+  if io.is_same_file(out, "/dev/stdout") and not io.is_same_file(out, "/dev/null") {
+    fail Refusal.standard_output
+  }
+}
+
+fn is_an_input(found: io.Stat, inputs: Inputs) -> Bool {
+  (io.stat(inputs.schema) is some(schema) and schema.is_same_file(found))
+    or (io.stat(inputs.file) is some(file) and file.is_same_file(found))
+}
+
+// It's neither /dev/null itself, nor a place for an ordinary file.
+fn is_unfit(out: Path) -> Bool {
+  if is_null_device(out) { return false }
+  (file_details.metadata(out, follow: false) is some(found) and found.kind is not :file)
+    or last_name(out.display()) is "" | "." | ".."
+    or is_in_system_folder(out)
+}
+
+fn is_null_device(out: Path) -> Bool {
+  file_details.metadata(out, follow: false) is some(found)
+    and found.kind is :char_device
+    and io.is_same_file(out, "/dev/null")
+}
+
+// What's in these folders may look like a file, or be missing as a closed descriptor is.
+fn is_in_system_folder(out: Path) -> Bool {
+  // Stet can't replace a file in a folder that's reached through a descriptor.
+  if out.display().starts_with("/dev/fd/") { return true }
+
+  match FileInfo.open_parent(out, :read) {
+    :ok(folder) => FileInfo.real_path_of(folder) is :ok(path) and is_system_path("{path}/")
+    :failed(reason) => reason is :denied  // Stet opens no folder in /proc, where descriptors are.
+  }
+}
+
+fn is_system_path(path: Str) -> Bool {
+  path.starts_with("/sys/") or (path.starts_with("/dev/") and not path.starts_with("/dev/shm/"))
+}
+
+fn last_name(path: Str) -> Str { path.cut_last('/').1 else path }
