@@ -299,6 +299,20 @@ test "however late OUT's folder is made a link to the inputs', they don't change
   })
 }
 
+const removable_input = "an input is named like the temporary files that writing --out may remove"
+
+test "an input isn't mistaken for a temporary file of OUT's, and removed" with scenarios {
+  with_tool(() => {
+    name = ".out.19f79b1921bbcfff.saving~"
+    (contents, inputs) = each((shared_file, "schema {name}"), (folders, "{name} shared"))
+    write_file(name, contents)
+    result = run_command("{inputs} -o out")
+    expect read_file_bytes(name) == contents and read_file("out") is none
+    expect result == trouble(removable_input)
+    expect run_command(inputs) == CommandResult { stdout: shared_verdict }
+  })
+}
+
 const grown_folders = """
   table Folder = 1 \{ files: [File], +quota: u64 }
   table File = 2 \{ name: string, +is_hidden: bool, +owner: string? }
