@@ -4,6 +4,10 @@
 - Should `--compare` allow a changed default? The ticket for defaults doesn't say. A file that leaves
   the field out would get another value, which rule 12 forbids, so it's `default changed` and exits
   with 1. That includes going from `+retries: u8` to `+retries: u8 = 3`.
+- Should `-o` refuse a file on standard input whose name can't be found? If it was opened by a name
+  that has since been removed, and a hard link to it has the name of OUT's temporary file, that link
+  is removed unnoticed. Refusing would also stop harmless runs, such as one in a sandbox that can't
+  see the upload's folder, so it isn't refused.
 
 SPEC.md is a brief, so the file format, the schema language and the command line are ours, and
 README.md defines them.
@@ -68,7 +72,6 @@ These are our own choices:
   ends in a slash, or one in a folder that's given by its descriptor, as in `/dev/fd/5/out`, which
   Stet can't replace whole.
 - A missing folder above OUT is only noticed once FILE has been accepted.
-- A run that's killed as it writes may leave a hidden file beside OUT, which the next run removes.
 - A bad schema exits with 2 even if FILE is larger than `--max-file-size`, since it's read first.
 - A schema is UTF-8 with no byte-order mark.
 - A default may have leading zeros, and `-0` is 0, even for an unsigned type. `= 0` or `= false`

@@ -44,6 +44,13 @@ be an input or standard output, a symbolic link (even a dangling one), a descrip
 read, with exit code 2, no verdict and no file changed. A link that appears at OUT during the run is
 refused or is itself replaced, and is never followed. Links among OUT's folders are followed.
 
+OUT is first written to a temporary file beside it, named `.NAME.HEX.saving~` or
+`.NAME.HEX-N.saving~`. NAME is OUT's name, cut short if it's long, HEX is 16 hexadecimal digits and
+N is a number. A run that's killed may leave one behind, so **other files with such names in OUT's
+folder may be removed.** An input that has a name of that form, in any folder, is refused before
+FILE is read, even if it's given through a link or on standard input. Without `-o`, or with
+`-o /dev/null`, the name is like any other.
+
 ## What's checked
 A file is accepted if every object that can be reached from its root lies inside the file and has
 the type that's claimed for it, no object leads back to itself, no two objects share a byte, and the
@@ -191,8 +198,8 @@ Without `--compare`, once its options have been read:
   is refused, OUT would pass 4 GiB, or a read or a write failed. If it's the verdict that couldn't be
   printed, OUT may already have been saved.
 - If OUT would pass 4 GiB, it exits with 2, saves nothing and prints no verdict.
-- It writes no file but OUT, and only ever the writer's output for a FILE that's safe. It only does
-  that by the library's save in an open folder, which follows no link and replaces a file whole.
+- It saves no file but OUT, and only ever the writer's output for a FILE that's safe. It changes
+  files only by the library's save in an open folder, which follows no link and never writes in place.
 
 **In a parsed schema,** the root is a table, no two tables have the same number, and each table's
 fields are packed and share no byte. An added string, list or table is optional, and each default
@@ -220,7 +227,8 @@ These are only tested:
   generated schemas are compared with a model.
 - The options' names and defaults, that a bad one exits with 2, and that the help is printed.
 - Telling whether SCHEMA and FILE are the same, and which OUT is refused, and when.
-- That no other file changes, whenever a link appears at OUT or among its folders.
+- That no other file changes, whenever a link appears at OUT or among its folders, and that an input
+  is never removed as a temporary file.
 - That OUT is replaced whole or not at all, even if the power fails.
 - How long a large or hostile file takes, and that an endless stream is rejected promptly.
 

@@ -1,5 +1,6 @@
 // Decides whether OUT may be written, and writes it so that no other file is harmed.
 import file_details
+import file_trees
 import io
 import system
 import unix { FileInfo }
@@ -10,6 +11,7 @@ pub table Refusal | message: LogLine {
   an_input        | "--out is one of the inputs"
   standard_output | "--out is standard output"
   not_ordinary    | "--out has to be an ordinary file or /dev/null"
+  removable_input | "an input is named like the temporary files that writing --out may remove"
 }
 
 // Refuses what's at OUT now, so that FILE needn't be read in vain.
@@ -20,6 +22,7 @@ pub fn check(out: Path, inputs: Inputs) {
   }
 
   if is_unfit(out) { fail Refusal.not_ordinary }
+  if not is_null_device(out) and could_lose_an_input(inputs) { fail Refusal.removable_input }
 }
 
 // Whatever `check` saw may have changed. So this looks again, in the very folder that it then saves
@@ -31,6 +34,7 @@ pub fn save(out: Path, contents: [u8], inputs: Inputs) {
   }
 
   if is_null_device(out) { return }
+  if could_lose_an_input(inputs) { fail Refusal.removable_input }
   file_details.with_parent(out, (folder, name) => {
     claim before io.Folder.save(place, saved_name, saved, _, _) {
       place.name == folder.name and saved_name == name and saved == contents
@@ -62,6 +66,21 @@ fn refuse_if_in_use(out: Path, inputs: Inputs) {
 fn is_an_input(found: io.Stat, inputs: Inputs) -> Bool {
   (io.stat(inputs.schema) is some(schema) and schema.is_same_file(found))
     or (io.stat(inputs.file) is some(file) and file.is_same_file(found))
+}
+
+// A save removes a file that has the name of its temporary one, as a killed run's leftovers do.
+fn could_lose_an_input(inputs: Inputs) -> Bool {
+  has_temporary_name(inputs.schema) or has_temporary_name(inputs.file)
+}
+
+fn has_temporary_name(input: Path) -> Bool {
+  // A pipe has no real path, and a file may be readable though a folder above it is out of reach.
+  path = io.real_path(input) catch io.Error { reason: :missing | :not_folder | :denied, .. } {
+    input.display()
+  }
+
+  name = last_name(path)
+  file_trees.is_unfinished(name) and name.ends_with(".saving~")
 }
 
 // It's neither /dev/null itself, nor a place for an ordinary file.

@@ -126,10 +126,13 @@ spec fn is_all_that_was_printed(line: Str) -> Bool { io.printed() == line.bytes 
 spec fn was_in_trouble() -> Bool {
   io.is_same_file returned true
     or destination.is_unfit returned true
+    or destination.has_temporary_name returned true
     or schema_parser.parse failed _
     or writer.in_standard_order returned none
     or io.is_same_file failed _
     or destination.is_unfit failed _
+    or destination.is_null_device failed _
+    or io.real_path failed _
     or io.read_text failed _
     or io.reader_or_stdin failed _
     or io.Reader.read_all failed _
