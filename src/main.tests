@@ -401,6 +401,14 @@ test "a bad default exits with 2" with scenarios {
   })
 }
 
+test "a comment that hides a line is a bad schema, with --compare too" with scenarios {
+  with_tool(() => {
+    write_job("+a: u8 # c{each("\r", "\u{2028}")}+b: u8 = 7\n", [])
+    expect run_command(each("jobs job", "--compare nodes jobs", "--compare jobs nodes"))
+      == trouble("jobs:1:27: a comment can't hold a line break other than LF or CR LF")
+  })
+}
+
 test "an output that would pass 4 GiB isn't written, and gives no verdict" with scenarios {
   with_tool(() => {
     fields = List.filled_by(1 << 14, i => "+f{i}: u64").join(" ")

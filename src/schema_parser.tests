@@ -140,3 +140,13 @@ test "no other field can have a default" {
   expect error_in_fields("+a: u8, b: u8 = 3") == "{misplaced}, and can't have a default without one"
   expect error_in_fields("+a: u8, b{each("", ": [u8", ": u8?")}") == misplaced
 }
+
+const broken_comment = "a comment can't hold a line break other than LF or CR LF"
+
+test "a lone carriage return in a comment doesn't hide a field" {
+  expect error_in_fields("+a: u8 # c\r+b: u8 = 7\n") == "1:25: {broken_comment}"
+  expect parse("table A = 1 \{ # jobs\r\n+a: u8 = 1,\r+b: u8 = 7, # last\r\n}\r\nroot A # end")
+      .root_table().fields
+      .map(field => field.default)
+    == [1, 7]
+}
