@@ -150,3 +150,48 @@ test "a lone carriage return in a comment doesn't hide a field" {
       .map(field => field.default)
     == [1, 7]
 }
+
+table Piece | spelling: Str | ends_a_line: Bool {
+  field     | ""            | false
+  hash      | "#"           | false
+  lf        | "\n"          | true
+  cr        | "\r"          | true
+  vt        | "\u{b}"       | true
+  ff        | "\u{c}"       | true
+  next_line | "\u{85}"      | true
+  line      | "\u{2028}"    | true
+  paragraph | "\u{2029}"    | true
+}
+
+test "a schema has the fields that an editor shows, or is refused" (pieces: List<Piece>) {
+  var text = "root A table A = 1 \{", shown = List<Text>()
+  var is_in_comment = false, has_bad_comment = false, has_stray_break = false
+  for at, piece in pieces {
+    text.add(if piece is :field { " f{at}: u8 " } else { piece.spelling })
+    if piece is :field and not is_in_comment { shown.push("f{at}") }
+    if piece is :hash { is_in_comment = true }
+    if piece.ends_a_line {
+      is_usual = piece is :lf or (piece is :cr and pieces.get(at + 1) is some(:lf))
+      if is_in_comment and not is_usual { has_bad_comment = true }
+      if piece is not :lf | :cr { has_stray_break = true }
+      is_in_comment = false
+    }
+  }
+
+  schema = parse("{text} \n}") catch e {
+    expect if has_bad_comment { e.message == broken_comment } else { has_stray_break }
+    expect has_bad_comment or not e.message.contains("comment")
+    return
+  }
+
+  expect not has_bad_comment and schema.root_table().fields.map(field => field.name) == shown
+}
+
+test "a schema's last comment may hold any character but an unusual line break" {
+  for code in 0..=0x10ffff {
+    character = Char.of(u32(code)) else continue
+    is_refused = code is 0xb | 0xc | 0xd | 0x85 | 0x2028 | 0x2029
+    expect error_in("table A = 1 \{} root A #{character}")
+      == if is_refused { "1:24: {broken_comment}" } else { "no error" }
+  }
+}
