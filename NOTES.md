@@ -41,6 +41,7 @@ README.md defines them.
 15. A run never writes through a link at OUT, and never changes or removes the file that SCHEMA or
     FILE names.
 16. OUT is replaced whole or not at all.
+17. No line break in a schema hides a field from the checker.
 
 ## Other rules
 The owner has decided these:
@@ -74,6 +75,7 @@ These are our own choices:
 - A missing folder above OUT is only noticed once FILE has been accepted.
 - A bad schema exits with 2 even if FILE is larger than `--max-file-size`, since it's read first.
 - A schema is UTF-8 with no byte-order mark.
+- A bad line break in a comment is reported ahead of any other mistake in the schema.
 - A default may have leading zeros, and `-0` is 0, even for an unsigned type. `= 0` or `= false`
   means the same as no default, but is refused wherever any other default would be.
 - A table's length is checked before its bools. One that's too short for the fields that have no `+`

@@ -76,6 +76,10 @@ ignored.
 A type is a scalar, `string`, a table's name, or `[T]` for a list of T. Declarations may come in any
 order, and commas between fields are optional.
 
+A comment runs from `#` to a line feed, a carriage return and line feed together, or the end of the
+schema. One that holds any other line break makes the schema bad: a lone carriage return, a vertical
+tab, a form feed, U+0085, U+2028 or U+2029.
+
 | Scalar | bool | u8 | i8 | u16 | i16 | u32 | i32 | u64 | i64 | f32 | f64 |
 |-|-|-|-|-|-|-|-|-|-|-|-|
 | Code | 1 | 2 | 3 | 4 | 5 | 6 | 7 | 8 | 9 | 10 | 11 |
@@ -218,8 +222,8 @@ These are only tested:
 - That a valid schema is parsed into the types, `+` marks and defaults that its text gives, and that
   the scalars have the codes and sizes above. Files of generated schemas are compared with a model
   that really unpacks them.
-- That a bad schema is refused, and with what message. That includes a bad default, and a field with
-  no `+` after an added one.
+- That a bad schema is refused, and with what message. That includes a bad default, a field with no
+  `+` after an added one, and a line break in a comment that would hide a field.
 - That the verdict's line says what the checker found: its words, its numbers and the names in a
   path. The count of objects is only tested too.
 - Which problem is named, if one object has several. Neither that nor the words depend on a default.

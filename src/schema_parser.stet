@@ -66,6 +66,7 @@ spec fn Parser.has_only_mentioned_since(self, earlier: Parser) -> Bool {
 }
 
 pub fn parse(text: Str) -> Schema fails scan.ParseError {
+  check_comments(text)
   var parser = Parser { input: scan.new(text, scan.Comments { line: "#" }) }
   var root: ShapeId? = none
   while parser.input.skip_to_token() is not none {
@@ -91,6 +92,20 @@ pub fn parse(text: Str) -> Schema fails scan.ParseError {
     parser.shapes.map(shape => shape else never),
     root else fail parser.input.error("expected a line such as `root Folder`"),
   )
+}
+
+// The scanner only ends a comment at LF, so any other line break would hide the line after it.
+fn check_comments(text: Str) {
+  var input = scan.new(text)
+  _ = input.eat_until('#')
+  while input.eat("#") {
+    _ = input.eat_chars_while(c => not is_line_break(c))
+    if not (input.is_at_end() or input.eat("\n") or input.eat("\r\n")) {
+      fail input.error("a comment can't hold a line break other than LF or CR LF")
+    }
+
+    _ = input.eat_until('#')
+  }
 }
 
 fn Parser.read_root(edit self) -> ShapeId {
@@ -263,6 +278,10 @@ fn Parser.add_shape(edit self, take shape: Shape?) -> ShapeId {
   id = u32.of(@shapes.size) else fail @input.error("the schema has too many types")
   @shapes.push(shape)
   id
+}
+
+fn is_line_break(c: Char) -> Bool {
+  c is '\n' | '\r' | '\u{b}' | '\u{c}' | '\u{85}' | '\u{2028}' | '\u{2029}'
 }
 
 fn is_built_in(name: Str) -> Bool { name == "string" or Scalar.from_name(name) is not none }
