@@ -195,3 +195,17 @@ test "a schema's last comment may hold any character but an unusual line break" 
       == if is_refused { "1:24: {broken_comment}" } else { "no error" }
   }
 }
+
+const long_default = "a default is a single value, so expected a field or `}` here"
+
+test "a default that goes on after its value is reported as a bad default" {
+  for (value, column) in [
+    ("1,000", 30),
+    ("1 000", 30),
+    ("60 * 60", 31),
+    ("1+2", 29),
+    ("10 s", 31),
+  ] {
+    expect error_in_fields("+wait: u32 = {value}") == "1:{column}: {long_default}"
+  }
+}
