@@ -209,3 +209,28 @@ test "a default that goes on after its value is reported as a bad default" {
     expect error_in_fields("+wait: u32 = {value}") == "1:{column}: {long_default}"
   }
 }
+
+table Token | spelling: Str {
+  comma     | ","
+  plus      | "+"
+  word      | "u8"
+  colon     | ":"
+  number    | "2"
+  close     | "}"
+  star      | "*"
+}
+
+test "whatever follows a default is blamed on it, unless it can follow a field" (
+  rest: List<Token>,
+) {
+  gap = each(" ", " # a comment\n")
+  (type, default) = each(("u8", "= 1"), ("bool", "= true"))
+  (start, ending) = ("root A table A = 1 \{ +a: {type} ", rest.map(token => gap + token.spelling))
+  error = error_in(start + default + ending.join(""))
+  next = if rest.first() is some(:comma) { rest[1..] } else { rest[..] }
+  if next is [] | [:close, ..] | [:plus, :word, ..] | [:word, :colon, ..] {
+    expect error == error_in(start + " ".repeat(default.size) + ending.join(""))
+  } else {
+    expect error.ends_with(long_default)
+  }
+}
