@@ -99,6 +99,7 @@ their defaults. Whatever follows the body is no part of it.
 An added bool or whole number may have `=` and a default after its type, and no other field may. A
 bool's is `true` or `false`. A number's is any value that its type holds, in decimal digits, with a
 `-` directly in front if it's negative. If none is given, the default is 0, false or absent.
+It's a single value, so `1,000`, `60 * 60` and `10 s` are bad defaults.
 
 `-o` writes a missing field as its default, and a stored one as it is, even if it's zero. A default
 doesn't change a field's type or size, or the verdict on any file.

@@ -163,6 +163,9 @@ fn Parser.read_table(edit self) {
     fields.push(Declaration { name: field_name, slot, default })
     if not is_added { original_count += 1 }
     _ = @input.eat_token(",")
+    if has_default and @input.skip_to_token() is not none and not can_follow_a_field(@input) {
+      fail @input.error("a default is a single value, so expected a field or `}` here")
+    }
   }
 
   @shapes[shape] = :table(Table(name, number, fields, original_count))
@@ -250,7 +253,7 @@ fn Parser.read_link_to(edit self, shape: ShapeId) -> Slot {
 // Returns the name, and where it starts.
 fn Parser.read_name(edit self) -> (Text, Size) {
   (word, start) = @read_word()
-  if word.is_empty() or word[0].is_digit() { fail @input.error_at(start, "expected a name") }
+  if not is_name(word) { fail @input.error_at(start, "expected a name") }
   (word, start)
 }
 
@@ -279,6 +282,16 @@ fn Parser.add_shape(edit self, take shape: Shape?) -> ShapeId {
   @shapes.push(shape)
   id
 }
+
+// Whether the end of the table or the start of a field comes next.
+fn can_follow_a_field(input: scan.Scanner) -> Bool {
+  var ahead = copy input
+  if ahead.eat_token("}") { return true }
+  is_added = ahead.eat_token("+")
+  is_name(ahead.eat_word(name_bytes)) and (is_added or ahead.eat_token(":"))
+}
+
+fn is_name(word: Str) -> Bool { not word.is_empty() and not word[0].is_digit() }
 
 fn is_line_break(c: Char) -> Bool {
   c is '\n' | '\r' | '\u{b}' | '\u{c}' | '\u{85}' | '\u{2028}' | '\u{2029}'
