@@ -1,9 +1,6 @@
 # Notes
 
 ## Open questions about the spec
-- Should `--compare` allow a changed default? The ticket for defaults doesn't say. A file that leaves
-  the field out would get another value, which rule 12 forbids, so it's `default changed` and exits
-  with 1. That includes going from `+retries: u8` to `+retries: u8 = 3`.
 - Should `-o` refuse a file on standard input whose name can't be found? If it was opened by a name
   that has since been removed, and a hard link to it has the name of OUT's temporary file, that link
   is removed unnoticed. Refusing would also stop harmless runs, such as one in a sandbox that can't
@@ -55,6 +52,9 @@ The owner has decided these:
 - With a pipe for FILE, OUT may be an existing file. Nothing says where a pipe's bytes came from, so
   `cat in | obuf SCHEMA - -o in` replaces `in` with its standard form.
 - There's no option for memory. A service bounds it with `--max-file-size` and `--max-size`.
+- A changed default is incompatible, even from none to `= 3`.
+- `compatible` doesn't cover `--max-size`.
+- If the verdict can't be printed, the exit code is 2, though OUT may already have been written.
 
 These are our own choices:
 - A file with several problems is rejected for the first one that's met, going depth first through
@@ -84,4 +84,3 @@ These are our own choices:
 - `--max-size` stops at 2^63 - 1, so a file that a compatible NEW expands past that is rejected.
 - OLD and NEW may be the same file. Like SCHEMA, neither can be `-`. OLD is read first.
 - If an option is given twice, the last one counts.
-- If the verdict can't be printed, the exit code is 2, though OUT may already have been written.
