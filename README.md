@@ -200,11 +200,12 @@ Without `--compare`, once its options have been read:
   and then it saves nothing.
 - If it exits with 0 or 1, all that it prints on standard output is the verdict from that check.
 - Otherwise it exits with 2, and only if it found two paths to be the same file, OUT or the schema
-  is refused, OUT would pass 4 GiB, or a read or a write failed. If it's the verdict that couldn't be
-  printed, OUT may already have been saved.
+  is refused, OUT would pass 4 GiB, or a read or a write failed. If it's the verdict that couldn't
+  be printed, OUT may already have been saved.
 - If OUT would pass 4 GiB, it exits with 2, saves nothing and prints no verdict.
 - It saves no file but OUT, and only ever the writer's output for a FILE that's safe. It changes
-  files only by the library's save in an open folder, which follows no link and never writes in place.
+  files only by the library's save in an open folder, which follows no link, never writes in place,
+  and may remove a temporary file.
 
 **In a parsed schema,** the root is a table, no two tables have the same number, and each table's
 fields are packed and share no byte. An added string, list or table is optional, and each default
@@ -231,7 +232,8 @@ These are only tested:
 - Which lines `--compare` prints for incompatible schemas, and their order. Random edits of
   generated schemas are compared with a model.
 - The options' names and defaults, that a bad one exits with 2, and that the help is printed.
-- Telling whether SCHEMA and FILE are the same, and which OUT is refused, and when.
+- Telling whether SCHEMA and FILE are the same, whether OUT is `/dev/null`, and which OUT is
+  refused, and when.
 - That no other file changes, whenever a link appears at OUT or among its folders, and that an input
   is never removed as a temporary file.
 - That OUT is replaced whole or not at all, even if the power fails.
