@@ -5,7 +5,7 @@ import server/scenarios {
   CommandResult, check_all_or_nothing, main_host, read_file, read_file_bytes, run_command,
   start_command, write_file,
 }
-import ./builder { Builder, words }
+import ./builder { Builder, doubling_pairs, pair_schema, words }
 
 const folders: [u8] = embed "../samples/folders.schema"
 const shared_file: [u8] = embed "../samples/shared.obuf"
@@ -64,6 +64,35 @@ test "a rejected file exits with 1" with scenarios {
     expect run_command("schema -") == rejected("Folder: the file is too short to have a header")
     expect run_command("schema cycle") == rejected(
       "Folder.folders[0]: the object at byte 29 contains itself, since it's also Folder"
+    )
+  })
+}
+
+test "objects that overlap are rejected, and so is a list that's claimed as the wrong type"
+    with scenarios {
+  with_tool(() => {
+    var nested = Builder {}
+    outer = nested.string(concat(["S", [0, 0, 0, 1, 0, 0, 0], "x"]))
+    write_file("strings", `table A = 1 { a: string, b: string } root A`)
+    expect run_command("strings -", input: nested.with_root(nested.table(1, [outer, outer + 8])))
+      == rejected("A.b: the object at byte 16 overlaps the one at byte 8")
+
+    var disguised = Builder {}
+    list = disguised.list([disguised.table(2, [])])
+    write_file("lists", `table A = 1 { a: [B], b: [C] } table B = 2 {} table C = 3 {} root A`)
+    expect run_command("lists -", input: disguised.with_root(disguised.table(1, [list, list])))
+      == rejected("A.b[0]: expected table C at byte 8, but found table B")
+  })
+}
+
+test "a file that shares at every level is accepted at exactly its limits" with scenarios {
+  with_tool(() => {
+    write_file("pairs", pair_schema)
+    write_file("doubling", doubling_pairs(8))
+    expect run_command("pairs doubling --max-size 4088 --max-depth 8 -o /dev/null")
+      == CommandResult { stdout: "accepted: depth 8, expanded size 4088 bytes, 8 objects\n" }
+    expect run_command("pairs doubling --max-depth 7") == rejected(
+      "Pair{".left".repeat(7)}: the object at byte 8 takes the depth past the limit of 7"
     )
   })
 }
@@ -313,6 +342,29 @@ test "an input isn't mistaken for a temporary file of OUT's, and removed" with s
   })
 }
 
+test "of several reasons to refuse a run, the first one wins" with scenarios {
+  with_tool(() => {
+    temporary = ".out.19f79b1921bbcfff.saving~"
+    write_file(temporary, shared_file)
+    write_file("typo", "root Job\n")
+    make_link("shared", at: "link")
+    make_link("loop", at: "loop")
+    for (arguments, message) in [
+      ("shared shared -o link", "SCHEMA and FILE are the same file or stream"),
+      ("{temporary} shared -o link", "--out is one of the inputs"),
+      ("{temporary} nodes -o link", not_ordinary),
+      ("{temporary} nodes -o loop", not_ordinary),
+      ("loop shared -o link", not_ordinary),
+      ("{temporary} loop -o out", removable_input),
+      ("typo {temporary} -o out", removable_input),
+      ("typo shared -o .", not_ordinary),
+      ("typo missing -o no/out", "typo:1:6: there is no type called Job"),
+    ] {
+      expect run_command(arguments) == trouble(message)
+    }
+  })
+}
+
 const grown_folders = """
   table Folder = 1 \{ files: [File], +quota: u64 }
   table File = 2 \{ name: string, +is_hidden: bool, +owner: string? }
@@ -398,6 +450,10 @@ test "a bad default exits with 2" with scenarios {
     write_job("retries: u8 = 3", [1])
     expect run_command("jobs job")
       == trouble("jobs:1:17: retries has no +, so it can't have a default")
+    write_job("+a: u8, b: u8 = 3", [])
+    expect run_command("jobs job") == trouble(
+      "jobs:1:25: b follows an added field, so it needs a + too, and can't have a default without one"
+    )
   })
 }
 
@@ -406,6 +462,14 @@ test "a comment that hides a line is a bad schema, with --compare too" with scen
     write_job("+a: u8 # c{each("\r", "\u{2028}")}+b: u8 = 7\n", [])
     expect run_command(each("jobs job", "--compare nodes jobs", "--compare jobs nodes"))
       == trouble("jobs:1:27: a comment can't hold a line break other than LF or CR LF")
+  })
+}
+
+test "a comment that hides a line is reported ahead of an earlier mistake" with scenarios {
+  with_tool(() => {
+    write_file("jobs", "table Job = 1 \{ +a: u8 = 256 }\nroot Job # c\rd\n")
+    expect run_command("jobs shared")
+      == trouble("jobs:2:13: a comment can't hold a line break other than LF or CR LF")
   })
 }
 
@@ -504,6 +568,15 @@ test "adding a field with a default is compatible, but changing that default isn
     write_file("newer", new.replace("= 3", "= 5"))
     expect run_command("--compare old new") == CommandResult { stdout: "compatible\n" }
     expect run_command("--compare new newer")
+      == CommandResult { exit_code: 1, stdout: "incompatible: Job.retries: default changed\n" }
+  })
+}
+
+test "giving a default to an added field that had none is incompatible" with scenarios {
+  with_tool(() => {
+    write_file("old", `table Job = 1 { +retries: u8 } root Job`)
+    write_file("new", `table Job = 1 { +retries: u8 = 3 } root Job`)
+    expect run_command("--compare old new")
       == CommandResult { exit_code: 1, stdout: "incompatible: Job.retries: default changed\n" }
   })
 }
