@@ -4,15 +4,9 @@ import file_trees
 import io
 import system
 import unix { FileInfo }
+import ./trouble { Trouble }
 
 pub data Inputs { schema: Path, file: Path }
-
-pub table Refusal | message: LogLine {
-  an_input        | "--out is one of the inputs"
-  standard_output | "--out is standard output"
-  not_ordinary    | "--out has to be an ordinary file or /dev/null"
-  removable_input | "an input is named like the temporary files that writing --out may remove"
-}
 
 // Refuses what's at OUT now, so that FILE needn't be read in vain.
 pub fn check(out: Path, inputs: Inputs) {
@@ -21,8 +15,8 @@ pub fn check(out: Path, inputs: Inputs) {
     if not is_unfit(out) { fail e }
   }
 
-  if is_unfit(out) { fail Refusal.not_ordinary }
-  if not is_null_device(out) and could_lose_an_input(inputs) { fail Refusal.removable_input }
+  if is_unfit(out) { fail Trouble.out_is_not_ordinary }
+  if not is_null_device(out) and could_lose_an_input(inputs) { fail Trouble.removable_input }
 }
 
 // Whatever `check` saw may have changed. So this looks again, in the very folder that it then saves
@@ -34,32 +28,32 @@ pub fn save(out: Path, contents: [u8], inputs: Inputs) {
   }
 
   if is_null_device(out) { return }
-  if could_lose_an_input(inputs) { fail Refusal.removable_input }
+  if could_lose_an_input(inputs) { fail Trouble.removable_input }
   file_details.with_parent(out, (folder, name) => {
     claim before io.Folder.save(place, saved_name, saved, _, _) {
       place.name == folder.name and saved_name == name and saved == contents
     }
 
     if folder.stat(name) is some(found) {
-      if found.kind is not :file { fail Refusal.not_ordinary }
-      if is_an_input(found, inputs) { fail Refusal.an_input }
+      if found.kind is not :file { fail Trouble.out_is_not_ordinary }
+      if is_an_input(found, inputs) { fail Trouble.out_is_an_input }
     }
 
     folder.save(name, contents)
   }) catch io.Error(e) {
-    if e.reason is :link or is_unfit(out) { fail Refusal.not_ordinary }
+    if e.reason is :link or is_unfit(out) { fail Trouble.out_is_not_ordinary }
     fail e
   }
 }
 
 fn refuse_if_in_use(out: Path, inputs: Inputs) {
   if io.is_same_file(out, inputs.schema) or io.is_same_file(out, inputs.file) {
-    fail Refusal.an_input
+    fail Trouble.out_is_an_input
   }
 
   // The file and the verdict can't go to one place, unless both are thrown away.
   if io.is_same_file(out, "/dev/stdout") and not io.is_same_file(out, "/dev/null") {
-    fail Refusal.standard_output
+    fail Trouble.out_is_standard_output
   }
 }
 

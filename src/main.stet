@@ -20,6 +20,7 @@ import ./rejections
 import ./safety
 import ./schema { Schema }
 import ./schema_parser
+import ./trouble { Trouble }
 import ./writer
 
 must not panic
@@ -65,14 +66,9 @@ claim before destination.save(path, contents, _) {
 claim never uses files except [files.read, file_details.with_parent, io.Folder.save]
 claim never uses files except [files.read, destination.save]
 
-// A failure that isn't the untrusted file's fault.
-type Trouble { message: Text }
-
 fn read_schema(source: cli.File) -> Schema {
   text = io.read_text(source.path())
-  schema_parser.parse(text) catch e {
-    fail Trouble { message: "{source.text()}:{e.line}:{e.column}: {e.message}" }
-  }
+  schema_parser.parse(text) catch e { fail Trouble.bad_schema(source.text(), e) }
 }
 
 fn read_untrusted(source: cli.FileOrDash, max_file_size: Amount?) -> List<u8> {
@@ -89,9 +85,7 @@ fn check_file(options: Options, schema: Schema) -> Text {
   limits = Limits { max_size: options.max_size, max_depth: options.max_depth else Int.max_value() }
   accepted = checker.check(schema, file, limits)
   if options.out is some(out) {
-    contents = writer.in_standard_order(accepted)
-      else fail Trouble { message: "OUT would be larger than the 4 GiB that the format allows" }
-
+    contents = writer.in_standard_order(accepted) else fail Trouble.out_past_format_limit
     destination.save(out.path(), contents, inputs_in(options))
   }
 
@@ -126,9 +120,7 @@ fn run(options: Options) -> u8 {
     fail e
   }
 
-  if are_the_same {
-    fail Trouble { message: "SCHEMA and FILE are the same file or stream" }
-  }
+  if are_the_same { fail Trouble.same_inputs }
 
   check_out(options)
   schema = read_schema(options.schema)
@@ -153,11 +145,9 @@ fn compare(options: Options) -> u8 {
   claim if fails { was_compare_misused(options) or was_in_trouble() }
 
   arguments = Env.args()
-  if arguments.size != 3 or arguments[0] != "--compare" {
-    fail Trouble { message: "--compare has to come first, followed by just OLD and NEW" }
-  }
+  if arguments.size != 3 or arguments[0] != "--compare" { fail Trouble.misplaced_compare }
 
-  newer_source = options.file.file() else fail Trouble { message: "NEW can't be -" }
+  newer_source = options.file.file() else fail Trouble.new_is_a_dash
   older = read_schema(options.schema)
   newer = read_schema(newer_source)
   breakages = comparer.breakages(older, newer)
@@ -207,8 +197,7 @@ fn main() -> u8 {
   (if options.compare { compare(options) } else { run(options) }) catch e {
     match e {
       Trouble(trouble) =>
-        io.report(no_verdict_code, "obuf: {system.unquoted_line(trouble.message)}")
-      destination.Refusal(refusal) => io.report(no_verdict_code, "obuf: {refusal.message}")
+        io.report(no_verdict_code, "obuf: {system.unquoted_line(trouble.message())}")
       io.Error(failure) => io.report(no_verdict_code, "obuf: {failure}")
     }
   }
