@@ -1,12 +1,10 @@
 // Decides whether OUT may be written, and writes it so that no other file is harmed.
 import file_details
-import file_trees
 import io
 import system
 import unix { FileInfo }
+import ./inputs { Inputs, last_name }
 import ./trouble { Trouble }
-
-pub data Inputs { schema: Path, file: Path }
 
 // Refuses what's at OUT now, so that FILE needn't be read in vain.
 pub fn check(out: Path, inputs: Inputs) {
@@ -16,7 +14,7 @@ pub fn check(out: Path, inputs: Inputs) {
   }
 
   if is_unfit(out) { fail Trouble.out_is_not_ordinary }
-  if not is_null_device(out) and could_lose_an_input(inputs) { fail Trouble.removable_input }
+  if not is_null_device(out) and inputs.could_be_removed() { fail Trouble.removable_input }
 }
 
 // Whatever `check` saw may have changed. So this looks again, in the very folder that it then saves
@@ -28,7 +26,7 @@ pub fn save(out: Path, contents: [u8], inputs: Inputs) {
   }
 
   if is_null_device(out) { return }
-  if could_lose_an_input(inputs) { fail Trouble.removable_input }
+  if inputs.could_be_removed() { fail Trouble.removable_input }
   file_details.with_parent(out, (folder, name) => {
     claim before io.Folder.save(place, saved_name, saved, _, _) {
       place.name == folder.name and saved_name == name and saved == contents
@@ -36,7 +34,7 @@ pub fn save(out: Path, contents: [u8], inputs: Inputs) {
 
     if folder.stat(name) is some(found) {
       if found.kind is not :file { fail Trouble.out_is_not_ordinary }
-      if is_an_input(found, inputs) { fail Trouble.out_is_an_input }
+      if inputs.include(found) { fail Trouble.out_is_an_input }
     }
 
     folder.save(name, contents)
@@ -47,34 +45,12 @@ pub fn save(out: Path, contents: [u8], inputs: Inputs) {
 }
 
 fn refuse_if_in_use(out: Path, inputs: Inputs) {
-  if io.is_same_file(out, inputs.schema) or io.is_same_file(out, inputs.file) {
-    fail Trouble.out_is_an_input
-  }
+  if io.stat(out) is some(found) and inputs.include(found) { fail Trouble.out_is_an_input }
 
   // The file and the verdict can't go to one place, unless both are thrown away.
   if io.is_same_file(out, "/dev/stdout") and not io.is_same_file(out, "/dev/null") {
     fail Trouble.out_is_standard_output
   }
-}
-
-fn is_an_input(found: io.Stat, inputs: Inputs) -> Bool {
-  (io.stat(inputs.schema) is some(schema) and schema.is_same_file(found))
-    or (io.stat(inputs.file) is some(file) and file.is_same_file(found))
-}
-
-// A save removes a file that has the name of its temporary one, as a killed run's leftovers do.
-fn could_lose_an_input(inputs: Inputs) -> Bool {
-  has_temporary_name(inputs.schema) or has_temporary_name(inputs.file)
-}
-
-fn has_temporary_name(input: Path) -> Bool {
-  // A pipe has no real path, and a file may be readable though a folder above it is out of reach.
-  path = io.real_path(input) catch io.Error { reason: :missing | :not_folder | :denied, .. } {
-    input.display()
-  }
-
-  name = last_name(path)
-  file_trees.is_unfinished(name) and name.ends_with(".saving~")
 }
 
 // It's neither /dev/null itself, nor a place for an ordinary file.
@@ -105,5 +81,3 @@ fn is_in_system_folder(out: Path) -> Bool {
 fn is_system_path(path: Str) -> Bool {
   path.starts_with("/sys/") or (path.starts_with("/dev/") and not path.starts_with("/dev/shm/"))
 }
-
-fn last_name(path: Str) -> Str { path.cut_last('/').1 else path }

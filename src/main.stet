@@ -15,6 +15,7 @@ import ./compatibility
 import ./copies
 import ./destination
 import ./explain
+import ./inputs { Inputs }
 import ./objects
 import ./rejections
 import ./safety
@@ -92,22 +93,9 @@ fn check_file(options: Options, schema: Schema) -> Text {
   explain.acceptance(accepted)
 }
 
-// `io.open_stdin` would miss a file that's open for writing too, or that has been partly read.
-fn untrusted_path(options: Options) -> Path { options.file.path() else "/dev/stdin" }
-
-fn inputs_in(options: Options) -> destination.Inputs {
-  destination.Inputs { schema: options.schema.path(), file: untrusted_path(options) }
-}
-
-// /dev/tty is a file of its own, which stands for the user's terminal.
-fn is_terminal_on_stdin(path: Path) -> Bool {
-  Terminal.is_terminal(:input)
-    and (io.is_same_file(path, "/dev/stdin") or io.is_same_file(path, "/dev/tty"))
-}
-
-fn are_inputs_the_same(options: Options) -> Bool {
-  (schema, file) = (options.schema.path(), untrusted_path(options))
-  io.is_same_file(schema, file) or (is_terminal_on_stdin(schema) and is_terminal_on_stdin(file))
+fn inputs_in(options: Options) -> Inputs {
+  // `io.open_stdin` would miss a file that's open for writing too, or that has been partly read.
+  Inputs { schema: options.schema.path(), file: options.file.path() else "/dev/stdin" }
 }
 
 fn check_out(options: Options) {
@@ -115,7 +103,7 @@ fn check_out(options: Options) {
 }
 
 fn run(options: Options) -> u8 {
-  are_the_same = are_inputs_the_same(options) catch e {
+  are_the_same = inputs_in(options).are_the_same() catch e {
     check_out(options)  // A link from OUT to / makes Stet deny access to /dev/stdin.
     fail e
   }

@@ -125,11 +125,13 @@ spec fn is_all_that_was_printed(line: Str) -> Bool { io.printed() == line.bytes 
 // something couldn't be read or written.
 spec fn was_in_trouble() -> Bool {
   io.is_same_file returned true
+    or Inputs.include returned true
     or destination.is_unfit returned true
-    or destination.has_temporary_name returned true
+    or inputs.has_temporary_name returned true
     or schema_parser.parse failed _
     or writer.in_standard_order returned none
     or io.is_same_file failed _
+    or io.stat failed _
     or destination.is_unfit failed _
     or destination.is_null_device failed _
     or io.real_path failed _
