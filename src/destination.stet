@@ -6,14 +6,15 @@ import unix { FileInfo }
 import ./inputs { Inputs, last_name }
 import ./trouble { Trouble }
 
-// Refuses what's at OUT now, so that FILE needn't be read in vain.
+// Refuses what's at OUT now, so that FILE needn't be read in vain. The first line that fails wins.
 pub fn check(out: Path, inputs: Inputs) {
-  // This follows a link, which may lead nowhere that can be examined, as in a loop.
-  refuse_if_in_use(out, inputs) catch io.Error(e) {
-    if not is_unfit(out) { fail e }
-  }
-
+  target = target_of(out, inputs)
+  if target is :an_input { fail Trouble.out_is_an_input }
+  if target is :standard_output { fail Trouble.out_is_standard_output }
   if is_unfit(out) { fail Trouble.out_is_not_ordinary }
+
+  // This comes after `is_unfit`, so that a link is refused as one even if it can't be followed.
+  if target is :unknown(failure) { fail failure }
   if not is_null_device(out) and inputs.could_be_removed() { fail Trouble.removable_input }
 }
 
@@ -39,18 +40,27 @@ pub fn save(out: Path, contents: [u8], inputs: Inputs) {
 
     folder.save(name, contents)
   }) catch io.Error(e) {
+    // If OUT became unfit too late for that look, it gets the same words as it would have there.
     if e.reason is :link or is_unfit(out) { fail Trouble.out_is_not_ordinary }
     fail e
   }
 }
 
-fn refuse_if_in_use(out: Path, inputs: Inputs) {
-  if io.stat(out) is some(found) and inputs.include(found) { fail Trouble.out_is_an_input }
+// What OUT leads to, if links are followed. It's unknown if they can't be, as in a loop.
+type Target = an_input | standard_output | unused | unknown(io.Error)
 
-  // The file and the verdict can't go to one place, unless both are thrown away.
-  if io.is_same_file(out, "/dev/stdout") and not io.is_same_file(out, "/dev/null") {
-    fail Trouble.out_is_standard_output
+fn target_of(out: Path, inputs: Inputs) -> Target {
+  {
+    if io.stat(out) is some(found) and inputs.include(found) { return :an_input }
+    if is_standard_output(out) { :standard_output } else { :unused }
+  } catch e {
+    :unknown(e)
   }
+}
+
+// The file and the verdict can't go to one place, unless both are thrown away.
+fn is_standard_output(out: Path) -> Bool {
+  io.is_same_file(out, "/dev/stdout") and not io.is_same_file(out, "/dev/null")
 }
 
 // It's neither /dev/null itself, nor a place for an ordinary file.

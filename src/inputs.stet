@@ -4,8 +4,16 @@ import io
 
 pub data Inputs { schema: Path, file: Path }
 
-pub fn Inputs.are_the_same(self) -> Bool {
-  io.is_same_file(@schema, @file) or (is_terminal_on_stdin(@schema) and is_terminal_on_stdin(@file))
+// Whether SCHEMA and FILE are one file or stream. It's unknown if a path can't be examined.
+pub type Sameness = same | different | unknown(io.Error)
+
+pub fn Inputs.sameness(self) -> Sameness {
+  {
+    if io.is_same_file(@schema, @file) { return :same }
+    if is_terminal_on_stdin(@schema) and is_terminal_on_stdin(@file) { :same } else { :different }
+  } catch e {
+    :unknown(e)
+  }
 }
 
 // /dev/tty is a file of its own, which stands for the user's terminal.

@@ -63,7 +63,10 @@ claim before destination.save(path, contents, _) {
     and is_within_limits(options, schema, contents)
 }
 
-// Files only change by a save in an open folder, which follows no link and never writes in place.
+// Each of these two claims lets off all that its exceptions call, so neither is enough alone. The
+// first says how a file can change: by a save in an open folder, which follows no link and never
+// writes in place. The second says where: in `destination.save`, so the claim above misses no
+// write.
 claim never uses files except [files.read, file_details.with_parent, io.Folder.save]
 claim never uses files except [files.read, destination.save]
 
@@ -98,19 +101,21 @@ fn inputs_in(options: Options) -> Inputs {
   Inputs { schema: options.schema.path(), file: options.file.path() else "/dev/stdin" }
 }
 
-fn check_out(options: Options) {
-  if options.out is some(out) { destination.check(out.path(), inputs_in(options)) }
+// Refuses a run for its paths, before anything is read. The first line that fails wins.
+fn check_paths(options: Options) {
+  claim if fails { was_in_trouble() }
+
+  given = inputs_in(options)
+  sameness = given.sameness()
+  if sameness is :same { fail Trouble.same_inputs }
+  if options.out is some(out) { destination.check(out.path(), given) }
+
+  // This comes last, since a link from OUT to / makes Stet deny access to /dev/stdin.
+  if sameness is :unknown(failure) { fail failure }
 }
 
 fn run(options: Options) -> u8 {
-  are_the_same = inputs_in(options).are_the_same() catch e {
-    check_out(options)  // A link from OUT to / makes Stet deny access to /dev/stdin.
-    fail e
-  }
-
-  if are_the_same { fail Trouble.same_inputs }
-
-  check_out(options)
+  check_paths(options)
   schema = read_schema(options.schema)
   verdict = check_file(options, schema) catch checker.Rejection(rejection) {
     style: explain.PathStyle = if options.full_path { :full } else { :shortened }
