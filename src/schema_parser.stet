@@ -11,7 +11,6 @@ import scan
 import ./schema { Declaration, Link, Scalar, Schema, Shape, ShapeId, Slot, Table, range_of }
 
 const name_bytes = ascii_set_where(c => c is 'a'..='z' | 'A'..='Z' | '0'..='9' | '_')
-const default_ends = ascii_set_where(c => c.is_space() or c is ',' | '+' | '}' | '#')
 const string_shape: ShapeId = 0
 
 // A table may be used before it's declared, so it gets its id where it's first mentioned.
@@ -63,6 +62,19 @@ spec fn Parser.has_only_mentioned_since(self, earlier: Parser) -> Bool {
   earlier.shapes.is_prefix_of(@shapes)
     and identical(@table_numbers, earlier.table_numbers)
     and every id in earlier.shapes.size..@shapes.size { @number_at(id) is none }
+}
+
+// The fields of one table that have been read so far. Those with no + come first.
+data Fields { declared: List<Declaration> = [], names: Set<Text> = Set(), original_count: Size = 0 }
+
+fn Fields.has_an_added_one(self) -> Bool { @original_count < @declared.size }
+
+spec fn Fields.are_valid(self, shape_count: Size) -> Bool {
+  @original_count <= @declared.size and every index, field in @declared {
+    field.slot.links_below(shape_count)
+      and field.slot.can_default_to(field.default)
+      and (index < @original_count or field.slot.can_be_zero())
+  }
 }
 
 pub fn parse(text: Str) -> Schema fails scan.ParseError {
@@ -121,6 +133,24 @@ fn Parser.read_table(edit self) {
     if (old self).is_for_a_table(id) { @is_for_a_table(id) }
   }
 
+  (name, shape, number) = @read_heading()
+  var fields = Fields {}
+  spec at_start = self
+  while not @input.eat_token("}") {
+    invariant @is_consistent() and @has_only_mentioned_since(at_start)
+    invariant fields.are_valid(@shapes.size)
+
+    @read_field(name, edit fields)
+    _ = @input.eat_token(",")
+  }
+
+  @shapes[shape] = :table(Table(name, number, fields.declared, fields.original_count))
+}
+
+// Reads as far as the opening brace, and returns the table's name, shape and number.
+fn Parser.read_heading(edit self) -> (Text, ShapeId, u16) {
+  proved require @is_consistent()
+
   (name, start) = @read_name()
   if is_built_in(name) { fail @input.error_at(start, "{name} is a built-in type") }
   shape = @table_shape(name, start)
@@ -129,72 +159,7 @@ fn Parser.read_table(edit self) {
   @input.expect_token("=")
   number = @read_table_number()
   @input.expect_token("\{")
-  var fields = List<Declaration>(), field_names = Set<Text>(), original_count = 0
-  spec at_start = self
-  while not @input.eat_token("}") {
-    invariant @is_consistent() and @has_only_mentioned_since(at_start)
-    invariant every field in fields { field.slot.links_below(@shapes.size) }
-    invariant every field in fields { field.slot.can_default_to(field.default) }
-
-    is_added = @input.eat_token("+")
-    (field_name, field_start) = @read_name()
-    if not field_names.add(field_name) {
-      fail @input.error_at(field_start, "{name} already has a field called {field_name}")
-    }
-
-    if not is_added and original_count < fields.size {
-      problem = "{field_name} follows an added field, so it needs a + too"
-      ending = if @skip_to_default() { ", and can't have a default without one" } else { "" }
-      fail @input.error_at(field_start, problem + ending)
-    }
-
-    @input.expect_token(":")
-    slot = @read_slot()
-    has_default = @input.eat_token("=")
-    if has_default and not is_added {
-      fail @input.error_at(field_start, "{field_name} has no +, so it can't have a default")
-    }
-
-    default: i128 = if has_default { @read_default(slot) } else { 0 }
-    if is_added and not slot.can_be_zero() {
-      fail @input.error_at(field_start, "{field_name} has a +, so it has to be optional")
-    }
-
-    fields.push(Declaration { name: field_name, slot, default })
-    if not is_added { original_count += 1 }
-    _ = @input.eat_token(",")
-    if has_default and @input.skip_to_token() is not none and not can_follow_a_field(@input) {
-      fail @input.error("a default is a single value, so expected a field or `}` here")
-    }
-  }
-
-  @shapes[shape] = :table(Table(name, number, fields, original_count))
-}
-
-// Skips the type of a field that's being refused, and returns whether a default follows it.
-fn Parser.skip_to_default(edit self) -> Bool {
-  proved require @is_consistent()
-
-  if not @input.eat_token(":") { return false }
-  _ = @read_slot() catch _ { return false }
-  @input.eat_token("=")
-}
-
-// The value runs to the end of the field, so that 1.5 is a bad default, and not 1 and a bad name.
-fn Parser.read_default(edit self, slot: Slot) -> i128 {
-  _ = @input.skip_to_token()
-  start = @input.offset()
-  range = if slot is :scalar(scalar) { range_of(scalar) } else { none }
-  (least, most) =
-    range else fail @input.error_at(start, "only a bool or a whole number can have a default")
-
-  text = @input.eat_until_one_of(default_ends)
-  if slot is :scalar(:bool) {
-    return parse_bool(text) else fail @input.error_at(start, "expected a default of true or false")
-  }
-
-  if parse_whole_number(text) is some(value) and least <= value <= most { return value }
-  fail @input.error_at(start, "expected a default from {least} to {most}")
+  (name, shape, number)
 }
 
 // Two tables with one number could pass for each other.
@@ -208,6 +173,103 @@ fn Parser.read_table_number(edit self) -> u16 {
   }
 
   number
+}
+
+// Reads `+name: type = default`, in which the + and the default are optional. The first line that
+// fails wins.
+fn Parser.read_field(edit self, table_name: Str, edit fields: Fields) {
+  proved require @is_consistent() and fields.are_valid(@shapes.size)
+  claim if succeeds { @is_consistent() and @has_only_mentioned_since(old self) }
+  claim if succeeds { fields.are_valid(@shapes.size) }
+
+  is_added = @input.eat_token("+")
+  (name, start) = @read_name()
+  if not fields.names.add(name) {
+    fail @input.error_at(start, "{table_name} already has a field called {name}")
+  }
+
+  // The words for a missing + depend on what follows the type, so a bad type has to wait.
+  type = @read_type()
+  has_default = type is :valid(_) and @input.eat_token("=")
+  if plus_mistake(is_added, fields.has_an_added_one(), has_default) is some(mistake) {
+    fail @input.error_at(start, "{name} {mistake}")
+  }
+
+  slot = match type {
+    :valid(slot) => slot
+    :invalid(mistake) => fail mistake
+  }
+
+  default: i128 = if has_default { @read_default(slot) } else { 0 }
+  if is_added and not slot.can_be_zero() {
+    fail @input.error_at(start, "{name} has a +, so it has to be optional")
+  }
+
+  fields.declared.push(Declaration { name, slot, default })
+  if not is_added { fields.original_count += 1 }
+}
+
+// A field needs a + if it follows an added one, or has a default.
+table plus_mistake(is_added: Bool, follows_added: Bool, has_default: Bool) -> Str? {
+  true  | _     | _     => none
+  false | false | false => none
+  false | false | true  => "has no +, so it can't have a default"
+  false | true  | false => "follows an added field, so it needs a + too"
+  false | true  | true  =>
+    "follows an added field, so it needs a + too, and can't have a default without one"
+}
+
+type FieldType = valid(Slot) | invalid(scan.ParseError)
+
+// Reads the colon, and the type after it.
+fn Parser.read_type(edit self) -> FieldType {
+  proved require @is_consistent()
+
+  {
+    @input.expect_token(":")
+    FieldType.valid(@read_slot())
+  } catch e {
+    :invalid(e)
+  }
+}
+
+const default_ends = ascii_set_where(c => c.is_space() or c is ',' | '+' | '}' | '#')
+
+// A default runs to a space or a separator, and its field has to end there. So 1.5 and 1,000 are
+// both bad defaults, and not 1 followed by a bad field.
+fn Parser.read_default(edit self, slot: Slot) -> i128 {
+  _ = @input.skip_to_token()
+  start = @input.offset()
+  text = @input.eat_until_one_of(default_ends)
+  value = @default_value(slot, text, start)
+
+  var ahead = copy @input
+  _ = ahead.eat_token(",")
+  if ahead.skip_to_token() is not none and not is_at_field_or_brace(ahead) {
+    fail ahead.error("a default is a single value, so expected a field or `}` here")
+  }
+
+  value
+}
+
+fn is_at_field_or_brace(input: scan.Scanner) -> Bool {
+  var ahead = copy input
+  if ahead.eat_token("}") { return true }
+  is_added = ahead.eat_token("+")
+  is_name(ahead.eat_word(name_bytes)) and (is_added or ahead.eat_token(":"))
+}
+
+fn Parser.default_value(self, slot: Slot, text: Str, start: Size) -> i128 {
+  range = if slot is :scalar(scalar) { range_of(scalar) } else { none }
+  (least, most) =
+    range else fail @input.error_at(start, "only a bool or a whole number can have a default")
+
+  if slot is :scalar(:bool) {
+    return parse_bool(text) else fail @input.error_at(start, "expected a default of true or false")
+  }
+
+  if parse_whole_number(text) is some(value) and least <= value <= most { return value }
+  fail @input.error_at(start, "expected a default from {least} to {most}")
 }
 
 // Reads a type from the inside out, so that deep nesting needs no recursion.
@@ -281,14 +343,6 @@ fn Parser.add_shape(edit self, take shape: Shape?) -> ShapeId {
   id = u32.of(@shapes.size) else fail @input.error("the schema has too many types")
   @shapes.push(shape)
   id
-}
-
-// Whether the end of the table or the start of a field comes next.
-fn can_follow_a_field(input: scan.Scanner) -> Bool {
-  var ahead = copy input
-  if ahead.eat_token("}") { return true }
-  is_added = ahead.eat_token("+")
-  is_name(ahead.eat_word(name_bytes)) and (is_added or ahead.eat_token(":"))
 }
 
 fn is_name(word: Str) -> Bool { not word.is_empty() and not word[0].is_digit() }
