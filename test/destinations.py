@@ -5,14 +5,12 @@ import os
 import pty
 import re
 import socket
-import subprocess
 import tempfile
 from pathlib import Path
 
-SAMPLES = Path(__file__).resolve().parent.parent / "samples"
-COMMAND = [os.environ["PROGRAM"], SAMPLES / "folders.schema"]
-ACCEPTED = (0, b"accepted: depth 4, expanded size 142 bytes, 6 objects\n", b"")
-REFUSED = (2, b"", b"obuf: --out has to be an ordinary file or /dev/null\n")
+from harness import ACCEPTED, FILE, SCHEMA, run, trouble
+
+REFUSED = trouble("--out has to be an ordinary file or /dev/null")
 
 os.mkdir("folder")
 Path("log").write_text("kept")
@@ -36,17 +34,13 @@ descriptors = [
 endless = os.pipe()[0]  # Its writer stays open, so a run that began to read it would never end.
 
 
-def run(file, out):
-    streams = {"stdin": endless, "pass_fds": descriptors, "capture_output": True}
-    try:
-        done = subprocess.run([*COMMAND, file, "-o", out], timeout=20, **streams)
-    except subprocess.TimeoutExpired:
-        return "it waited for FILE"
+def save(file, out):
+    result = run(SCHEMA, file, "-o", out, stdin=endless, pass_fds=descriptors)
 
     # Stet adds a line of its own when it won't look through a link to a folder above.
     if os.path.islink(out) and os.readlink(out) in [".", "..", "/"]:
-        done.stderr = re.sub(rb"(?m)^Limits: denied a read .*\n", b"", done.stderr)
-    return done.returncode, done.stdout, done.stderr
+        return result._replace(stderr=re.sub(r"(?m)^Limits: denied a read .*\n", "", result.stderr))
+    return result
 
 
 def everything():
@@ -68,27 +62,27 @@ others.append("loop")
 
 before = everything()
 for out in others:
-    for file in [SAMPLES / "shared.obuf", "-"]:
-        result = run(file, out)
+    for file in [FILE, "-"]:
+        result = save(file, out)
         assert result == REFUSED and everything() == before, (file, out, result)
 
 for out in ["/dev/null", "/dev/./null", "/dev/shm/../null"]:
-    assert run(SAMPLES / "shared.obuf", out) == ACCEPTED and everything() == before, out
+    assert save(FILE, out) == ACCEPTED and everything() == before, out
 
 # Someone who has the old file open still reads all of it, so it wasn't written in place.
-assert run(SAMPLES / "shared.obuf", "standard") == ACCEPTED
+assert save(FILE, "standard") == ACCEPTED
 standard = Path("standard").read_bytes()
 with tempfile.TemporaryDirectory(dir="/dev/shm") as memory:
     os.symlink(memory, "to_memory")
     for place in [".", "folder", "to_folder", "to_folder/..", memory, "to_memory"]:
         for name in ["new", "null", "n" * 255, os.fsdecode(b"\xff\n")]:
             out = Path(place, name)
-            assert run(SAMPLES / "shared.obuf", out) == ACCEPTED, out
+            assert save(FILE, out) == ACCEPTED, out
             assert out.read_bytes() == standard, out
             out.write_text("old")
             out.chmod(0o640)
             with open(out) as reader:
-                assert run(SAMPLES / "shared.obuf", out) == ACCEPTED, out
+                assert save(FILE, out) == ACCEPTED, out
                 assert reader.read() == "old" and out.read_bytes() == standard, out
             assert out.stat().st_mode & 0o777 == 0o640, out
             out.unlink()

@@ -3,22 +3,13 @@
 # write OUT. An input that has one of those names has to survive, however it's given.
 import ctypes
 import os
-import subprocess
 from pathlib import Path
 
-SAMPLES = Path(__file__).resolve().parent.parent / "samples"
-SCHEMA, FILE = SAMPLES / "folders.schema", SAMPLES / "shared.obuf"
-ACCEPTED = (0, b"accepted: depth 4, expanded size 142 bytes, 6 objects\n", b"")
-MESSAGE = b"obuf: an input is named like the temporary files that writing --out may remove\n"
-REFUSED = (2, b"", MESSAGE)
+from harness import ACCEPTED, FILE, SCHEMA, run, trouble
+
+REFUSED = trouble("an input is named like the temporary files that writing --out may remove")
 IN_CREATE = 0x100
 libc = ctypes.CDLL(None)
-
-
-def run(*arguments, stdin=subprocess.DEVNULL):
-    command = [os.environ["PROGRAM"], *arguments]
-    done = subprocess.run(command, stdin=stdin, capture_output=True, timeout=20)
-    return done.returncode, done.stdout, done.stderr
 
 
 def temporary_name(out):
