@@ -41,6 +41,12 @@ pub fn words(numbers: [u32]) -> List<u8> {
   bytes
 }
 
+// A file with just a root, which is table number 1.
+pub fn file_with_body(body: [u8]) -> List<u8> {
+  var built = Builder {}
+  built.with_root(built.object('T', 1, body))
+}
+
 pub const pair_schema = `table Pair = 1 { left: Pair?, right: Pair? } root Pair`
 
 // Each Pair has the next one as both of its children, so the expanded size doubles at each level.

@@ -1,6 +1,5 @@
 import ./builder { Builder, doubling_pairs, pair_schema, schema_of }
-
-const no_limits = Limits { max_size: Int.max_value(), max_depth: Int.max_value() }
+import ./checking { no_limits }
 
 // Returns the depth and the expanded size, or fails with the slots on the path and the problem.
 fn measure(schema_text: Str, file: [u8], limits: Limits = no_limits) -> (Int, Int) {

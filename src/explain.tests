@@ -1,6 +1,7 @@
 import random { Rng }
-import ./builder { Builder, grown_schema, schema_of, words }
+import ./builder { Builder, file_with_body, grown_schema, schema_of, words }
 import ./checker { Amount, Limits }
+import ./checking { verdict_on }
 
 const folders = """
   table Folder = 1 \{ name: string, files: [File]?, next: Folder? }
@@ -11,10 +12,7 @@ const folders = """
 const roomy = Limits { max_size: 1000, max_depth: 10 }
 
 fn verdict(file: [u8], limits: Limits = roomy) -> Text {
-  schema = schema_of(folders)
-  acceptance(checker.check(schema, file, limits) catch e {
-    return rejection(schema, e, :shortened)
-  })
+  verdict_on(schema_of(folders), file, limits)
 }
 
 // The name is at byte 8, the marks at 17, the File at 27, the list at 40 and the root at 56.
@@ -37,10 +35,7 @@ test "an accepted file" {
 }
 
 test "a count of one is singular" {
-  schema = schema_of(`table A = 1 {} root A`)
-  var built = Builder {}
-  file = built.with_root(built.table(1, []))
-  expect acceptance(checker.check(schema, file, roomy))
+  expect verdict_on(schema_of(`table A = 1 {} root A`), file_with_body([]), roomy)
     == "accepted: depth 1, expanded size 16 bytes, 1 object"
   expect verdict(sample(), Limits { ..roomy, max_size: 1 }).ends_with("past the limit of 1 byte")
 }
@@ -90,8 +85,7 @@ fn verdict_on_length(body_size: Size) -> Text {
   body = concat([words([u32(16 + body_size)]), List.filled(body_size, u8(0))])
   root = built.object('T', 2, body[..body_size])
   _ = built.string("a")
-  (schema, file) = (schema_of(grown_schema), built.with_root(root))
-  acceptance(checker.check(schema, file, roomy) catch e { return rejection(schema, e, :shortened) })
+  verdict_on(schema_of(grown_schema), built.with_root(root), roomy)
 }
 
 test "a table with added fields may only end just before one, or after the last" {
@@ -168,9 +162,7 @@ fn expected_path(steps: [Text], style: PathStyle) -> Text {
 }
 
 fn Trail.verdict(self, style: PathStyle, max_depth: Amount = 9999) -> Text {
-  (schema, file) = (schema_of(turns), @built.with_root(8))
-  limits = Limits { max_size: 1 << 30, max_depth }
-  acceptance(checker.check(schema, file, limits) catch e { return rejection(schema, e, style) })
+  verdict_on(schema_of(turns), @built.with_root(8), Limits { max_size: 1 << 30, max_depth }, style)
 }
 
 test "a path of any length is shortened by the rule, and a bad bool's last step counts" {

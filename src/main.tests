@@ -5,7 +5,7 @@ import server/scenarios {
   CommandResult, check_all_or_nothing, main_host, read_file, read_file_bytes, run_command,
   start_command, write_file,
 }
-import ./builder { Builder, doubling_pairs, pair_schema, words }
+import ./builder { Builder, doubling_pairs, file_with_body, pair_schema, words }
 
 const folders: [u8] = embed "../samples/folders.schema"
 const shared_file: [u8] = embed "../samples/shared.obuf"
@@ -411,9 +411,8 @@ test "the shared sample is still accepted when File gains a field" with scenario
 }
 
 fn write_job(fields: Str, body: [u8]) {
-  var built = Builder {}
   write_file("jobs", "table Job = 1 \{ {fields} }\nroot Job\n")
-  write_file("job", built.with_root(built.object('T', 1, body)))
+  write_file("job", file_with_body(body))
 }
 
 fn accepted_job(size: Int) -> CommandResult {

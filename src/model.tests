@@ -4,8 +4,8 @@ import codec
 import random { Rng }
 import ./builder { Builder, schema_of }
 import ./checker { Limits, Problem, Step }
+import ./checking { no_limits, verdict_on }
 import ./explain
-import ./schema { Schema }
 import ./sketch { Sketch, Type, draw_sketch, one_table }
 import ./writer
 
@@ -180,17 +180,12 @@ fn damage(edit rng: Rng, placed: Placed) -> List<u8> {
   file
 }
 
-fn verdict_on(schema: Schema, file: [u8], limits: Limits) -> Text {
-  explain.acceptance(checker.check(schema, file, limits)) catch rejection {
-    explain.rejection(schema, rejection, :full)
-  }
-}
-
 // Returns the name of the verdict.
 fn expect_agreement(sketch: Sketch, file: [u8], limits: Limits) -> Text {
   schema = schema_of(sketch.source())
   plain_source = sketch.source(has_defaults: false)
-  expect verdict_on(schema, file, limits) == verdict_on(schema_of(plain_source), file, limits)
+  expect verdict_on(schema, file, limits, :full)
+    == verdict_on(schema_of(plain_source), file, limits, :full)
 
   unpacked = unpack(sketch, file)
   is_safe = unpacked is some(it) and it.size <= limits.max_size and it.depth <= limits.max_depth
@@ -237,8 +232,6 @@ fn expect_agreement(sketch: Sketch, file: [u8], limits: Limits) -> Text {
   expect explain.acceptance(checker.check(strict, output, limits)) == explain.acceptance(accepted)
   if accepted.examined.size > accepted.object_count { "accepted_as_two_types" } else { "accepted" }
 }
-
-const no_limits = Limits { max_size: Int.max_value(), max_depth: Int.max_value() }
 
 type Schemas = fixed | drawn | grown
 

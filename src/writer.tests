@@ -1,9 +1,11 @@
-import ./builder { Builder, doubling_pairs, grown_schema, pair_schema, schema_of, words }
-import ./checker { Limits }
+import ./builder {
+  Builder, doubling_pairs, file_with_body, grown_schema, pair_schema, schema_of, words,
+}
+import ./checker
+import ./checking { no_limits }
 
 fn reordered(schema_text: Str, file: [u8]) -> List<u8>? {
-  limits = Limits { max_size: Int.max_value(), max_depth: Int.max_value() }
-  in_standard_order(checker.check(schema_of(schema_text), file, limits))
+  in_standard_order(checker.check(schema_of(schema_text), file, no_limits))
 }
 
 test "children come first, in field order, and what can't be reached is dropped" {
@@ -57,11 +59,6 @@ test "a short table that's shared grows once, and moves what comes after it" {
   leaf = expected.table(1, [0, 0])
   expect reordered(`table A = 1 { +a: A?, +b: A? } root A`, input.with_root(root))
     == expected.with_root(expected.table(1, [leaf, expected.table(1, [leaf, 0])]))
-}
-
-fn file_with_body(body: [u8]) -> List<u8> {
-  var built = Builder {}
-  built.with_root(built.object('T', 1, body))
 }
 
 fn expect_body(fields: Str, stored: [u8], written: [u8]) {
