@@ -1,8 +1,6 @@
 // These tests run the real main on a simulated machine.
-import server/scenarios {
-  CommandResult, read_file, read_file_bytes, run_command, start_command, write_file,
-}
-import ./builder { Builder, doubling_pairs, file_with_body, pair_schema, words }
+import server/scenarios { CommandResult, read_file, run_command, start_command, write_file }
+import ./builder { Builder, doubling_pairs, pair_schema, words }
 
 pub const folders: [u8] = embed "../samples/folders.schema"
 pub const shared_file: [u8] = embed "../samples/shared.obuf"
@@ -15,7 +13,7 @@ pub const nodes = "table Node = 1 \{ next: Node? }\nroot Node\n"
 
 // Each Node leads to the one after it, and has `rest` for its other fields. There are gaps, so that
 // every byte is ASCII.
-fn chain(count: Int, last_next: u32, rest: [u8] = []) -> List<u8> {
+pub fn chain(count: Int, last_next: u32, rest: [u8] = []) -> List<u8> {
   var built = Builder {}
   for number in 1..=count {
     end = built.next() + 12 + u32(rest.size)
@@ -41,7 +39,7 @@ pub fn with_tool(scene: fn()) {
   })
 }
 
-fn rejected(reason: Str) -> CommandResult {
+pub fn rejected(reason: Str) -> CommandResult {
   CommandResult { exit_code: 1, stdout: "rejected: {reason}\n" }
 }
 
@@ -211,248 +209,5 @@ test "a verdict that can't be delivered isn't reported as a success" with scenar
     process = start_command(each("schema shared", "--compare schema schema"))
     process.close_output()
     expect process.wait_for_exit(1m) == 2
-  })
-}
-
-const grown_folders = """
-  table Folder = 1 \{ files: [File], +quota: u64 }
-  table File = 2 \{ name: string, +is_hidden: bool, +owner: string? }
-  root Folder
-  """
-
-// A Folder with no quota, and Files of all three lengths. The shortest is listed twice.
-fn older_folder() -> List<u8> {
-  var built = Builder {}
-  root = built.table(1, [20])
-  _ = built.list([44, 56, 69, 44])
-  _ = built.table(2, [86])
-  _ = built.object('T', 2, concat([words([86]), [1]]))
-  _ = built.object('T', 2, concat([words([86]), [0], words([86])]))
-  _ = built.string("a")
-  built.with_root(root)
-}
-
-test "an older file is brought up to date, and may grow past --max-file-size" with scenarios {
-  with_tool(() => {
-    write_file("grown", grown_folders)
-    write_file("strict", grown_folders.replace("+", ""))
-    write_file("older", older_folder())
-    accepted = CommandResult { stdout: "accepted: depth 4, expanded size 165 bytes, 6 objects\n" }
-    expect run_command("grown older -o out --max-size 165 --max-file-size 95") == accepted
-    expect run_command("strict out --max-size 165 --max-file-size 112") == accepted
-    expect read_file_bytes("out")?.size == 112
-    expect run_command("grown older --max-size 164") == rejected(
-      "Folder.files[3]: the object at byte 44 takes the expanded size past the limit of 164 bytes"
-    )
-  })
-}
-
-test "the shared sample is still accepted when File gains a field" with scenarios {
-  with_tool(() => {
-    write_file("grown", folders.replace("contents: [u8]", "contents: [u8], +owner: string?"))
-    expect run_command("grown shared").stdout
-      == "accepted: depth 4, expanded size 150 bytes, 6 objects\n"
-
-    write_file("wrong", "table File = 2 \{ name: string, +owner: string }\nroot File\n")
-    expect run_command("wrong shared")
-      == trouble("wrong:1:33: owner has a +, so it has to be optional")
-  })
-}
-
-fn write_job(fields: Str, body: [u8]) {
-  write_file("jobs", "table Job = 1 \{ {fields} }\nroot Job\n")
-  write_file("job", file_with_body(body))
-}
-
-fn accepted_job(size: Int) -> CommandResult {
-  CommandResult { stdout: "accepted: depth 1, expanded size {size} bytes, 1 object\n" }
-}
-
-test "OUT stores the defaults, so a schema without them finds them there" with scenarios {
-  with_tool(() => {
-    write_file("as_bools", `table Job = 1 { a: bool, b: bool, c: bool } root Job`)
-    for (fields, body, problem) in [
-      ("+is_on: bool = true, +tries: u8, +retries: u8 = 3", "", 3),
-      ("+retries: u8 = 3, +nice: i16 = -512", "\0", 254),
-    ] {
-      write_job(fields, body)
-      expect run_command("jobs job -o out") == accepted_job(19)
-      expect run_command("as_bools out")
-        == rejected("Job.c: expected 0 or 1 in the object at byte 8, but found {problem}")
-    }
-
-    write_job(
-      "+most: u64 = 18446744073709551615, +least: i64 = -9223372036854775808, +is_on: bool = false",
-      [],
-    )
-    write_file("strict", `table Job = 1 { most: u64, least: i64, is_on: bool } root Job`)
-    expect run_command("jobs job -o out") == accepted_job(33)
-    expect run_command("strict out") == accepted_job(33)
-  })
-}
-
-test "a bad default exits with 2" with scenarios {
-  with_tool(() => {
-    write_job("+retries: u8 = 256", [])
-    expect run_command("jobs job") == trouble("jobs:1:32: expected a default from 0 to 255")
-    write_job("retries: u8 = 3", [1])
-    expect run_command("jobs job")
-      == trouble("jobs:1:17: retries has no +, so it can't have a default")
-    write_job("+a: u8, b: u8 = 3", [])
-    expect run_command("jobs job") == trouble(
-      "jobs:1:25: b follows an added field, so it needs a + too, and can't have a default without one"
-    )
-  })
-}
-
-test "a comment that hides a line is a bad schema, with --compare too" with scenarios {
-  with_tool(() => {
-    write_job("+a: u8 # c{each("\r", "\u{2028}")}+b: u8 = 7\n", [])
-    expect run_command(each("jobs job", "--compare nodes jobs", "--compare jobs nodes"))
-      == trouble("jobs:1:27: a comment can't hold a line break other than LF or CR LF")
-  })
-}
-
-test "a comment that hides a line is reported ahead of an earlier mistake" with scenarios {
-  with_tool(() => {
-    write_file("jobs", "table Job = 1 \{ +a: u8 = 256 }\nroot Job # c\rd\n")
-    expect run_command("jobs shared")
-      == trouble("jobs:2:13: a comment can't hold a line break other than LF or CR LF")
-  })
-}
-
-test "a compatible schema exits with 0" with scenarios {
-  with_tool(() => {
-    write_file(
-      "old",
-      `
-        table Folder = 1 { files: [File] }
-        table File = 2 { name: string, +is_hidden: bool }
-        table Unused = 3 { n: u8 }
-        root Folder
-        `,
-    )
-    write_file(
-      "new",
-      `
-        table Entry = 2 { name: string?, +is_hidden: bool, +owner: User? }
-        table User = 3 { name: string }
-        table Dir = 1 { files: [Entry?], +quota: u64 }
-        root Dir
-        `,
-    )
-    expect run_command("--compare old {each("new", "old")}")
-      == CommandResult { stdout: "compatible\n" }
-    expect run_command("--compare new old") == CommandResult {
-      exit_code: 1,
-      stdout: "incompatible: Dir.files: type changed\nincompatible: Entry.name: type changed\nincompatible: User.name: removed\n",
-    }
-  })
-}
-
-test "an incompatible schema exits with 1, and gets a line for each table that breaks"
-    with scenarios {
-  with_tool(() => {
-    write_file(
-      "old",
-      `
-        table Top = 9 { a: A, b: [B], c: C?, d: D, e: E, g: G }
-        table A = 5 { width: u32, height: u32 }
-        table B = 4 { tags: [string?], n: u8 }
-        table C = 3 { n: u8, +m: u8 }
-        table D = 2 { n: u8, m: u8 }
-        table E = 10 { n: u8 }
-        table G = 1 { n: u8 }
-        root Top
-        `,
-    )
-    write_file(
-      "new",
-      `
-        table Top = 9 { a: A, b: [B], c: C?, d: D, e: E, g: G }
-        table A = 5 { height: u32, width: u32 }
-        table B = 4 { tags: [string], n: u16 }
-        table C = 3 { n: u8, m: u8 }
-        table D = 2 { m: u8 }
-        table E = 10 { n: u8, extra: u8 }
-        table G = 7 { n: u8 }
-        root Top
-        `,
-    )
-    lines = """
-      incompatible: G: removed
-      incompatible: D.n: removed
-      incompatible: C.m: needs +
-      incompatible: B.tags: type changed
-      incompatible: A.width: moved
-      incompatible: Top.g: type changed
-      incompatible: E.extra: needs +
-      """
-    expect run_command("--compare old new") == CommandResult { exit_code: 1, stdout: "{lines}\n" }
-  })
-}
-
-test "adding a field with a default is compatible, but changing that default isn't" with scenarios {
-  with_tool(() => {
-    new = `table Job = 1 { name: string, +retries: u8 = 3, +is_on: bool = true } root Job`
-    write_file("old", `table Job = 1 { name: string } root Job`)
-    write_file("new", new)
-    write_file("newer", new.replace("= 3", "= 5"))
-    expect run_command("--compare old new") == CommandResult { stdout: "compatible\n" }
-    expect run_command("--compare new newer")
-      == CommandResult { exit_code: 1, stdout: "incompatible: Job.retries: default changed\n" }
-  })
-}
-
-test "giving a default to an added field that had none is incompatible" with scenarios {
-  with_tool(() => {
-    write_file("old", `table Job = 1 { +retries: u8 } root Job`)
-    write_file("new", `table Job = 1 { +retries: u8 = 3 } root Job`)
-    expect run_command("--compare old new")
-      == CommandResult { exit_code: 1, stdout: "incompatible: Job.retries: default changed\n" }
-  })
-}
-
-test "--compare comes first, and takes just two schemas that can be read" with scenarios {
-  with_tool(() => {
-    write_file("typo", "root A")
-    expect run_command(each("--compare nodes typo", "--compare typo x"))
-      == trouble("typo:1:6: there is no type called A")
-    expect run_command("--compare nodes x") == trouble("\"x\": no such file or folder")
-    for arguments in [
-      "--compare",
-      "--compare nodes",
-      "--compare nodes nodes nodes",
-      "--compare -- nodes nodes",
-      "--compare -- nodes",
-      "--compare nodes -",
-      "--compare nodes --compare",
-      "--compare -h",
-      "--compare nodes -h",
-      "--compare --help nodes",
-      "--compare nodes nodes -o out",
-      "--compare nodes nodes --full-path",
-      "--compare=nodes nodes",
-      "nodes --compare nodes",
-      "nodes nodes --compare",
-      "nodes --compare",
-      "schema shared --compare",
-      "--full-path --compare nodes nodes",
-    ] {
-      result = run_command(arguments)
-      expect result.exit_code == 2 and result.stdout == "" and result.stderr.starts_with("obuf: ")
-    }
-
-    expect run_command("nodes nodes --compare")
-      == trouble("--compare has to come first, followed by just OLD and NEW")
-  })
-}
-
-test "an upload called --compare is checked like any other, if it's marked as a file"
-    with scenarios {
-  with_tool(() => {
-    write_file("--compare", chain(1, last_next: 8))
-    expect run_command(each("nodes -- --compare", "nodes ./--compare"))
-      == rejected("Node.next: the object at byte 8 contains itself, since it's also Node")
   })
 }
