@@ -113,8 +113,8 @@ test "the damaged files meet every kind of verdict" {
   schemas = each(Schemas.all)
   verdicts = Set.of(List.filled_by(1000, seed => try_damaged_file(schemas, u64(seed))))
   expect verdicts.keys().sorted() == [
-    "accepted", "accepted_as_two_types", "bad_header", "cycle", "defect", "overlap", "too_deep",
-    "too_large",
+    "accepted", "accepted_as_two_types", "bad_header", "cycle", "defect", "overlap",
+    "past_max_depth", "past_max_size",
   ]
 }
 

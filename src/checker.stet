@@ -47,11 +47,12 @@ pub type Problem =
   | defect(Defect)
   | cycle(ancestor_steps: Size)  // This many of the path's steps lead to the same object.
   | overlap(other_at: u32)
-  | too_large(limit: Amount)
-  | too_deep(limit: Amount)
+  | past_max_size(limit: Amount)
+  | past_max_depth(limit: Amount)
 
 pub type Rejection =
-  | oversized(limit: Amount)  // Reading stopped at the user's limit, so `check` never saw the file.
+  // Reading stopped at the user's limit, so `check` never saw the file.
+  | past_max_file_size(limit: Amount)
   | bad_header(BadHeader)
   | bad_object(path: List<Step>, target: Ref, problem: Problem)
 
@@ -209,7 +210,8 @@ fn Walk.enter(edit self, ref: Ref, room: Int) fails Rejection {
   proved require room == @room_at(@stack.size)
   proved require if @is_file_safe() {
     fits(@schema, @file, @limits, ref, @stack.size, room) and every visit in @stack {
-      full_size(@schema, @file, @limits, ref) < full_size(@schema, @file, @limits, visit.ref)
+      expanded_size(@schema, @file, @limits, ref)
+        < expanded_size(@schema, @file, @limits, visit.ref)
     }
   }
 
@@ -288,9 +290,9 @@ fn Walk.check_limits(self, ref: Ref, measure: Measure, room: Int) fails Rejectio
   proved require @has_come_to(ref) and @would_add(ref, measure) and room == @room_at(@stack.size)
   proved require @has_just_arrived() or @has_room_for(measure)
 
-  if measure.size > room { fail @rejection(ref, :too_large(@limits.max_size)) }
+  if measure.size > room { fail @rejection(ref, :past_max_size(@limits.max_size)) }
   if measure.depth > @limits.max_depth - @stack.size {
-    fail @rejection(ref, :too_deep(@limits.max_depth))
+    fail @rejection(ref, :past_max_depth(@limits.max_depth))
   }
 }
 

@@ -34,19 +34,19 @@ test "the size limit is exact" {
   expect measure(pair_schema, file, Limits { ..no_limits, max_size: 120 }) == (3, 120)
   expect measure(pair_schema, file, Limits { ..no_limits, max_size: 119 }) fails Refused {
     slots: [1],
-    problem: :too_large(119),
+    problem: :past_max_size(119),
   }
 
   expect measure(pair_schema, file, Limits { ..no_limits, max_size: 0 }) fails Refused {
     slots: [],
-    problem: :too_large(0),
+    problem: :past_max_size(0),
   }
 }
 
 test "a size that would overflow is too large for even the highest limit" {
   expect measure(pair_schema, doubling_pairs(59)) == (59, Int.max_value() - 7)
   expect measure(pair_schema, doubling_pairs(each(60, 61, 64, 65, 128, 1000))) fails Refused {
-    problem: :too_large(_),
+    problem: :past_max_size(_),
     ..,
   }
 }
@@ -58,7 +58,7 @@ test "depth follows the longest path, even if a shorter one got there first" {
   expect measure(pair_schema, file, Limits { ..no_limits, max_depth: 4 }) == (4, 8 + 6 * 16)
   expect measure(pair_schema, file, Limits { ..no_limits, max_depth: 3 }) fails Refused {
     slots: [1, 1],
-    problem: :too_deep(3),
+    problem: :past_max_depth(3),
   }
 }
 
@@ -66,7 +66,7 @@ test "an object that passes both limits is rejected for its size" {
   limits = Limits { max_size: 8 + 16, max_depth: 1 }
   expect measure(pair_schema, doubling_pairs(2), limits) fails Refused {
     slots: [0],
-    problem: :too_large(24),
+    problem: :past_max_size(24),
   }
 }
 
@@ -206,17 +206,17 @@ test "missing fields count toward the size limit" {
   expect measure(grown_pair, file, Limits { ..no_limits, max_size: 59 }) == (2, 59)
   expect measure(grown_pair, file, Limits { ..no_limits, max_size: 58 }) fails Refused {
     slots: [1],
-    problem: :too_large(58),
+    problem: :past_max_size(58),
   }
 
   expect measure(grown_pair, file, Limits { ..no_limits, max_size: 41 }) fails Refused {
     slots: [0],
-    problem: :too_large(41),
+    problem: :past_max_size(41),
   }
 
   expect measure(grown_pair, file, Limits { ..no_limits, max_size: 24 }) fails Refused {
     slots: [],
-    problem: :too_large(24),
+    problem: :past_max_size(24),
   }
 }
 

@@ -216,13 +216,13 @@ spec fn Walk.is_file_safe(self) -> Bool {
   safety.is_safe(@schema, @file, @limits.max_size, @limits.max_depth)
 }
 
-spec fn full_size(schema: Schema, file: [u8], limits: Limits, ref: Ref) -> Int {
+spec fn expanded_size(schema: Schema, file: [u8], limits: Limits, ref: Ref) -> Int {
   safety.expanded_size(schema, file, ref, limits.max_depth)
 }
 
 spec fn fits(schema: Schema, file: [u8], limits: Limits, ref: Ref, level: Int, room: Int) -> Bool {
   safety.is_sound(schema, file, ref, limits.max_depth - level)
-    and full_size(schema, file, limits, ref) <= room
+    and expanded_size(schema, file, limits, ref) <= room
 }
 
 // In a safe file, each object on the stack fits where it is. It's also smaller than those that
@@ -230,8 +230,8 @@ spec fn fits(schema: Schema, file: [u8], limits: Limits, ref: Ref, level: Int, r
 spec fn Walk.has_room(self) -> Bool {
   every level, visit in @stack {
     fits(@schema, @file, @limits, visit.ref, level, visit.room) and every above in 0..level {
-      full_size(@schema, @file, @limits, visit.ref)
-        < full_size(@schema, @file, @limits, @stack[above].ref)
+      expanded_size(@schema, @file, @limits, visit.ref)
+        < expanded_size(@schema, @file, @limits, @stack[above].ref)
     }
   }
 }
@@ -274,7 +274,7 @@ proof fn a_child_fits(
   require safety.child_of(schema, file, visit.ref, visit.slot) == child
   require fits(schema, file, limits, visit.ref, level, visit.room)
   claim fits(schema, file, limits, child, level + 1, visit.room - visit.so_far.size)
-  claim full_size(schema, file, limits, child) < full_size(schema, file, limits, visit.ref)
+  claim expanded_size(schema, file, limits, child) < expanded_size(schema, file, limits, visit.ref)
 
   spec levels = limits.max_depth
   spec slots = safety.slots_in(schema, file, visit.ref)

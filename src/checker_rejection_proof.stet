@@ -76,10 +76,10 @@ spec fn Walk.has_found(self, target: Ref, problem: Problem) -> Bool {
     :overlap(other_at) => safety.is_well_formed(@schema, @file, target)
       and @has_seen(other_at)
       and rejections.share_a_byte(@file, target.at, other_at)
-    :too_large(limit) => limit == @limits.max_size and any measure: Measure {
+    :past_max_size(limit) => limit == @limits.max_size and any measure: Measure {
       @would_add(target, measure) and measure.size > @room_at(@stack.size)
     }
-    :too_deep(limit) => limit == @limits.max_depth and any measure: Measure {
+    :past_max_depth(limit) => limit == @limits.max_depth and any measure: Measure {
       @would_add(target, measure) and measure.depth > limit - @stack.size
     }
   }

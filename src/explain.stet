@@ -37,7 +37,7 @@ pub fn rejection(schema: Schema, rejected: Rejection, style: PathStyle) -> Text 
   claim if style is :shortened { result.size <= longest_verdict(schema) }
 
   match rejected {
-    :oversized(limit) =>
+    :past_max_file_size(limit) =>
       "rejected: {root_name(schema)}: the file is larger than the limit of {counted(limit, "byte")}"
     :bad_header(problem) => "rejected: {root_name(schema)}: {header_text(problem)}"
     :bad_object(path, target, problem) => {
@@ -127,9 +127,9 @@ fn step_text(schema: Schema, step: Step) -> Text {
 }
 
 table header_text(problem: BadHeader) -> Str {
-  :too_short   => "the file is too short to have a header"
-  :wrong_magic => "the file doesn't begin with OBUF"
-  :too_long    => "the file is larger than the 4 GiB that the format allows"
+  :too_short         => "the file is too short to have a header"
+  :wrong_magic       => "the file doesn't begin with OBUF"
+  :past_format_limit => "the file is larger than the 4 GiB that the format allows"
 }
 
 fn problem_text(
@@ -147,9 +147,9 @@ fn problem_text(
     :cycle(steps) =>
       "{object} contains itself, since it's also {path_text(schema, path[..steps], style)}"
     :overlap(other_at) => "{object} overlaps the one at byte {other_at}"
-    :too_large(limit) =>
+    :past_max_size(limit) =>
       "{object} takes the expanded size past the limit of {counted(limit, "byte")}"
-    :too_deep(limit) => "{object} takes the depth past the limit of {limit}"
+    :past_max_depth(limit) => "{object} takes the depth past the limit of {limit}"
   }
 }
 
@@ -159,7 +159,7 @@ fn defect_text(schema: Schema, target: Ref, defect: Defect) -> Text {
   at = target.at
   expected = tag_text(schema, objects.tag_for(schema.shapes[target.shape]))
   match defect {
-    :missing => "expected {expected}, but the offset is 0"
+    :zero_offset => "expected {expected}, but the offset is 0"
     :inside_file_header => "the offset {at} points into the file's header"
     :starts_outside => "the offset {at} leaves no room for an object before the end of the file"
     :wrong_tag(found) => "expected {expected} at byte {at}, but found {tag_text(schema, found)}"

@@ -43,7 +43,7 @@ test "a count of one is singular" {
 test "a bad header" {
   expect verdict([]) == "rejected: Folder: the file is too short to have a header"
   expect verdict_with(0, 'X') == "rejected: Folder: the file doesn't begin with OBUF"
-  expect rejection(schema_of(folders), :bad_header(:too_long), :shortened)
+  expect rejection(schema_of(folders), :bad_header(:past_format_limit), :shortened)
     == "rejected: Folder: the file is larger than the 4 GiB that the format allows"
 }
 

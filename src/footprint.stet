@@ -43,7 +43,7 @@ pub fn Footprint.object_count(self) -> Size { @starts.count() }
 // An object's size is in its own header, so one that starts at the same byte is the same object.
 pub fn Footprint.add(edit self, file: [u8], at: u32) -> u32? {
   proved require @is_true_of(file)
-  proved require at + safety.size_of(file, at) <= file.size <= objects.max_file_size
+  proved require at + safety.size_of(file, at) <= file.size <= objects.format_limit
   claim @is_true_of(file)
   claim every other: u32 {
     @has_object(other) == ((old self).has_object(other) or (other == at and result is none))
@@ -72,7 +72,7 @@ pub fn Footprint.add(edit self, file: [u8], at: u32) -> u32? {
 }
 
 fn Footprint.owner_of(self, file: ProofOnly<[u8]>, byte: Size) -> u32 {
-  proved require @is_true_of(file) and @bytes.has(byte) and byte < objects.max_file_size
+  proved require @is_true_of(file) and @bytes.has(byte) and byte < objects.format_limit
   claim @has_object(result) and covers(file, result, byte)
 
   for at in reverse 0..=byte {

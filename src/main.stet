@@ -76,10 +76,10 @@ fn read_schema(source: cli.File) -> Schema {
 }
 
 fn read_untrusted(source: cli.FileOrDash, max_file_size: Amount?) -> List<u8> {
-  limit = min(max_file_size else objects.max_file_size, objects.max_file_size)
+  limit = min(max_file_size else objects.format_limit, objects.format_limit)
   io.reader_or_stdin(source.path()).read_all(limit) catch io.Error { reason: :too_large, .. } {
-    if limit < objects.max_file_size { fail checker.Rejection.oversized(limit) }
-    fail checker.Rejection.bad_header(:too_long)
+    if limit < objects.format_limit { fail checker.Rejection.past_max_file_size(limit) }
+    fail checker.Rejection.bad_header(:past_format_limit)
   }
 }
 

@@ -66,7 +66,7 @@ spec fn was_rightly_rejected(options: Options) -> Bool {
         and (style is :full) == options.full_path
         and is_all_that_was_printed(verdict)
         and (options.full_path or verdict.size <= explain.longest_verdict(schema))
-        and (is_right_for(options, schema, rejection) or was_too_long(options, rejection))
+        and (is_right_for(options, schema, rejection) or was_past_a_file_limit(options, rejection))
     }
 }
 
@@ -78,11 +78,11 @@ spec fn is_right_for(options: Options, schema: Schema, rejection: checker.Reject
 }
 
 // The user's limit is named if it's below 4 GiB, and otherwise the format's is.
-spec fn was_too_long(options: Options, rejection: checker.Rejection) -> Bool {
+spec fn was_past_a_file_limit(options: Options, rejection: checker.Rejection) -> Bool {
   if options.max_file_size is some(limit) and limit < 1 << 32 {
-    rejection == :oversized(limit) and was_read_past(limit)
+    rejection == :past_max_file_size(limit) and was_read_past(limit)
   } else {
-    rejection is :bad_header(:too_long) and was_read_past(1 << 32)
+    rejection is :bad_header(:past_format_limit) and was_read_past(1 << 32)
   }
 }
 

@@ -15,8 +15,9 @@ pub const file_header_size = 8
 pub const body_size_position = 4
 pub const object_header_size = 8
 
-// Any object of a file this size can be moved anywhere in it, and its offset still fits in a u32.
-pub const max_file_size = 1 << 32
+// The largest file that the format allows. Any of its objects can be moved anywhere in it, and its
+// offset still fits in a u32.
+pub const format_limit = 1 << 32
 
 pub const string_kind: u16 = 'S'
 pub const list_kind: u16 = 'L'
@@ -31,10 +32,10 @@ pub data Tag { kind: u16, detail: u16 }
 // An offset, and the type that's claimed for the object there.
 pub data Ref { at: u32, shape: ShapeId }
 
-pub type BadHeader = too_short | wrong_magic | too_long
+pub type BadHeader = too_short | wrong_magic | past_format_limit
 
 pub type Defect =
-  | missing
+  | zero_offset  // where the schema doesn't make it optional
   | inside_file_header
   | starts_outside
   | wrong_tag(found: Tag)
@@ -53,7 +54,7 @@ pub fn root(schema: Schema, file: [u8]) -> Ref fails BadHeader {
 
   at = file.le32(root_position) else fail :too_short
   if not file.starts_with(magic) { fail :wrong_magic }
-  if file.size > max_file_size { fail :too_long }
+  if file.size > format_limit { fail :past_format_limit }
   Ref { at, shape: schema.root }
 }
 
@@ -74,7 +75,7 @@ pub fn examine(schema: Schema, file: [u8], ref: Ref) -> Size fails Defect {
   claim if fails defect { rejections.has_defect(schema, file, ref, defect) }
 
   at = Int(ref.at)
-  if at == 0 { fail :missing }
+  if at == 0 { fail :zero_offset }
   if at < file_header_size { fail :inside_file_header }
   if at + object_header_size > file.size { fail :starts_outside }
 

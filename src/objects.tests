@@ -71,7 +71,7 @@ test "an object has to lie between the file's header and its end" {
   var file = built.with_root(built.table(1, [0, 0, 0]))
   shape = schema.root
   expect examine(schema, file, Ref { at: 8, shape }) == 20
-  expect examine(schema, file, Ref { at: 0, shape }) fails :missing
+  expect examine(schema, file, Ref { at: 0, shape }) fails :zero_offset
   expect examine(schema, file, Ref { at: 7, shape }) fails :inside_file_header
   expect examine(schema, file, Ref { at: 21, shape }) fails :starts_outside
   expect examine(schema, file, Ref { at: 0xffff_fffc, shape }) fails :starts_outside

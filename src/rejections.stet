@@ -10,7 +10,7 @@ pub spec fn has_bad_header(file: [u8], problem: BadHeader) -> Bool {
   match problem {
     :too_short => file.size < 8
     :wrong_magic => file.size >= 8 and file[..4] != ['O', 'B', 'U', 'F']
-    :too_long => file.size > 1 << 32
+    :past_format_limit => file.size > 1 << 32
   }
 }
 
@@ -27,7 +27,7 @@ spec fn is_tag_of(shape: Shape, kind: Int, detail: Int) -> Bool {
 pub spec fn has_defect(schema: Schema, file: [u8], ref: Ref, defect: Defect) -> Bool {
   shape = schema.shapes.get(ref.shape) else return false
   at = Int(ref.at)
-  if at == 0 { return defect is :missing }
+  if at == 0 { return defect is :zero_offset }
   if at < 8 { return defect is :inside_file_header }
   if at + 8 > file.size { return defect is :starts_outside }
 
@@ -150,7 +150,7 @@ pub spec fn is_there(
       and any other: Ref {
         other.at == other_at and is_met_before(schema, file, path, other)
       }
-    :too_large(limit) => {
+    :past_max_size(limit) => {
       size = if is_measured {
         safety.expanded_size(schema, file, target, limits.max_depth)
       } else {
@@ -162,7 +162,7 @@ pub spec fn is_there(
         and limit == limits.max_size
         and size_before(schema, file, limits, path, path.size) + size > limit
     }
-    :too_deep(limit) => is_well_formed
+    :past_max_depth(limit) => is_well_formed
       and limit == limits.max_depth
       and if is_measured {
         not safety.is_sound(schema, file, target, limit - path.size)
@@ -196,7 +196,7 @@ pub spec fn is_clear(schema: Schema, file: [u8], limits: Limits, path: [Step]) -
 
 pub spec fn is_right(schema: Schema, file: [u8], limits: Limits, rejection: Rejection) -> Bool {
   match rejection {
-    :oversized(_) => false  // This one is never about a file that was read whole.
+    :past_max_file_size(_) => false  // This one is never about a file that was read whole.
     :bad_header(problem) => has_bad_header(file, problem)
     :bad_object(path, target, problem) => object_at(schema, file, path, path.size) == target
       and is_there(schema, file, limits, path, target, problem)

@@ -100,7 +100,7 @@ fn output_size(accepted: Accepted) -> Size? {
     }
 
     if counted.add(ref.at) { size += objects.full_size(schema, file, ref) }
-    if size > objects.max_file_size { return none }
+    if size > objects.format_limit { return none }
   }
 
   size
