@@ -11,11 +11,27 @@ pub type PathStyle = shortened | full
 
 const steps_at_each_end = 20
 
-// No verdict with shortened paths has more bytes than this, whatever the file holds. It allows for
-// two paths, each with the root's name and 40 steps.
-pub spec fn longest_verdict(schema: Schema) -> Int { 82 * longest_name(schema) + 250 }
+// The sizes below are in bytes, and a number in a verdict is an Int, so it has at most 19 digits.
+const most_digits = 19
+const longest_gap = "( steps omitted)".size + most_digits
 
-// An index takes no more room than a name of 20 bytes.
+// This is ample for what a verdict has besides its paths. A cycle's has two paths and 75 other
+// bytes.
+const room_for_words = 100
+
+// No verdict with shortened paths has more bytes than this, whatever the file holds.
+pub spec fn longest_verdict(schema: Schema) -> Int {
+  claim result == 82 * longest_name(schema) + 250  // as README.md gives it
+
+  2 * longest_path(schema) + room_for_words
+}
+
+// A shortened path has the root's name, a gap, and 40 steps that are each a dot and a name.
+spec fn longest_path(schema: Schema) -> Int {
+  longest_name(schema) + longest_gap + 40 * (longest_name(schema) + 1)
+}
+
+// An index and its brackets take no more room than a dot and a name of 20 bytes.
 spec fn longest_name(schema: Schema) -> Int {
   max(schema.shapes.map(shape => longest_name_in(shape)).max() else 0, 20)
 }
@@ -77,7 +93,7 @@ fn root_name(schema: Schema) -> Text {
 // Returns a path such as Folder.files[2].name.
 fn path_text(schema: Schema, path: [Step], style: PathStyle) -> Text {
   proved require every step in path { rejections.has_slot(schema, step.shape, step.slot) }
-  claim if style is :shortened { result.size <= 41 * longest_name(schema) + 75 }
+  claim if style is :shortened { result.size <= longest_path(schema) }
 
   shown = excerpt(path, style)
   gap = if shown.omitted > 0 { "({counted(shown.omitted, "step")} omitted)" } else { "" }
@@ -165,20 +181,27 @@ fn defect_text(schema: Schema, target: Ref, defect: Defect) -> Text {
     :wrong_tag(found) => "expected {expected} at byte {at}, but found {tag_text(schema, found)}"
     :ends_outside(end) => "the object at byte {at} runs to byte {end}, past the end of the file"
     :wrong_table_size(found, needed) =>
-      "the table at byte {at} has a body of {counted(found, "byte")}, but its fields take {needed}"
-    :short_table(found, least) => "the table at byte {at} has a body of {counted(found, "byte")}, but its fields take at least {least}"
+      "{body_text("table", at, found)}, but its fields take {needed}"
+    :short_table(found, least) =>
+      "{body_text("table", at, found)}, but its fields take at least {least}"
     :partial_field(found, slot) => {
       :table(table) = schema.shapes[target.shape] else never
-      "the table at byte {at} has a body of {counted(found, "byte")}, which ends inside {table.fields[slot].name}"
+      "{body_text("table", at, found)}, which ends inside {table.fields[slot].name}"
     }
-    :partial_item(body_size, item_size) => "the list at byte {at} has a body of {counted(body_size, "byte")}, but each item takes {item_size}"
+    :partial_item(found, item_size) =>
+      "{body_text("list", at, found)}, but each item takes {item_size}"
     :not_utf8 => "the string at byte {at} isn't UTF-8"
     :not_bool(_, found) => "expected 0 or 1 in the object at byte {at}, but found {found}"
   }
 }
 
+fn body_text(noun: Str, at: u32, body_size: Size) -> Text {
+  "the {noun} at byte {at} has a body of {counted(body_size, "byte")}"
+}
+
 fn tag_text(schema: Schema, tag: Tag) -> Text {
-  claim result.size <= longest_name(schema) + 12
+  // The longest is a table's. The rest fit in the 20 bytes that any name is allowed.
+  claim result.size <= "table ".size + longest_name(schema)
 
   if tag == objects.tag_for(:string) { return "a string" }
   if tag.kind == objects.list_kind {
