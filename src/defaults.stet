@@ -42,7 +42,7 @@ pub proof fn never_change_the_verdict(schema: Schema, other: Schema, file: [u8],
   }
 
   spec root = safety.root_of(schema, file)
-  measures_are_alike(schema, other, file, root, limits.max_depth)
+  any_object_measures_alike(schema, other, file, root, limits.max_depth)
 
   // If nothing overlaps under one schema, nothing does under the other.
   if safety.has_no_overlap(schema, file) { layout.nothing_overlaps(schema, other, file) }

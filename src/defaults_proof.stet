@@ -12,24 +12,23 @@ proof fn defects_are_alike(schema: Schema, other: Schema, file: [u8], ref: Ref, 
     == rejections.has_defect(schema, file, ref, defect)
 }
 
-proof fn measures_are_alike(schema: Schema, other: Schema, file: [u8], ref: Ref, levels: Int) {
+proof fn any_object_measures_alike(
+  schema: Schema,
+  other: Schema,
+  file: [u8],
+  ref: Ref,
+  levels: Int,
+) {
   require are_all_that_differs(schema, other)
-  decreases levels
   claim layout.measure_alike(schema, other, file, ref, levels)
 
-  if levels > 0 {
-    objects_are_alike(schema, other, file, ref)
-    layout.slots_are_alike(schema, other, file, ref)
-    prove every slot in 0..slots_in(schema, file, ref) {
-      if child_of(schema, file, ref, slot) is some(child) {
-        layout.measure_alike(schema, other, file, child, levels - 1)
-      }
-    } by {
-      if child_of(schema, file, ref, slot) is some(child) {
-        measures_are_alike(schema, other, file, child, levels - 1)
-      }
-    }
+  prove every object: Ref {
+    is_well_formed(other, file, object) == is_well_formed(schema, file, object)
+  } by {
+    objects_are_alike(schema, other, file, object)
   }
+
+  layout.measures_are_alike(schema, other, file, ref, levels, _ => true)
 }
 
 proof fn first_slots_are_alike(
@@ -50,7 +49,7 @@ proof fn first_slots_are_alike(
   if slots > 0 {
     first_slots_are_alike(schema, other, file, ref, slots - 1, levels)
     if child_of(schema, file, ref, slots - 1) is some(child) {
-      measures_are_alike(schema, other, file, child, levels)
+      any_object_measures_alike(schema, other, file, child, levels)
     }
   }
 }
@@ -150,8 +149,8 @@ proof fn rejections_are_alike(
     a_path_is_as_clear(schema, other, file, limits, path)
     objects_are_alike(schema, other, file, target)
     layout.slots_are_alike(schema, other, file, target)
-    measures_are_alike(schema, other, file, target, limits.max_depth)
-    measures_are_alike(schema, other, file, target, limits.max_depth - path.size)
+    any_object_measures_alike(schema, other, file, target, limits.max_depth)
+    any_object_measures_alike(schema, other, file, target, limits.max_depth - path.size)
     if problem is :defect(defect) { defects_are_alike(schema, other, file, target, defect) }
   }
 }

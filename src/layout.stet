@@ -1,6 +1,6 @@
 // What two schemas agree on, if they put the same fields in the same places. This never runs.
 import ./objects { Ref }
-import ./safety { child_of, expanded_size, is_sound, is_within, slots_in }
+import ./safety { child_of, expanded_size, is_sound, is_well_formed, is_within, slots_in }
 import ./schema { Schema, Table }
 
 spec fn have_same_fields(table: Table, other: Table) -> Bool {
@@ -41,6 +41,54 @@ pub proof fn slots_are_alike(schema: Schema, other: Schema, file: [u8], ref: Ref
   claim slots_in(other, file, ref) == slots_in(schema, file, ref)
   claim every slot in 0..slots_in(schema, file, ref) {
     child_of(other, file, ref, slot) == child_of(schema, file, ref, slot)
+  }
+}
+
+// Each object of a group is well formed under both schemas or neither, and only leads to others of
+// that group.
+pub spec fn agree_on(
+  schema: Schema,
+  other: Schema,
+  file: [u8],
+  is_in_group: fn(Ref) -> Bool,
+) -> Bool {
+  every ref: Ref {
+    if is_in_group(ref) {
+      is_well_formed(other, file, ref) == is_well_formed(schema, file, ref)
+        and every slot in 0..slots_in(schema, file, ref) {
+          if child_of(schema, file, ref, slot) is some(child) { is_in_group(child) }
+        }
+    }
+  }
+}
+
+pub proof fn measures_are_alike(
+  schema: Schema,
+  other: Schema,
+  file: [u8],
+  ref: Ref,
+  levels: Int,
+  is_in_group: fn(Ref) -> Bool,
+) {
+  require is_same(schema, other), agree_on(schema, other, file, is_in_group), is_in_group(ref)
+  decreases levels
+  claim measure_alike(schema, other, file, ref, levels)
+
+  if levels > 0 {
+    slots_are_alike(schema, other, file, ref)
+    prove every slot in 0..slots_in(schema, file, ref) {
+      if child_of(schema, file, ref, slot) is some(child) {
+        measure_alike(schema, other, file, child, levels - 1)
+      }
+    } by {
+      if child_of(schema, file, ref, slot) is some(child) {
+        measures_are_alike(schema, other, file, child, levels - 1, is_in_group)
+      }
+    }
+
+    // The two halves are much quicker to prove apart.
+    prove is_sound(other, file, ref, levels) == is_sound(schema, file, ref, levels)
+    prove expanded_size(other, file, ref, levels) == expanded_size(schema, file, ref, levels)
   }
 }
 

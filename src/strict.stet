@@ -27,24 +27,26 @@ spec fn is_whole(schema: Schema, file: [u8]) -> Bool {
   safety.is_readable(schema, file) and safety.has_every_field(schema, file)
 }
 
-proof fn measures_are_alike(schema: Schema, strict: Schema, file: [u8], ref: Ref, levels: Int) {
-  require is_strict_form(schema, strict), is_whole(schema, file), is_reachable(schema, file, ref)
-  decreases levels
-  claim layout.measure_alike(schema, strict, file, ref, levels)
+proof fn reachable_objects_are_alike(schema: Schema, strict: Schema, file: [u8]) {
+  require is_strict_form(schema, strict), is_whole(schema, file)
+  claim layout.agree_on(schema, strict, file, ref => is_reachable(schema, file, ref))
 
-  if levels > 0 {
-    order.lists_what_is_reachable(schema, file)
-    layout.slots_are_alike(schema, strict, file, ref)
-    prove safety.is_well_formed(schema, file, ref) and safety.is_well_formed(strict, file, ref)
-    prove every slot in 0..slots_in(schema, file, ref) {
-      if child_of(schema, file, ref, slot) is some(child) {
-        layout.measure_alike(schema, strict, file, child, levels - 1)
+  order.lists_what_is_reachable(schema, file)
+  prove every ref: Ref {
+    if is_reachable(schema, file, ref) {
+      safety.is_well_formed(schema, file, ref) and safety.is_well_formed(strict, file, ref)
+    }
+  }
+
+  prove every ref: Ref {
+    every slot in 0..slots_in(schema, file, ref) {
+      if is_reachable(schema, file, ref) and child_of(schema, file, ref, slot) is some(child) {
+        is_reachable(schema, file, child)
       }
-    } by {
-      if child_of(schema, file, ref, slot) is some(child) {
-        safety.a_child_is_reachable(schema, file, ref, slot, child)
-        measures_are_alike(schema, strict, file, child, levels - 1)
-      }
+    }
+  } by {
+    if child_of(schema, file, ref, slot) is some(child) {
+      safety.a_child_is_reachable(schema, file, ref, slot, child)
     }
   }
 }
@@ -64,6 +66,14 @@ pub proof fn a_whole_file_needs_no_marks(schema: Schema, file: [u8]) {
     }
   } by {
     layout.nothing_overlaps(schema, strict, file)
-    measures_are_alike(schema, strict, file, root, levels)
+    reachable_objects_are_alike(schema, strict, file)
+    layout.measures_are_alike(
+      schema,
+      strict,
+      file,
+      root,
+      levels,
+      ref => is_reachable(schema, file, ref),
+    )
   }
 }
