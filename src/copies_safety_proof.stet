@@ -113,9 +113,11 @@ proof fn only_copies_are_reached(
   }
 }
 
-proof fn copies_do_not_overlap(schema: Schema, file: [u8], other: [u8], moves: Moves) {
+proof fn every_reachable_twin_is_a_copy(schema: Schema, file: [u8], other: [u8], moves: Moves) {
   require is_a_move(schema, file, other, moves)
-  claim safety.has_no_overlap(schema, other)
+  claim every twin: Ref {
+    if safety.is_reachable(schema, other, twin) { is_a_copy(schema, file, moves, twin) }
+  }
 
   prove every steps: safety.Steps {
     every twin: Ref {
@@ -124,6 +126,13 @@ proof fn copies_do_not_overlap(schema: Schema, file: [u8], other: [u8], moves: M
   } by {
     only_copies_are_reached(schema, file, other, moves, steps.count)
   }
+}
+
+proof fn copies_do_not_overlap(schema: Schema, file: [u8], other: [u8], moves: Moves) {
+  require is_a_move(schema, file, other, moves)
+  claim safety.has_no_overlap(schema, other)
+
+  every_reachable_twin_is_a_copy(schema, file, other, moves)
 }
 
 pub proof fn the_same_data_is_as_safe(schema: Schema, file: [u8], other: [u8], moves: Moves) {
@@ -149,13 +158,7 @@ pub proof fn a_standard_form_has_every_field(
   claim safety.has_every_field(schema, other)
 
   order.lists_what_is_reachable(schema, file)
-  prove every steps: safety.Steps {
-    every twin: Ref {
-      if safety.is_within(schema, other, twin, steps.count) { is_a_copy(schema, file, moves, twin) }
-    }
-  } by {
-    only_copies_are_reached(schema, file, other, moves, steps.count)
-  }
+  every_reachable_twin_is_a_copy(schema, file, other, moves)
 
   prove every ref: Ref {
     if safety.is_reachable(schema, file, ref) {
