@@ -80,7 +80,13 @@ fn tables_in_use(schema: Schema) -> List<Table> {
   }
 
   var tables = List<Table>()
-  for id in shapes_in_use(schema) {
+  ids = shapes_in_use(schema)
+  for done, id in ids {
+    // Without this, the second claim is only found by the prover's longer search.
+    invariant every i in 0..done {
+      if schema.shapes.get(ids[i]) is some(:table(table)) { tables.has(table) }
+    }
+
     if schema.shapes.get(id) is some(:table(table)) { tables.push(table) }
   }
 

@@ -97,6 +97,14 @@ fn path_text(schema: Schema, path: [Step], style: PathStyle) -> Text {
 
   shown = excerpt(path, style)
   gap = if shown.omitted > 0 { "({counted(shown.omitted, "step")} omitted)" } else { "" }
+
+  // Without these, the bound is only found by the prover's longer search.
+  spec longest_step = longest_name(schema) + 1
+  prove gap.size <= longest_gap
+  prove if style is :shortened {
+    shown.first.size * longest_step + shown.last.size * longest_step <= 40 * longest_step
+  }
+
   root_name(schema) + steps_text(schema, shown.first) + gap + steps_text(schema, shown.last)
 }
 
