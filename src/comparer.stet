@@ -157,8 +157,9 @@ fn keeps_type(older: Schema, newer: Schema, before: Slot, after: Slot) -> Bool {
 
   var from = before, to = after
   loop {
-    // The inner types that are left have the same answer as the whole ones.
     invariant from.links_below(older.shapes.size) and to.links_below(newer.shapes.size)
+
+    // The inner types that are left have the same answer as the whole ones.
     invariant compatibility.keeps_type(older, newer, from, to)
       == compatibility.keeps_type(older, newer, before, after)
     decreases from.height()

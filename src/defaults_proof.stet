@@ -24,8 +24,6 @@ proof fn any_object_measures_alike(
 
   prove every object: Ref {
     is_well_formed(other, file, object) == is_well_formed(schema, file, object)
-  } by {
-    objects_are_alike(schema, other, file, object)
   }
 
   layout.measures_are_alike(schema, other, file, ref, levels, _ => true)
