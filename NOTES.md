@@ -12,11 +12,11 @@ the schema language and the command line.
 3. A harmless file is accepted, however much it shares.
 4. No file can crash or hang the checker. An object is examined once for each type claimed for it,
    however many paths lead to it.
-5. A rejection gives me the field path at which the problem was found. Without `--full-path`, no file
-   can make the verdict longer than a bound that depends on the schema alone. In a shortened path,
-   every step that's shown is true, and so is the count of those omitted.
-6. A missing field is never read from the file. Its value is its default, and a default never changes
-   the verdict on a file.
+5. A rejection gives me the field path at which the problem was found. Without `--full-path`, no
+   file can make the verdict longer than a bound that depends on the schema alone. In a shortened
+   path, every step that's shown is true, and so is the count of those omitted.
+6. A missing field is never read from the file. Its value is its default, and a default never
+   changes the verdict on a file.
 7. Only an accepted file is written. OUT has FILE's data, sharing, depth and expanded size, and is
    never larger than that size. Every missing field holds its default there, and every stored number
    or bool holds what FILE stored. Its bytes don't depend on where FILE kept its objects, or on
@@ -61,14 +61,14 @@ the schema language and the command line.
 - `--max-size` stops at 2^63 - 1, so a file that a compatible NEW expands past that is rejected.
 
 ### OUT
-- Standard input counts as an input that OUT can't be, if /dev/stdin leads to that file. Nothing says
-  where a pipe's bytes came from, so `cat in | obuf SCHEMA - -o in` replaces `in` with its standard
-  form.
+- Standard input counts as an input that OUT can't be, if /dev/stdin leads to that file. Nothing
+  says where a pipe's bytes came from, so `cat in | obuf SCHEMA - -o in` replaces `in` with its
+  standard form.
 - A file on standard input whose name can't be found isn't refused. So if it was opened by a name
   that has since been removed, a hard link to it with the name of OUT's temporary file is removed.
 - OUT can't be standard output by any other name, as in `-o /dev/stdout` or `-o out > out`.
   `-o /dev/null > /dev/null` is fine, but `-o /dev/stdout > /dev/null` is refused as a descriptor.
-- Nothing in /proc, /sys or /dev counts as an ordinary file, except in /dev/shm. Nor does a name that
-  ends in a slash, or one in a folder that's given by its descriptor, as in `/dev/fd/5/out`, which
-  Stet can't replace whole.
+- Nothing in /proc, /sys or /dev counts as an ordinary file, except in /dev/shm. Nor does a name
+  that ends in a slash, or one in a folder that's given by its descriptor, as in `/dev/fd/5/out`,
+  which Stet can't replace whole.
 - A missing folder above OUT is only noticed once FILE has been accepted.

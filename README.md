@@ -1,18 +1,69 @@
 # obuf
-Checks that an untrusted binary file of linked tables, lists and strings is safe to read in place,
-and calculates how large it would be if it were unpacked, without unpacking it.
+obuf is a command that checks whether an untrusted binary file is safe to read. It's for services
+that read uploads in place, by following the offsets that link their tables, lists and strings. A
+tiny file of that kind can point outside itself, disguise one type as another, or share its objects
+so heavily that copying it would exhaust memory.
 
-Build it with `stet build -o tmp/obuf`, and try the samples:
+You give obuf a schema and a file. It accepts the file and says how large it would be if it were
+unpacked, without unpacking it, or else it rejects the file and says which field is wrong. It can
+also rewrite an accepted file in one standard order, and tell you whether a new version of a schema
+still accepts your old files.
+
+## A first run
+Build the program from the top of the project, and look at the sample schema:
+
+    $ stet build -o tmp/obuf
+    $ cat samples/folders.schema
+    # A tree of folders, in which a file or a folder may be in more than one place.
+    table Folder = 1 {
+      name: string
+      files: [File]?
+      folders: [Folder]?
+    }
+
+    table File = 2 {
+      name: string
+      is_hidden: bool
+      contents: [u8]
+    }
+
+    root Folder
+
+The first sample is a folder that lists one file twice. It takes 103 bytes, and would take 142 if
+it were unpacked. obuf accepts it, and `-o` writes it in the standard order:
 
     $ tmp/obuf samples/folders.schema samples/shared.obuf -o tmp/standard.obuf
     accepted: depth 4, expanded size 142 bytes, 6 objects
+
+The second is a folder that contains itself, so a reader would never finish with it:
+
     $ tmp/obuf samples/folders.schema samples/cycle.obuf
     rejected: Folder.folders[0]: the object at byte 29 contains itself, since it's also Folder
+
+The third takes 649 bytes, but would unpack to over 37 GB. It's only accepted if you allow that
+much:
+
     $ tmp/obuf samples/folders.schema samples/bomb.obuf
     rejected: Folder.folders[0].folders[2]: the object at byte 493 takes the expanded size past the limit of 1073741824 bytes
     $ tmp/obuf samples/folders.schema samples/bomb.obuf --max-size 40000000000
     accepted: depth 20, expanded size 37555555555 bytes, 20 objects
 
+## What's checked
+A file is accepted if every object that can be reached from its root lies inside the file and has
+the type that's claimed for it, no object leads back to itself, no two objects share a byte, and the
+limits are met. An object is a table, a list or a string. Any number of offsets may lead to one
+object, and bytes that can't be reached are ignored. A table may leave out the fields that its
+schema marks as added, and those are called missing.
+
+- The **depth** is the number of objects on the longest path, counting the root.
+- The **expanded size** is the size that the file would have if every offset led to a copy of its
+  own, with no gaps and no field missing. For a file that shares, wastes and leaves out nothing,
+  that's the file's size.
+- The **standard order** goes depth first from the root, through fields and items in order, and
+  writes each object once, after all that it leads to. Sharing is kept, and there are no gaps.
+  Missing fields are written as their defaults, so OUT may be larger than FILE.
+
+## The command
 The command is `obuf SCHEMA FILE`, where FILE may be `-` for standard input. SCHEMA may be
 `/dev/stdin`, but the two can't be the same file or stream. `obuf --compare OLD NEW` compares two
 schemas instead, as described below.
@@ -28,6 +79,7 @@ schemas instead, as described below.
 The verdict is one line on standard output. The exit code is 0 for an accepted file and 1 for a
 rejected one. It's 2, with a message on standard error, for a bad option, a bad schema, a failure to
 read or write, or an OUT that would pass 4 GiB. Such an OUT isn't written, and there's no verdict.
+If memory runs out, the program can exit with 102 (see Time and memory, below).
 
 A path is the root's name, and then a step for each `.field` or `[index]`, including the last one to
 a bad bool. One of more than 40 steps is printed as the root's name, its first 20 steps,
@@ -38,11 +90,13 @@ otherwise. If someone else chose FILE's name, put its folder in front, as in `./
 from being taken for an option or for `-`.
 
 ## Writing OUT
-OUT has to be `/dev/null` itself, or an ordinary file, which is created or replaced whole. It can't
-be an input or standard output, a symbolic link (even a dangling one), a descriptor such as
-`/dev/fd/5` or `/dev/stderr`, any other device, a pipe or a folder. Those are refused before FILE is
-read, with exit code 2, no verdict and no file changed. A link that appears at OUT during the run is
-refused or is itself replaced, and is never followed. Links among OUT's folders are followed.
+OUT has to be `/dev/null` itself, or an ordinary file, which is created or replaced whole. That
+file's folder has to be readable as well as writable.
+
+OUT can't be an input or standard output, a symbolic link (even a dangling one), a descriptor such
+as `/dev/fd/5` or `/dev/stderr`, any other device, a pipe or a folder. Those are refused before FILE
+is read, with exit code 2, no verdict and no file changed. A link that appears at OUT during the run
+is refused or is itself replaced, and is never followed. Links among OUT's folders are followed.
 
 OUT is first written to a temporary file beside it, named `.NAME.HEX.saving~` or
 `.NAME.HEX-N.saving~`. NAME is OUT's name, cut short if it's long, HEX is 16 hexadecimal digits and
@@ -51,21 +105,9 @@ folder may be removed.** An input that has a name of that form, in any folder, i
 FILE is read, even if it's given through a link or on standard input. Without `-o`, or with
 `-o /dev/null`, the name is like any other.
 
-## What's checked
-A file is accepted if every object that can be reached from its root lies inside the file and has
-the type that's claimed for it, no object leads back to itself, no two objects share a byte, and the
-limits are met. Any number of offsets may lead to one object. Bytes that can't be reached are
-ignored.
-
-- The **depth** is the number of objects on the longest path, counting the root.
-- The **expanded size** is the size that the file would have if every offset led to a copy of its
-  own, with no gaps and no field missing. For a file that shares, wastes and leaves out nothing,
-  that's the file's size.
-- The **standard order** goes depth first from the root, through fields and items in order, and
-  writes each object once, after all that it leads to. Sharing is kept, and there are no gaps.
-  Missing fields are written as their defaults, so OUT may be larger than FILE.
-
 ## Schemas
+A schema declares tables, and names the one that's at the root of a file:
+
     table Folder = 1 {     # The number goes in each Folder's tag. No two tables may have the same one.
       name: string
       folders: [Folder]?   # A string, a list or a table can be optional.
@@ -127,8 +169,8 @@ reason is the first that applies:
 
 ## The file format
 Numbers are little-endian, and nothing is aligned or padded. A file has at most 4 GiB. It begins
-with `OBUF` and the offset of the root table. An offset is a u32, counted from the start of the file,
-and an optional one is 0 if it's absent.
+with `OBUF` and the offset of the root table. An offset is a u32, counted from the start of the
+file, and an optional one is 0 if it's absent.
 
 An object has a tag (a u16 kind and a u16 detail), the u32 size of its body, and the body.
 
@@ -140,7 +182,19 @@ An object has a tag (a u16 kind and a u16 detail), the u32 size of its body, and
 
 A scalar is stored in place, and a bool is 0 or 1. Any other field or item is an offset.
 
-## What's proved
+## What's proved and what's only tested
+In short, it's proved that the checker accepts just the files that meet the rules under What's
+checked, that the depth and the expanded size that it calculates are exact, and that the problem it
+finds in a rejected file is really there. It's also proved that OUT is safe and has FILE's data, and
+that a compatible schema accepts every older file, given a large enough `--max-size`.
+
+Reading a schema's text, wording the messages, deciding which OUT to refuse, replacing OUT whole and
+the program's speed are only tested.
+
+To check the proofs, run `stet prove --thorough`. To run the tests, run
+`stet test --thorough --scripts`.
+
+### Proved
 A file is **safe** if it meets the rules under What's checked. The following is proved for every
 file, every schema and any limits. A schema here is what the parser made of its text, and the parser
 is mostly only tested, as the last list says.
@@ -220,7 +274,8 @@ data), layout.stet (schemas with the same fields), strict.stet (a schema without
 defaults.stet (a schema with other defaults), compatibility.stet (a compatible schema) and
 main_terms.stet (what the command read, printed and saved).
 
-These are only tested:
+### Only tested
+The following are tested and not proved:
 - That a valid schema is parsed into the types, `+` marks and defaults that its text gives, and that
   the scalars have the codes and sizes above. Files of generated schemas are compared with a model
   that really unpacks them.
@@ -240,12 +295,13 @@ These are only tested:
 - How long a large or hostile file takes, and that an endless stream is rejected promptly.
 
 ## Time and memory
-Both grow with the file's size and the number of types claimed for each object, and neither grows
-with the expanded size, except that OUT holds the missing fields. The file is read whole, and OUT is
-built whole before it's saved. Checking and writing 4 GiB that's one string took 22 s and 8 GiB of
-memory. Tiny objects cost the most: a chain of 12-byte tables takes ten times its size in memory,
-and took 4 s at 96 MB and 54 s at 1 GiB. A schema with many types of nested list can cost far more:
-a 24 MB file whose empty lists were each claimed as dozens of types took 30 s and 5 GiB.
+Time and memory both grow with the file's size and the number of types claimed for each object, and
+neither grows with the expanded size, except that OUT holds the missing fields. The file is read
+whole, and OUT is built whole before it's saved. Checking and writing 4 GiB that's one string took
+22 s and 8 GiB of memory. Tiny objects cost the most: a chain of 12-byte tables takes ten times its
+size in memory, and took 4 s at 96 MB and 54 s at 1 GiB. A schema with many types of nested list can
+cost far more: a 24 MB file whose empty lists were each claimed as dozens of types took 30 s and
+5 GiB.
 
 There's no option for memory. A service bounds it by setting both size limits:
 - `--max-file-size` bounds the bytes that are held: the file, and a few bits for each of its bytes.
