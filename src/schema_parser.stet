@@ -141,7 +141,6 @@ fn Parser.read_table(edit self) {
     invariant fields.are_valid(@shapes.size)
 
     @read_field(name, edit fields)
-    _ = @input.eat_token(",")
   }
 
   @shapes[shape] = :table(Table(name, number, fields.declared, fields.original_count))
@@ -175,9 +174,9 @@ fn Parser.read_table_number(edit self) -> u16 {
   number
 }
 
-// Reads `+name: type = default`, in which the + and the default are optional. The first line that
-// fails wins.
-fn Parser.read_field(edit self, table_name: Str, edit fields: Fields) {
+// Reads `+name: type = default,` in which the +, the default and the comma are optional. The first
+// line that fails wins. This and `read_type` are inline, for the speed of a huge schema.
+inline fn Parser.read_field(edit self, table_name: Str, edit fields: Fields) {
   proved require @is_consistent() and fields.are_valid(@shapes.size)
   claim if succeeds { @is_consistent() and @has_only_mentioned_since(old self) }
   claim if succeeds { fields.are_valid(@shapes.size) }
@@ -201,6 +200,7 @@ fn Parser.read_field(edit self, table_name: Str, edit fields: Fields) {
   }
 
   default: i128 = if has_default { @read_default(slot) } else { 0 }
+  if not has_default { _ = @input.eat_token(",") }  // `read_default` has read any comma.
   if is_added and not slot.can_be_zero() {
     fail @input.error_at(start, "{name} has a +, so it has to be optional")
   }
@@ -222,7 +222,7 @@ table plus_mistake(is_added: Bool, follows_added: Bool, has_default: Bool) -> St
 type FieldType = valid(Slot) | invalid(scan.ParseError)
 
 // Reads the colon, and the type after it.
-fn Parser.read_type(edit self) -> FieldType {
+inline fn Parser.read_type(edit self) -> FieldType {
   proved require @is_consistent()
 
   {
@@ -243,19 +243,19 @@ fn Parser.read_default(edit self, slot: Slot) -> i128 {
   text = @input.eat_until_one_of(default_ends)
   value = @default_value(slot, text, start)
 
-  var ahead = copy @input
-  _ = ahead.eat_token(",")
-  if ahead.skip_to_token() is not none and not is_at_field_or_brace(ahead) {
-    fail ahead.error("a default is a single value, so expected a field or `}` here")
+  _ = @input.eat_token(",")
+  if @input.skip_to_token() is not none and not is_at_field_or_brace(@input) {
+    fail @input.error("a default is a single value, so expected a field or `}` here")
   }
 
   value
 }
 
+// The input is at the start of a token.
 fn is_at_field_or_brace(input: scan.Scanner) -> Bool {
   var ahead = copy input
-  if ahead.eat_token("}") { return true }
-  is_added = ahead.eat_token("+")
+  if ahead.eat("}") { return true }
+  is_added = ahead.eat("+")
   is_name(ahead.eat_word(name_bytes)) and (is_added or ahead.eat_token(":"))
 }
 
