@@ -59,7 +59,8 @@ def the_largest_out():
     # Every other field has a default.
     defaults = [i if i % 2 else 0 for i in range(WIDE_SIZE // 8)]
     fields = " ".join(f"+f{i}: u64 = {n}" if n else f"+f{i}: u64" for i, n in enumerate(defaults))
-    grown = f"table Note = 1 {{ all: [Wide], text: string }} table Wide = 2 {{ {fields} }} root Note"
+    root = "table Note = 1 { all: [Wide], text: string } root Note"
+    grown = f"table Wide = 2 {{ {fields} }} {root}"
 
     write_short_tables(LARGEST + 1)
     refusal = trouble("OUT would be larger than the 4 GiB that the format allows")
